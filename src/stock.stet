@@ -1,0 +1,54 @@
+// The nouns and rules that words are built from.
+
+// In an ending, this letter repeats the stem's last vowel.
+pub const echo_letter = 'V'
+
+pub type Side = back | front
+
+// In an ending, `letter` stands for whichever of the two vowels matches the word.
+pub data VowelPair { letter: Char, back: Char, front: Char }
+
+pub data Vowels { pairs: List<VowelPair> = [], neutral: List<Char> = [] }
+
+// Consonants that weaken just before a stem's last vowel.
+pub data Change { strong: Text, weak: Text }
+
+// Whether an ending goes on the stem with its consonants changed, or as they are.
+pub type Grade = weak | strong
+
+// `meaning` has an underscore where the noun goes, as in "in the _".
+pub data Ending { name: Text, letters: Text, grade: Grade, meaning: Text }
+
+pub data Noun {
+  word: Text,
+  meaning: Text,
+  stem: Text,
+  // An exception to the consonant changes: the stem to use before every weak ending.
+  weak_stem: Text? = none,
+  // Exceptions to every rule: whole words, by the name of their ending.
+  listed_forms: Map<Text, Text> = Map(),
+}
+
+pub data Grammar {
+  vowels: Vowels = Vowels {},
+  changes: List<Change> = [],
+  endings: List<Ending> = [],
+}
+
+pub data Stock { grammar: Grammar, nouns: List<Noun> }
+  where nouns.size > 0 and grammar.endings.size > 0
+
+// Returns none for a neutral vowel or a consonant.
+pub fn Vowels.side_of(self, letter: Char) -> Side? {
+  if @pairs.any(pair => pair.back == letter) { return :back }
+  if @pairs.any(pair => pair.front == letter) { return :front }
+  none
+}
+
+pub fn Vowels.has(self, letter: Char) -> Bool {
+  @neutral.has(letter) or @side_of(letter) is not none
+}
+
+pub fn Vowels.pair_for(self, capital: Char) -> VowelPair? {
+  @pairs.first_where(pair => pair.letter == capital)
+}

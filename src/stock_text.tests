@@ -1,0 +1,85 @@
+const tiny = """
+  vowels A | a | ä
+  neutral e
+  change k | -
+  ending inessive | ssA | weak | in the _
+  noun kala | fish
+  """
+
+// Returns why the tiny stock is refused once this line is added to it.
+fn refusal_of(line: Str) -> Text {
+  _ = parse("{tiny}\n{line}") catch e { return e.message() }
+  "accepted"
+}
+
+test "the built-in stock loads" {
+  loaded = parse(built_in())
+  expect loaded.grammar.endings.size == 9 and loaded.nouns.size == 78
+}
+
+test "each kind of line is read, in any order" {
+  loaded = parse("noun mäki | hill | stem mäke | weak mäje | inessive mäes\n{tiny}")
+  expect loaded.grammar == Grammar {
+    vowels: Vowels { pairs: [VowelPair { letter: 'A', back: 'a', front: 'ä' }], neutral: ['e'] },
+    changes: [Change { strong: "k", weak: "" }],
+    endings: [Ending { name: "inessive", letters: "ssA", grade: :weak, meaning: "in the _" }],
+  }
+
+  expect loaded.nouns == [
+    Noun {
+      word: "mäki",
+      meaning: "hill",
+      stem: "mäke",
+      weak_stem: "mäje",
+      listed_forms: Map.of_pairs([("inessive", "mäes")]),
+    },
+    Noun { word: "kala", meaning: "fish", stem: "kala" },
+  ]
+}
+
+test "it doesn't matter how an editor saves the text" {
+  saved = "\u{feff}" + tiny.replace("\n", "\r\n").replace("ä", "a\u{308}").replace(" | ", "\t|")
+  expect parse(saved) == parse(tiny)
+}
+
+test "a bad line is refused with its number and the reason" {
+  (line, reason) = each(
+    ("verb olla | be", "a line starts with vowels, neutral, change, ending, noun or #"),
+    ("change kk", "write it like this: change kk | k"),
+    ("change kk |", "write it like this: change kk | k"),
+    ("change k | v", "k is listed twice"),
+    ("neutral a", "a is listed twice"),
+    ("neutral ii", "ii isn't one letter"),
+    ("neutral I", "I isn't a lower-case letter"),
+    ("vowels A | o | ö", "A is listed twice"),
+    ("vowels O | o | o", "o is listed twice"),
+    ("vowels V | o | ö", "name the pair with a capital other than V"),
+    ("ending inessive | n | weak | of _", "inessive is listed twice"),
+    ("ending other | n | weak | in the _", "in the _ is listed twice"),
+    ("ending weak | n | weak | of _", "an ending can't be named weak"),
+    (
+      "ending question | kO | strong | _?",
+      "\"O\" isn't a lower-case letter, V or a pair of vowels",
+    ),
+    ("ending genitive | n | soft | of _", "an ending is weak or strong"),
+    ("ending genitive | n | weak | of", "the meaning needs a _ where the noun goes"),
+    ("noun kala | fish", "kala is listed twice"),
+    ("noun Kana | hen", "\"Kana\" isn't one word in lower-case letters"),
+    ("noun kirves | axe", "kirves needs a stem that ends in a vowel"),
+    ("noun aika | time | weak aj", "aj needs a stem that ends in a vowel"),
+    ("noun aika | time | weak aja | weak aia", "weak is listed twice"),
+    ("noun maa | land | illative maahan", "illative isn't stem, weak or the name of an ending"),
+    ("noun maa | land | maahan", "write it like this: noun käsi | hand | stem käte"),
+  )
+  expect refusal_of(line) == "line 6: {reason}"
+}
+
+test "a stock with nothing to ask is refused" {
+  text = each("", tiny.replace("noun", "# noun"), tiny.replace("ending", "# ending"))
+  expect parse(text) fails Invalid { line_number: none, .. }
+}
+
+test "any line is either read or refused" (keyword: Keyword, fields: List<Text>) {
+  outcome = refusal_of("{keyword.name} {fields.join("|")}")
+  expect outcome == "accepted" or outcome.starts_with("line ")
+}
