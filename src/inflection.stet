@@ -1,0 +1,113 @@
+// Builds a word from a noun and an ending, and keeps each step so that it can be shown.
+import ./stock { Change, Ending, Grammar, Noun, Side, Vowels, echo_letter }
+
+pub data Question { noun: Noun, ending: Ending }
+
+// The meaning that the learner is asked for, such as "in the house".
+pub fn Question.meaning(self) -> Text { @ending.meaning.replace("_", @noun.meaning) }
+
+pub type Form = listed(Text) | built(Built)
+
+pub data Built {
+  // The stem before any consonant change, and the change that fits it, made or not.
+  base: Text,
+  change: Change?,
+  stem: Stem,
+  harmony: Harmony,
+  suffix: List<SuffixLetter>,
+}
+
+// A stem is split around the consonants that a change applies to.
+pub type Stem = plain(Text) | graded(before: Text, consonants: Text, after: Text) | listed(Text)
+
+// `decided_by` is none if all of the stem's vowels are neutral.
+pub data Harmony { side: Side, decided_by: Char? }
+
+// `is_matched` says that the letter was chosen to suit the stem.
+pub data SuffixLetter { letter: Char, is_matched: Bool }
+
+pub fn Stem.text(self) -> Text {
+  match self {
+    :plain(text) | :listed(text) => text
+    :graded(before, consonants, after) => "{before}{consonants}{after}"
+  }
+}
+
+pub fn Built.word(self) -> Text {
+  var word = @stem.text()
+  for each in @suffix { word.push_char(each.letter) }
+  word
+}
+
+pub fn Form.word(self) -> Text {
+  match self {
+    :listed(word) => word
+    :built(built) => built.word()
+  }
+}
+
+pub fn inflect(grammar: Grammar, question: Question) -> Form {
+  Question { noun, ending } = question
+  if noun.listed_forms.get(ending.name) is some(word) { return :listed(word) }
+
+  base = noun.stem
+  change = change_for(grammar, base)
+  stem: Stem = if ending.grade is :weak and noun.weak_stem is some(listed) {
+    :listed(listed)
+  } else if change is some(fitting) {
+    grade(base, fitting, is_weak: ending.grade is :weak)
+  } else {
+    :plain(base)
+  }
+
+  harmony = harmony_of(grammar.vowels, stem.text())
+  suffix = spell(grammar.vowels, ending.letters, stem.text(), harmony.side)
+  :built(Built { base, change, stem, harmony, suffix })
+}
+
+// Returns the changes whose strong consonants come just before the stem's last vowel.
+pub fn fitting_changes(grammar: Grammar, stem: Str) -> List<Change> {
+  last = stem.char_list().last() else return []
+  if not grammar.vowels.has(last) { return [] }
+  grammar.changes.filter(change => stem.ends_with("{change.strong}{last}"))
+}
+
+pub fn change_for(grammar: Grammar, stem: Str) -> Change? {
+  fitting_changes(grammar, stem).max_by(change => change.strong.size)
+}
+
+fn grade(base: Str, change: Change, is_weak: Bool) -> Stem {
+  last = base.char_list().last() else panic("a change only fits a stem that ends in a vowel")
+  before = base.strip_suffix("{change.strong}{last}") else panic("the change fits this stem")
+  :graded(before, if is_weak { change.weak } else { change.strong }, "{last}")
+}
+
+// The last vowel that takes a side decides, so a compound word follows its last part.
+fn harmony_of(vowels: Vowels, stem: Str) -> Harmony {
+  var harmony = Harmony { side: :front, decided_by: none }
+  for letter in stem.chars {
+    if vowels.side_of(letter) is some(side) { harmony = Harmony { side, decided_by: letter } }
+  }
+
+  harmony
+}
+
+fn spell(vowels: Vowels, letters: Str, stem: Str, side: Side) -> List<SuffixLetter> {
+  var suffix = List<SuffixLetter>()
+  for letter in letters.chars {
+    if letter == echo_letter {
+      if stem.char_list().last_where(each => vowels.has(each)) is some(last) {
+        suffix.push(SuffixLetter { letter: last, is_matched: true })
+      }
+    } else if vowels.pair_for(letter) is some(pair) {
+      suffix.push(SuffixLetter {
+        letter: if side is :back { pair.back } else { pair.front },
+        is_matched: true,
+      })
+    } else {
+      suffix.push(SuffixLetter { letter, is_matched: false })
+    }
+  }
+
+  suffix
+}

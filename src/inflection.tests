@@ -1,0 +1,62 @@
+import ./samples { ask, sample }
+import ./stock_text
+
+fn form_of(word: Str, ending_name: Str) -> Text {
+  inflect(sample.grammar, ask(word, ending_name)).word()
+}
+
+fn all_forms(word: Str) -> Text {
+  sample.grammar.endings.map(ending => form_of(word, ending.name)).join(" ")
+}
+
+// These are written out from the language, and not from the rules: "in" and "into" for each noun
+// of the built-in stock, in its order.
+const real_finnish = """
+  talossa taloon, koulussa kouluun, kylässä kylään, metsässä metsään, kirjassa kirjaan,
+  laivassa laivaan, junassa junaan, hyllyssä hyllyyn, tuolissa tuoliin, seinässä seinään,
+  peilissä peiliin, keittiössä keittiöön, kukassa kukkaan, laukussa laukkuun, mökissä mökkiin,
+  kirkossa kirkkoon, kaupassa kauppaan, kupissa kuppiin, kepissä keppiin, kaapissa kaappiin,
+  matossa mattoon, hatussa hattuun, teltassa telttaan, kentässä kenttään, kengässä kenkään,
+  kaupungissa kaupunkiin, sängyssä sänkyyn, kammassa kampaan, rummussa rumpuun, sillassa siltaan,
+  pellossa peltoon, kullassa kultaan, rannassa rantaan, linnussa lintuun, hännässä häntään,
+  parrassa partaan, virrassa virtaan, jalassa jalkaan, reiässä reikään, leivässä leipään,
+  tuvassa tupaan, kylvyssä kylpyyn, kadussa katuun, pöydässä pöytään, kodissa kotiin,
+  kahvipöydässä kahvipöytään, taskussa taskuun, laskussa laskuun, tiskissä tiskiin,
+  postissa postiin, puistossa puistoon, kirjastossa kirjastoon, matkassa matkaan, mutkassa mutkaan,
+  järvessä järveen, ovessa oveen, saaressa saareen, hevosessa hevoseen, lammessa lampeen,
+  varressa varteen, mäessä mäkeen, joessa jokeen, lehdessä lehteen, kädessä käteen,
+  vedessä veteen, putkessa putkeen, autossa autoon, mukissa mukiin, ajassa aikaan,
+  pojassa poikaan, puvussa pukuun, jäljessä jälkeen, maassa maahan, puussa puuhun,
+  tiessä tiehen, yössä yöhön, huoneessa huoneeseen, veneessä veneeseen
+  """
+
+test "every built-in noun comes out as real Finnish" {
+  built =
+    sample.nouns.map(noun => "{form_of(noun.word, "inessive")} {form_of(noun.word, "illative")}")
+  expect built.join(", ") == real_finnish.replace("\n", " ")
+}
+
+test "every built-in ending comes out as real Finnish" {
+  expect all_forms("katu") == "kadussa kadusta katuun kadulla kadulta kadulle kadun katuna kaduksi"
+  expect all_forms("käsi") == "kädessä kädestä käteen kädellä kädeltä kädelle käden kätenä kädeksi"
+  expect all_forms("aika") == "ajassa ajasta aikaan ajalla ajalta ajalle ajan aikana ajaksi"
+}
+
+test "a listed word beats a listed weak stem, which beats a change" {
+  edited = stock_text.parse(stock_text.built_in() + "noun pata | pot | weak paja | elative padast")
+  expect inflect(edited.grammar, ask("pata", "elative", edited)) == :listed("padast")
+  expect inflect(edited.grammar, ask("pata", "inessive", edited)).word() == "pajassa"
+}
+
+test "the longest change wins wherever it's listed" {
+  backward = Grammar { ..sample.grammar, changes: sample.grammar.changes.reversed() }
+  expect inflect(backward, ask("ranta", "adessive")).word() == "rannalla"
+}
+
+test "an ending can have several matching vowels" {
+  edited = stock_text.parse(stock_text.built_in() + "ending asking | ssAkO | weak | in the _?")
+  expect inflect(edited.grammar, ask("katu", "asking", edited)).word() == "kadussako"
+  expect inflect(edited.grammar, ask("kylä", "asking", edited)).word() == "kylässäkö"
+}
+
+expect ask("katu", "adessive").meaning() == "on the street"

@@ -1,0 +1,14 @@
+// Helpers for tests that use the built-in stock.
+import ./inflection { Question }
+import ./stock { Stock }
+import ./stock_text
+
+pub const sample: Stock = stock_text.parse(stock_text.built_in()) catch _ { panic("it loads") }
+
+pub fn ask(word: Str, ending_name: Str, from: Stock = sample) -> Question {
+  Question {
+    noun: from.nouns.first_where(noun => noun.word == word) else panic("no noun {word}"),
+    ending: from.grammar.endings.first_where(ending => ending.name == ending_name)
+      else panic("no ending {ending_name}"),
+  }
+}
