@@ -1,4 +1,5 @@
 // Builds a word from a noun and an ending, and keeps each step so that it can be shown.
+import ./slips { Slips }
 import ./stock { Change, Ending, Grammar, Noun, Side, Vowels, echo_letter }
 
 pub data Question { noun: Noun, ending: Ending }
@@ -46,23 +47,54 @@ pub fn Form.word(self) -> Text {
   }
 }
 
+// Returns the right answer.
 pub fn inflect(grammar: Grammar, question: Question) -> Form {
-  Question { noun, ending } = question
-  if noun.listed_forms.get(ending.name) is some(word) { return :listed(word) }
+  attempt(grammar, question, Slips {})
+}
 
-  base = noun.stem
+// Returns what a learner would build by making these slips and no others.
+pub fn attempt(grammar: Grammar, question: Question, slips: Slips) -> Form {
+  noun = question.noun
+  ending = ending_used(question, slips)
+  if not slips.overlooks_exception and slips.ending != :left_off {
+    if noun.listed_forms.get(ending.name) is some(word) { return :listed(word) }
+  }
+
+  base = if slips.skips_stem { noun.word } else { noun.stem }
+  is_weak = match slips.consonants {
+    some(:skipped) => false
+    some(:unneeded) => true
+    some(:other(_)) | none => ending.grade is :weak
+  }
+
   change = change_for(grammar, base)
-  stem: Stem = if ending.grade is :weak and noun.weak_stem is some(listed) {
+  stem: Stem = if is_weak and not slips.overlooks_exception and noun.weak_stem is some(listed) {
     :listed(listed)
+  } else if slips.consonants is some(:other(wrong)) and fitting_changes(grammar, base).has(wrong) {
+    grade(base, wrong, is_weak)
   } else if change is some(fitting) {
-    grade(base, fitting, is_weak: ending.grade is :weak)
+    grade(base, fitting, is_weak)
   } else {
     :plain(base)
   }
 
   harmony = harmony_of(grammar.vowels, stem.text())
-  suffix = spell(grammar.vowels, ending.letters, stem.text(), harmony.side)
+  var suffix = spell(grammar.vowels, ending.letters, stem.text(), harmony.side)
+  if slips.swaps_vowels {
+    for edit each in suffix {
+      if each.is_matched { each.letter = grammar.vowels.opposite(each.letter) }
+    }
+  }
+
   :built(Built { base, change, stem, harmony, suffix })
+}
+
+pub fn ending_used(question: Question, slips: Slips) -> Ending {
+  match slips.ending {
+    some(:other(ending)) => ending
+    some(:left_off) => Ending { ..question.ending, letters: "" }
+    none => question.ending
+  }
 }
 
 // Returns the changes whose strong consonants come just before the stem's last vowel.

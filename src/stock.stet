@@ -52,3 +52,13 @@ pub fn Vowels.has(self, letter: Char) -> Bool {
 pub fn Vowels.pair_for(self, capital: Char) -> VowelPair? {
   @pairs.first_where(pair => pair.letter == capital)
 }
+
+// Returns the other vowel of a pair. A neutral vowel is its own opposite.
+pub fn Vowels.opposite(self, vowel: Char) -> Char {
+  for pair in @pairs {
+    if vowel == pair.back { return pair.front }
+    if vowel == pair.front { return pair.back }
+  }
+
+  vowel
+}

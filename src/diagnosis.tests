@@ -1,0 +1,74 @@
+import ./samples { ask, sample }
+import ./stock { Change, Ending }
+
+fn verdict(word: Str, ending_name: Str, typed: Str) -> Verdict {
+  diagnose(sample.grammar, ask(word, ending_name), normalize(typed))
+}
+
+fn ending_of(name: Str) -> EndingSlip { :other(ask("talo", name).ending) }
+
+test "the right word is right, however it's typed" {
+  expect verdict("pöytä", "inessive", each("pöydässä", " PÖYDÄSSÄ ", "po\u{308}ydässa\u{308}"))
+    == :right
+}
+
+test "one slip is named" {
+  t_to_d = Change { strong: "t", weak: "d" }
+  (word, ending, typed, slips) = each(
+    ("pöytä", "inessive", "pöydässa", Slips { swaps_vowels: true }),
+    ("peili", "adessive", "peililla", Slips { swaps_vowels: true }),
+    ("kylä", "illative", "kyläan", Slips { swaps_vowels: true }),
+    ("pöytä", "inessive", "pöytässä", Slips { consonants: :skipped }),
+    ("katu", "illative", "kaduun", Slips { consonants: :unneeded }),
+    ("ranta", "adessive", "randalla", Slips { consonants: :other(t_to_d) }),
+    ("posti", "inessive", "posdissa", Slips { consonants: :other(t_to_d) }),
+    ("katu", "inessive", "kadulla", Slips { ending: ending_of("adessive") }),
+    ("katu", "inessive", "katuun", Slips { ending: ending_of("illative") }),
+    ("maa", "inessive", "maahan", Slips { ending: ending_of("illative") }),
+    ("maa", "illative", "maa", Slips { ending: :left_off }),
+    ("käsi", "inessive", "käsissä", Slips { skips_stem: true }),
+    ("auto", "inessive", "audossa", Slips { overlooks_exception: true }),
+    ("tie", "illative", "tieen", Slips { overlooks_exception: true }),
+    ("aika", "inessive", "aikassa", Slips { consonants: :skipped }),
+    ("aika", "inessive", "ajassä", Slips { swaps_vowels: true }),
+  )
+  expect verdict(word, ending, typed) == :slipped(slips)
+}
+
+test "the ending, vowels and consonants are each checked by themselves" {
+  expect verdict("pöytä", "inessive", "pöytässa")
+    == :slipped(Slips { consonants: :skipped, swaps_vowels: true })
+  expect verdict("pöytä", "inessive", "pöytälla")
+    == :slipped(Slips { ending: ending_of("adessive"), consonants: :skipped, swaps_vowels: true })
+}
+
+test "an answer that's one letter away from a slip blames nothing" {
+  expect verdict("pöytä", "inessive", each("poydassa", "pöytäsä", "pöydässää", "böydässa", ""))
+    == :unexplained
+  expect verdict("maa", "illative", "maahän") == :unexplained
+}
+
+test "of two slips that spell the same word, the exception is blamed before the ending" {
+  // With no exception, tie + Vn is also what this ending gives.
+  var grammar = sample.grammar
+  grammar.endings.push(Ending { name: "made-up", letters: "en", grade: :weak, meaning: "_" })
+  expect diagnose(grammar, ask("tie", "illative"), "tieen")
+    == :slipped(Slips { overlooks_exception: true })
+}
+
+test "any slips are explained by no more than were made" (noun: u8, ending: u8, choice: u16) {
+  question = Question {
+    noun: sample.nouns[noun % sample.nouns.size],
+    ending: sample.grammar.endings[ending % sample.grammar.endings.size],
+  }
+
+  choices = possible_slips(sample.grammar, question)
+  made = choices[choice % choices.size]
+  typed = attempt(sample.grammar, question, made).word()
+  match diagnose(sample.grammar, question, typed) {
+    :right => expect typed == inflect(sample.grammar, question).word()
+    :slipped(blamed) => expect attempt(sample.grammar, question, blamed).word() == typed
+      and 1 <= blamed.count() <= made.count()
+    :unexplained => expect false
+  }
+}

@@ -1,0 +1,31 @@
+// The ways in which a learner can skip or misapply the rules.
+import ./stock { Change, Ending }
+
+// The parts of an answer that are checked separately.
+pub type Check = exception | stem | ending | consonants | vowels
+
+pub type EndingSlip = left_off | other(Ending)
+
+// `unneeded` weakens before a strong ending. `other` makes a change that a longer one should beat.
+pub type ConsonantSlip = skipped | unneeded | other(Change)
+
+// The default has no slips, and so gives the right answer.
+pub data Slips {
+  overlooks_exception: Bool = false,
+  skips_stem: Bool = false,
+  ending: EndingSlip? = none,
+  consonants: ConsonantSlip? = none,
+  swaps_vowels: Bool = false,
+}
+
+pub fn Slips.has(self, check: Check) -> Bool {
+  match check {
+    :exception => @overlooks_exception
+    :stem => @skips_stem
+    :ending => @ending is not none
+    :consonants => @consonants is not none
+    :vowels => @swaps_vowels
+  }
+}
+
+pub fn Slips.count(self) -> Int { Check.all.count(check => @has(check)) }
