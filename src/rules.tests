@@ -1,0 +1,49 @@
+import ./diagnosis { diagnose }
+import ./samples { ask, sample }
+
+fn change(strong: Str, weak: Str) -> Rule { :change(Change { strong, weak }) }
+
+fn blamed(word: Str, ending_name: Str, typed: Str) -> List<Rule> {
+  question = ask(word, ending_name)
+  :slipped(slips) = diagnose(sample.grammar, question, typed) else return []
+  missed(sample.grammar, question, slips)
+}
+
+fn nouns_for(rule: Rule, ending_name: Str) -> Text {
+  sample.nouns
+    .filter(noun => exercises(sample.grammar, ask(noun.word, ending_name), rule))
+    .map(noun => noun.word)
+    .join(" ")
+}
+
+test "each slip is put down to the rule that should have been followed" {
+  expect blamed("pöytä", "inessive", "pöytässa") == [change("t", "d"), :harmony(:front)]
+  expect blamed("katu", "inessive", "kadullä") == [:ending("inessive"), :harmony(:back)]
+  expect blamed("ranta", "inessive", "randassa") == [change("nt", "nn")]
+  expect blamed("posti", "inessive", "posdissa") == [change("st", "st")]
+  expect blamed("katu", "essive", "kaduna") == [:stays_strong]
+  expect blamed("kylä", "illative", "kyläan") == [:echo]
+  expect blamed("käsi", "inessive", "käsissä") == [:stem]
+  expect blamed("aika", "inessive", each("aikassa", "aiassa")) == [:exception]
+}
+
+test "a change is exercised only where it's really made" {
+  expect nouns_for(change("t", "d"), "inessive") == "katu pöytä koti kahvipöytä lehti käsi vesi"
+  expect nouns_for(change("k", ""), "genitive") == "jalka reikä mäki joki"
+  expect nouns_for(change("st", "st"), "genitive") == "posti puisto kirjasto"
+  expect nouns_for(change("t", "d"), "illative") == ""
+}
+
+test "the other rules are exercised only where they matter" {
+  expect nouns_for(:exception, "inessive") == "auto muki aika poika puku jälki"
+  expect nouns_for(:exception, "illative") == "maa puu tie yö huone vene"
+  expect nouns_for(:harmony(each(Side.all)), "allative") == ""
+  expect nouns_for(each(Rule.stays_strong, Rule.echo, Rule.ending("elative")), "inessive") == ""
+  expect not exercises(sample.grammar, ask(each("talo", "auto", "posti"), "essive"), :stays_strong)
+  expect not exercises(sample.grammar, ask("talo", "essive"), each(Rule.stem, Rule.harmony(:front)))
+}
+
+test "the built-in stock has three nouns for every change" {
+  rule = Rule.change(sample.grammar.changes[each(0..sample.grammar.changes.size)])
+  expect nouns_for(rule, "inessive").words().count() >= 3
+}
