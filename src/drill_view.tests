@@ -1,0 +1,45 @@
+import ./samples { sample }
+import ./stock { Stock }
+
+const left = "\x1b[D"
+
+// Returns a drill that has only these nouns and this ending.
+fn drill_of(words: [Str], ending_name: Str) -> DrillScreen {
+  var grammar = sample.grammar
+  grammar.endings.retain(ending => ending.name == ending_name)
+  nouns = sample.nouns.filter(noun => words.has(noun.word))
+  DrillScreen { drill: Drill.new(Stock { grammar, nouns }, 1) }
+}
+
+// Returns the text on the screen after these keys are typed.
+fn press(edit screen: DrillScreen, keys: Str) -> Text {
+  var session = ui.Session.new((80, 24))
+  session.send_keys(keys)
+  session.render((edit provider) => with ui.View = edit provider { show(edit screen) }).text()
+}
+
+test "a question gives the noun and a meaning, and not the answer" {
+  var screen = drill_of(["pöytä"], "inessive")
+  shown = press(edit screen, "")
+  expect shown.contains("pöytä (table)  →  in the table") and not shown.contains("pöyd")
+}
+
+test "answers are marked and counted" {
+  var screen = drill_of(["katu"], "inessive")
+  expect press(edit screen, "Kadussa\r").contains("Right! kadussa")
+  shown = press(edit screen, "\rkatussa\r")
+  expect shown.contains("Not quite. It's kadussa") and shown.contains("1 of 2 right")
+}
+
+test "Enter moves on to another noun, and a blank answer isn't counted" {
+  var screen = drill_of(["katu", "talo"], "inessive")
+  first = screen.drill.question.noun.word
+  expect press(edit screen, "x\r\r\r \r").contains("0 of 1 right")
+  expect screen.drill.question.noun.word != first and screen.drill.outcome is none
+}
+
+test "a semicolon puts dots on the letter before the cursor, or takes them off" {
+  var screen = drill_of(["pöytä"], "inessive")
+  _ = press(edit screen, "pya;;{left}{left}o;")
+  expect screen.editor.text() == "pöya" and screen.editor.before_cursor == "pö"
+}

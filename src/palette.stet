@@ -1,0 +1,40 @@
+// Each part of a word has one color, wherever it's shown.
+import extra/tui { Run, Style }
+import ./inflection { Form, Stem }
+import ./slips { Check }
+
+pub const muted = Style { dim: true }
+pub const strong = Style { bold: true }
+pub const good = Style { color: :green, bold: true }
+pub const bad = Style { color: :red, bold: true }
+
+pub table style_of(check: Check) -> Style {
+  :exception  => Style { color: :numbered(208), bold: true }
+  :stem       => strong
+  :ending     => Style { color: :cyan, bold: true }
+  :consonants => Style { color: :magenta, bold: true }
+  :vowels     => Style { color: :yellow, bold: true }
+}
+
+pub fn run(text: Str, style: Style = Style {}) -> Run { Run { text, style } }
+
+pub fn paint_stem(stem: Stem) -> List<Run> {
+  match stem {
+    :plain(text) => [run(text, style_of(:stem))]
+    :listed(text) => [run(text, style_of(:exception))]
+    :graded(before, consonants, after) => [
+      run(before, style_of(:stem)),
+      run(consonants, style_of(:consonants)),
+      run(after, style_of(:stem)),
+    ]
+  }
+}
+
+pub fn paint(form: Form) -> List<Run> {
+  match form {
+    :listed(word) => [run(word, style_of(:exception))]
+    :built(built) => paint_stem(built.stem) + built.suffix.map(
+      each => run("{each.letter}", style_of(if each.is_matched { :vowels } else { :ending }))
+    )
+  }
+}
