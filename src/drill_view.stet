@@ -1,9 +1,12 @@
 // The drill's screen and its keys.
 import extra/term_ui as ui
-import extra/tui { Editor }
+import extra/tui { Editor, Run }
 import ./drill { Drill, Outcome }
+import ./feedback { Finding }
 import ./inflection { inflect }
-import ./palette { bad, good, muted, paint, run, strong }
+import ./palette { bad, good, muted, paint, run, strong, style_of }
+import ./practice { answers_to_clear }
+import ./slips { Slips }
 import ./word_input
 
 pub data DrillScreen { drill: Drill, editor: Editor = Editor.new([]) }
@@ -20,6 +23,7 @@ pub fn show(edit screen: DrillScreen) {
     if screen.drill.outcome is some(outcome) { lesson(screen.drill, outcome) }
   })
 
+  weaknesses(screen.drill)
   keys(edit screen)
 }
 
@@ -44,13 +48,49 @@ fn question_panel(edit screen: DrillScreen) {
 }
 
 fn lesson(drill: Drill, outcome: Outcome) {
-  heading = if outcome.verdict is :right {
-    run("Right! ", good)
-  } else {
-    run("Not quite. It's ", bad)
+  grammar = drill.stock.grammar
+  form = inflect(grammar, drill.question)
+  ui.column(padding: (2, 0), () => match outcome.verdict {
+    :right => {
+      ui.styled_text([run("Right! ", good)] + paint(form))
+      checks(feedback.findings(grammar, drill.question, Slips {}))
+    }
+    :slipped(slips) => {
+      ui.styled_text([run("Not quite. ", bad), run("It's ")] + paint(form))
+      checks(feedback.findings(grammar, drill.question, slips))
+    }
+    :unexplained => {
+      ui.styled_text([
+        run("Not quite. ", bad),
+        run("No rule explains that, so here's the difference."),
+      ])
+      (typed, expected) = feedback.difference(outcome.answer, form.word())
+      ui.styled_text([run("You typed  ", muted)] + typed, wraps: false)
+      ui.styled_text([run("It's       ", muted)] + expected, wraps: false)
+    }
+  })
+}
+
+fn checks(findings: [Finding]) {
+  for finding in findings {
+    ui.row(() => {
+      mark = if finding.fault is none { run("✓ ", good) } else { run("✗ ", bad) }
+      ui.styled_text([mark, run(finding.check.name, style_of(finding.check))], width: :fixed(14))
+      if finding.fault is some(fault) { ui.text(fault, width: :fill) }
+    })
+  }
+}
+
+fn weaknesses(drill: Drill) {
+  var runs: List<Run> = [run("Practicing", muted)]
+  for weakness in drill.practice.weaknesses {
+    runs.push(run("  {feedback.rule_title(weakness.rule)} "))
+    for step in 0..answers_to_clear {
+      runs.push(if step < weakness.right_answers { run("●", good) } else { run("○", muted) })
+    }
   }
 
-  ui.styled_text([heading] + paint(inflect(drill.stock.grammar, drill.question)))
+  if not drill.practice.weaknesses.is_empty() { ui.styled_text(runs, wraps: false) }
 }
 
 fn keys(edit screen: DrillScreen) {

@@ -43,3 +43,19 @@ test "a semicolon puts dots on the letter before the cursor, or takes them off" 
   _ = press(edit screen, "pya;;{left}{left}o;")
   expect screen.editor.text() == "pöya" and screen.editor.before_cursor == "pö"
 }
+
+test "a slip is blamed on its rule, which is then practiced" {
+  var screen = drill_of(["katu"], "inessive")
+  shown = press(edit screen, "katussa\r")
+  expect shown.contains("✓ ending") and shown.contains("✓ vowels")
+  expect shown.contains("✗ consonants  You kept t") and shown.contains("Practicing  t → d ○○")
+  expect press(edit screen, "\rkadussa\r").contains("Practicing  t → d ●○")
+  expect not press(edit screen, "\rkadussa\r").contains("Practicing")
+}
+
+test "any other mistake shows just the difference" {
+  var screen = drill_of(["katu"], "inessive")
+  shown = press(edit screen, "katusa\r")
+  expect shown.contains("You typed  katus a") and shown.contains("It's       kadussa")
+  expect not shown.contains("✗") and not shown.contains("✓") and not shown.contains("Practicing")
+}
