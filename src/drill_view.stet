@@ -7,9 +7,17 @@ import ./inflection { inflect }
 import ./palette { bad, good, muted, paint, run, strong, style_of }
 import ./practice { answers_to_clear }
 import ./slips { Slips }
+import ./walkthrough
 import ./word_input
 
-pub data DrillScreen { drill: Drill, editor: Editor = Editor.new([]) }
+const step_time = 350ms
+
+pub data DrillScreen {
+  drill: Drill,
+  editor: Editor = Editor.new([]),
+  // How far the word has been built on the screen, once the question is answered.
+  steps_shown: Size = 1,
+}
 
 pub fn show(edit screen: DrillScreen) {
   ui.row(() => {
@@ -20,7 +28,10 @@ pub fn show(edit screen: DrillScreen) {
 
   question_panel(edit screen)
   ui.scroll("lesson", takes_focus: false, () => {
-    if screen.drill.outcome is some(outcome) { lesson(screen.drill, outcome) }
+    if screen.drill.outcome is some(outcome) {
+      lesson(screen.drill, outcome)
+      workbench(edit screen)
+    }
   })
 
   weaknesses(screen.drill)
@@ -42,6 +53,7 @@ fn question_panel(edit screen: DrillScreen) {
       } else if word_input.show("answer", edit screen.editor) {
         screen.drill.submit(screen.editor.text())
         screen.editor = Editor.new([])
+        screen.steps_shown = 1
       }
     })
   })
@@ -79,6 +91,30 @@ fn checks(findings: [Finding]) {
       if finding.fault is some(fault) { ui.text(fault, width: :fill) }
     })
   }
+}
+
+fn workbench(edit screen: DrillScreen) {
+  steps = walkthrough.steps(screen.drill.stock.grammar, screen.drill.question)
+  if screen.steps_shown < steps.size and ui.every("build", step_time) { screen.steps_shown += 1 }
+
+  word_width = steps.map(step => step.word.sum(each => each.text.char_count())).max() else 0
+  ui.panel(
+    "How it's built",
+    height: :fit,
+    padding: (1, 0),
+    () => for index, step in steps {
+      if index >= screen.steps_shown {
+        ui.label(step.title, style: muted)
+        continue
+      }
+
+      ui.row(gap: 3, () => {
+        ui.label(step.title, width: :fixed(11))
+        ui.styled_text(step.word, wraps: false, width: :fixed(word_width))
+        ui.text(step.note, style: muted, width: :fill)
+      })
+    },
+  )
 }
 
 fn weaknesses(drill: Drill) {

@@ -59,3 +59,14 @@ test "any other mistake shows just the difference" {
   expect shown.contains("You typed  katus a") and shown.contains("It's       kadussa")
   expect not shown.contains("✗") and not shown.contains("✓") and not shown.contains("Practicing")
 }
+
+test "the word is built one step after another" {
+  var screen = drill_of(["katu"], "inessive"), session = ui.Session.new((80, 24))
+  session.send_keys("x\r")
+  notes = ["t weakens to d", "kadu + ssA", "u is a back vowel"]
+  for beat in 0..5 {
+    frame = session.render((edit provider) => with ui.View = edit provider { show(edit screen) })
+    for index, note in notes { expect frame.text().contains(note) == (index < beat) }
+    session.advance(step_time)
+  }
+}

@@ -132,10 +132,7 @@ fn spell(vowels: Vowels, letters: Str, stem: Str, side: Side) -> List<SuffixLett
         suffix.push(SuffixLetter { letter: last, is_matched: true })
       }
     } else if vowels.pair_for(letter) is some(pair) {
-      suffix.push(SuffixLetter {
-        letter: if side is :back { pair.back } else { pair.front },
-        is_matched: true,
-      })
+      suffix.push(SuffixLetter { letter: pair.on(side), is_matched: true })
     } else {
       suffix.push(SuffixLetter { letter, is_matched: false })
     }

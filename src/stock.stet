@@ -38,6 +38,10 @@ pub data Grammar {
 pub data Stock { grammar: Grammar, nouns: List<Noun> }
   where nouns.size > 0 and grammar.endings.size > 0
 
+pub fn VowelPair.on(self, side: Side) -> Char {
+  if side is :back { @back } else { @front }
+}
+
 // Returns none for a neutral vowel or a consonant.
 pub fn Vowels.side_of(self, letter: Char) -> Side? {
   if @pairs.any(pair => pair.back == letter) { return :back }

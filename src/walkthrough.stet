@@ -1,0 +1,85 @@
+// Retells how the right answer was built, a step at a time.
+import unicode
+import extra/tui { Run }
+import ./feedback { label }
+import ./inflection { Built, Question, inflect }
+import ./palette { muted, paint, paint_stem, run, style_of }
+import ./stock { Ending, Grammar, echo_letter }
+
+// `word` is the word as it stands after this step.
+pub data Step { title: Text, word: List<Run>, note: Text }
+
+pub fn steps(grammar: Grammar, question: Question) -> List<Step> {
+  Question { noun, ending } = question
+  var all: List<Step> = [
+    Step { title: "noun", word: [run(noun.word, style_of(:stem))], note: noun.meaning },
+  ]
+  form = inflect(grammar, question)
+  :built(built) = form
+    else return all + [
+      Step {
+        title: "exception",
+        word: paint(form),
+        note: "listed for the {ending.name}, so no rule applies",
+      },
+    ]
+
+  if built.base != noun.word {
+    all.push(Step {
+      title: "stem",
+      word: [run(built.base, style_of(:stem))],
+      note: "endings go on this stem",
+    })
+  }
+
+  all + [
+    Step {
+      title: if built.stem is :listed(_) { "exception" } else { "consonants" },
+      word: paint_stem(built.stem),
+      note: consonant_note(built, ending),
+    },
+    Step {
+      title: "ending",
+      word: paint_stem(built.stem) + [run(" + ", muted)] + paint_letters(ending),
+      note: "the {ending.name}: {ending.meaning.replace("_", "…")}",
+    },
+    Step { title: "vowels", word: paint(form), note: vowel_note(grammar, built, ending) },
+  ]
+}
+
+// Capitals stand for vowels that haven't been chosen yet.
+pub fn paint_letters(ending: Ending) -> List<Run> {
+  ending.letters.chars.map(
+    letter => run("{letter}", style_of(if unicode.is_upper(letter) { :vowels } else { :ending }))
+  )
+}
+
+fn consonant_note(built: Built, ending: Ending) -> Text {
+  if built.stem is :listed(_) { return "a listed weak stem overrides the changes" }
+  change = built.change else return "nothing here changes"
+  if change.weak == change.strong { return "{change.strong} never changes" }
+  if ending.grade is :strong { return "{change.strong} stays strong before {label(ending)}" }
+  if change.weak.is_empty() { return "{change.strong} drops out before {label(ending)}" }
+  "{change.strong} weakens to {change.weak} before {label(ending)}"
+}
+
+fn vowel_note(grammar: Grammar, built: Built, ending: Ending) -> Text {
+  side = built.harmony.side
+  choices = ending.letters.chars
+    .filter_map(letter => grammar.vowels.pair_for(letter))
+    .map(pair => "{pair.letter} is {pair.on(side)}")
+
+  var notes = List<Text>()
+  if not choices.is_empty() {
+    reason = if built.harmony.decided_by is some(vowel) {
+      "{vowel} is a {side.name} vowel"
+    } else {
+      "the vowels are all neutral"
+    }
+
+    notes.push("{reason}, so {choices.join(" and ")}")
+  }
+
+  if ending.letters.chars.has(echo_letter) { notes.push("{echo_letter} repeats the last vowel") }
+  if notes.is_empty() { "{label(ending)} has no vowel to match" } else { notes.join(", and ") }
+}

@@ -1,0 +1,47 @@
+import ./samples { ask, sample }
+
+fn plain(runs: [Run]) -> Text { runs.map(each => each.text).join("") }
+
+fn told(word: Str, ending_name: Str) -> List<Text> {
+  steps(sample.grammar, ask(word, ending_name))
+    .map(step => "{step.title}: {plain(step.word)}, {step.note}")
+}
+
+test "a word is built in order" {
+  expect told("käsi", "inessive") == [
+    "noun: käsi, hand",
+    "stem: käte, endings go on this stem",
+    "consonants: käde, t weakens to d before -ssA",
+    "ending: käde + ssA, the inessive: in the …",
+    "vowels: kädessä, ä is a front vowel, so A is ä",
+  ]
+}
+
+test "each step says why it did what it did" {
+  expect told("talo", "allative")[1] == "consonants: talo, nothing here changes"
+  expect told("posti", "allative")[1] == "consonants: posti, st never changes"
+  expect told("katu", "essive")[1] == "consonants: katu, t stays strong before -nA"
+  expect told("jalka", "genitive")[1] == "consonants: jala, k drops out before -n"
+  expect told("aika", "genitive")[1] == "exception: aja, a listed weak stem overrides the changes"
+  expect told("talo", "allative")[3] == "vowels: talolle, -lle has no vowel to match"
+  expect told("talo", "illative")[3] == "vowels: taloon, V repeats the last vowel"
+  expect told("peili", "essive")[3] == "vowels: peilinä, the vowels are all neutral, so A is ä"
+  expect told("maa", "illative")[1..]
+    == ["exception: maahan, listed for the illative, so no rule applies"]
+}
+
+test "each part of the finished word has its own color" {
+  word = steps(sample.grammar, ask("katu", "essive"))[3].word
+  expect word.map(each => (each.text, each.style.color))
+    == [("ka", :usual), ("t", :magenta), ("u", :usual), ("n", :cyan), ("a", :yellow)]
+}
+
+test "the last step always spells the right answer" {
+  for noun in sample.nouns {
+    for ending in sample.grammar.endings {
+      question = Question { noun, ending }
+      last = steps(sample.grammar, question).last() else panic("there are no steps")
+      expect plain(last.word) == inflect(sample.grammar, question).word()
+    }
+  }
+}
