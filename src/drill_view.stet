@@ -1,6 +1,7 @@
 // The drill's screen and its keys.
 import extra/term_ui as ui
 import extra/tui { Editor, Run }
+import ./crib
 import ./drill { Drill, Outcome }
 import ./feedback { Finding }
 import ./inflection { inflect }
@@ -17,6 +18,7 @@ pub data DrillScreen {
   editor: Editor = Editor.new([]),
   // How far the word has been built on the screen, once the question is answered.
   steps_shown: Size = 1,
+  shows_rules: Bool = false,
 }
 
 pub fn show(edit screen: DrillScreen) {
@@ -28,7 +30,9 @@ pub fn show(edit screen: DrillScreen) {
 
   question_panel(edit screen)
   ui.scroll("lesson", takes_focus: false, () => {
-    if screen.drill.outcome is some(outcome) {
+    if screen.shows_rules {
+      crib.show(screen.drill.stock.grammar)
+    } else if screen.drill.outcome is some(outcome) {
       lesson(screen.drill, outcome)
       workbench(edit screen)
     }
@@ -54,6 +58,7 @@ fn question_panel(edit screen: DrillScreen) {
         screen.drill.submit(screen.editor.text())
         screen.editor = Editor.new([])
         screen.steps_shown = 1
+        screen.shows_rules = false
       }
     })
   })
@@ -132,8 +137,20 @@ fn weaknesses(drill: Drill) {
 fn keys(edit screen: DrillScreen) {
   is_answered = screen.drill.outcome is not none
   if is_answered and ui.is_pressed(:enter) { screen.drill.advance() }
-  if ui.is_pressed(:escape) { ui.quit() }
+  if ui.is_pressed(:escape) {
+    if screen.shows_rules { screen.shows_rules = false } else { ui.quit() }
+  }
+
+  // The answer's input would otherwise take this key as a letter.
+  ui.intercept_keys(event => {
+    if event is not :key(:char('?'), :plain) { return false }
+    screen.shows_rules = not screen.shows_rules
+    true
+  })
 
   first = if is_answered { "Enter next" } else { "Enter check · {word_input.dots_help}" }
-  ui.text("{first} · Esc quit", style: muted)
+  ui.text(
+    "{first} · ? rules · Esc {if screen.shows_rules { "close" } else { "quit" }}",
+    style: muted,
+  )
 }

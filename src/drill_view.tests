@@ -70,3 +70,11 @@ test "the word is built one step after another" {
     session.advance(step_time)
   }
 }
+
+test "a question mark shows the rules, without disturbing the answer" {
+  var screen = drill_of(["katu"], "inessive")
+  shown = press(edit screen, "ka?du")
+  expect shown.contains("-ssA") and shown.contains("kk → k") and shown.contains("A is a or ä")
+  expect not press(edit screen, each("?", "\x1b")).contains("-ssA")
+  expect press(edit screen, "?ssa\r").contains("Right!")
+}
