@@ -16,10 +16,10 @@ pub type Drill {
   pub readonly right: Size = 0,
 }
 
-pub fn Drill.new(take stock: Stock, seed: Int) -> Drill {
+pub fn Drill.new(take stock: Frozen<Stock>, seed: Int) -> Drill {
   var practice = Practice.new(seed)
   question = practice.next_question(stock, "")
-  Drill { stock: Frozen.of(stock), practice, question }
+  Drill { stock, practice, question }
 }
 
 // A blank answer is ignored, so that a second Enter doesn't throw a question away.

@@ -8,7 +8,7 @@ fn drill_of(words: [Str], ending_name: Str) -> DrillScreen {
   var grammar = sample.grammar
   grammar.endings.retain(ending => ending.name == ending_name)
   nouns = sample.nouns.filter(noun => words.has(noun.word))
-  DrillScreen { drill: Drill.new(Stock { grammar, nouns }, 1) }
+  DrillScreen { drill: Drill.new(Frozen.of(Stock { grammar, nouns }), 1) }
 }
 
 // Returns the text on the screen after these keys are typed.

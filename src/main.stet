@@ -1,17 +1,23 @@
-// endings
+// endings [FILE]
 //
 // Drills Finnish noun endings on the terminal until the learner quits.
 import cli
 import io
 import screen_io { ScreenIo }
+import settings
+import system
 import terminal
 import extra/term_ui as ui
 import ./drill { Drill }
 import ./drill_view { DrillScreen }
-import ./stock_text
+import ./stock_file { StockFile }
 
 // Drills Finnish noun endings.
-data Options is cli.Cli {}
+data Options {
+  file: cli.File?,  // the stock to use, in place of the one in your config folder
+}
+
+Options is cli.Cli { file as "FILE" }
 
 // How long the program has to finish after a signal such as SIGTERM.
 const time_to_stop = 5s
@@ -29,10 +35,21 @@ fn run_on_screen(edit app: DrillScreen) -> ui.Ending {
   ending
 }
 
+fn stock_path(options: Options) -> Path {
+  if options.file is some(file) { return file.path() }
+  settings.path("XDG_CONFIG_HOME/finnish-endings/stock.txt")
+    else settings.path("HOME/.config/finnish-endings/stock.txt")
+    else fail settings.invalid("HOME", "it isn't set, so name a file for the stock")
+}
+
 fn main() -> u8 {
-  _ = cli.read<Options>("endings") catch e { return cli.report(e) }
-  stock = stock_text.parse(stock_text.built_in()) catch _ { panic("the built-in stock loads") }
-  var app = DrillScreen { drill: Drill.new(stock, Random.below(Int.max_value())) }
+  options = cli.read<Options>("endings") catch e { return cli.report(e) }
+  path = stock_path(options) catch e { return io.report(2, "endings: {e}") }
+  file = StockFile.open(path) catch e {
+    return io.report(1, "endings: {system.unquoted_line(e.message)}")
+  }
+
+  var app = DrillScreen { drill: Drill.new(file.stock, Random.below(Int.max_value())) }
   ending = run_on_screen(edit app) catch e {
     return io.report(1, "endings: can't use the terminal: {e}")
   }

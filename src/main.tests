@@ -1,9 +1,12 @@
 // These tests run the real main on a fake terminal. Time is simulated, so waiting takes no time.
 import sockets { FakeSignals }
-import system { FakeEnv, FakeLog, FakeStdin, FakeStdout }
+import system { FakeDisk, FakeEnv, FakeLog, FakeStdin, FakeStdout }
 import unix { FakeTerminal }
 
-with Env = FakeEnv.new(),
+const own_stock = "neutral e\nending genitive | n | weak | of the _\nnoun nalle | teddy\n"
+
+with Env = FakeEnv { vars: Map.of_pairs([("HOME", "home")]), arguments: [] },
+  Fs, Disk, FileInfo, FileControl = FakeDisk.new(),
   Log = FakeLog.new(),
   Signals = FakeSignals.new(),
   Stdin = FakeStdin { input: [], stays_open: true },
@@ -35,4 +38,25 @@ test "the terminal is put back after SIGTERM" {
 test "it says so if there's no terminal" {
   Terminal.attached = false
   expect main() == 1 and Log.lines.any(line => line.contains("can't use the terminal"))
+}
+
+test "the stock comes from the config folder, or from a file that's named" {
+  run_as_written()
+  if each(true, false) {
+    Fs.files["home/.config/finnish-endings/stock.txt"] = copy own_stock.bytes
+  } else {
+    Fs.files["mine.txt"] = copy own_stock.bytes
+    Env.arguments = ["mine.txt"]
+  }
+
+  Stdin.after(1s, "nallen\r")
+  Stdin.after(2s, "\x1b")
+  expect main() == 0 and Stdout.out.contains("Right!")
+}
+
+test "a stock that won't load is reported by its line" {
+  run_as_written()
+  Fs.files["mine.txt"] = copy "{own_stock}noun Nalle | Teddy".bytes
+  Env.arguments = ["mine.txt"]
+  expect main() == 1 and Log.lines.any(line => line.contains("mine.txt: line 4: "))
 }
