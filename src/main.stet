@@ -10,7 +10,7 @@ import terminal
 import extra/term_ui as ui
 import ./drill { Drill }
 import ./drill_view { DrillScreen }
-import ./stock_file { StockFile }
+import ./stock_file { Location, StockFile }
 
 // Drills Finnish noun endings.
 data Options {
@@ -35,17 +35,18 @@ fn run_on_screen(edit app: DrillScreen) -> ui.Ending {
   ending
 }
 
-fn stock_path(options: Options) -> Path {
-  if options.file is some(file) { return file.path() }
-  settings.path("XDG_CONFIG_HOME/finnish-endings/stock.txt")
-    else settings.path("HOME/.config/finnish-endings/stock.txt")
+fn stock_location(options: Options) -> Location {
+  if options.file is some(file) { return Location { path: file.path() } }
+  folder = settings.path("XDG_CONFIG_HOME/finnish-endings")
+    else settings.path("HOME/.config/finnish-endings")
     else fail settings.invalid("HOME", "it isn't set, so name a file for the stock")
+  Location { path: "{folder}/stock.txt", folder }
 }
 
 fn main() -> u8 {
   options = cli.read<Options>("endings") catch e { return cli.report(e) }
-  path = stock_path(options) catch e { return io.report(2, "endings: {e}") }
-  file = StockFile.open(path) catch e {
+  location = stock_location(options) catch e { return io.report(2, "endings: {e}") }
+  file = StockFile.open(location) catch e {
     return io.report(1, "endings: {system.unquoted_line(e.message)}")
   }
 

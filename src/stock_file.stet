@@ -5,18 +5,53 @@ import ./stock_text { built_in, parse }
 
 pub data Failure { message: Text }
 
+// `folder` is one that the program may have to make before it first saves.
+pub data Location { path: Path, folder: Path? = none }
+
 pub type StockFile {
-  pub readonly path: Path,
+  pub readonly location: Location,
   pub readonly text: Text,
   pub readonly stock: Frozen<Stock>,
 }
 
-pub fn StockFile.open(path: Path) -> StockFile {
+pub fn StockFile.open(location: Location) -> StockFile {
+  path = location.path
   text = io.read_text(path) catch e {
     if e.reason is not :missing { fail Failure { message: "can't read the stock: {e}" } }
     built_in()
   }
 
   stock = parse(text) catch e { fail Failure { message: "{path.display()}: {e.message()}" } }
-  StockFile { path, text, stock: Frozen.of(stock) }
+  StockFile { location, text, stock: Frozen.of(stock) }
+}
+
+type ChangedElsewhere {}
+
+// Saves `text` only if it loads, and the file still holds what this last read or saved.
+pub fn StockFile.save(edit self, text: Str) {
+  stock = parse(text) catch e { fail Failure { message: e.message() } }
+  replace_file(@location, @text, text) catch e {
+    fail match e {
+      ChangedElsewhere(_) => Failure {
+        message: "the file was changed elsewhere, so reload it first",
+      }
+      io.Error(problem) => Failure { message: "{problem}" }
+    }
+  }
+
+  @text = text
+  @stock = Frozen.of(stock)
+}
+
+fn replace_file(location: Location, expected: Str, text: Str) {
+  if location.folder is some(folder) { io.make_folders(folder) }
+
+  // The screen is frozen meanwhile, so this doesn't wait long for another run's turn.
+  io.update(location.path, wait: 2s, had => {
+    if had is some(bytes) and bytes != expected.bytes and bytes != text.bytes {
+      fail ChangedElsewhere {}
+    }
+
+    copy text.bytes
+  })
 }

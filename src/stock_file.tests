@@ -1,0 +1,61 @@
+import sim
+import system { FakeDisk }
+import tasks
+
+with Fs, Disk, FileInfo, FileControl = FakeDisk.new()
+
+fn open() -> StockFile {
+  StockFile.open(Location { path: "config/stock.txt", folder: "config" })
+}
+
+fn with_noun(word: Str) -> Text { "{built_in()}noun {word} | thing\n" }
+
+test "nothing is written until the first edit, which the next run loads" {
+  var file = open()
+  expect file.text == built_in() and Fs.files.is_empty()
+  file.save(with_noun("lasi"))
+  expect open().text == with_noun("lasi") and open().stock == file.stock
+  expect file.stock.nouns.last()?.word == "lasi"
+}
+
+test "a stock that wouldn't load isn't saved" {
+  var file = open()
+  expect file.save(with_noun("talo")) fails Failure { .. }
+  expect file.text == built_in() and Fs.files.is_empty()
+}
+
+test "a change made elsewhere isn't overwritten" {
+  var file = open(), other = open()
+  other.save(with_noun("lasi"))
+  expect file.save(with_noun("kala")) fails Failure {
+    message: "the file was changed elsewhere, so reload it first",
+  }
+
+  expect open().text == with_noun("lasi")
+}
+
+test "of two runs that save at once, the one that's told it succeeded is kept" {
+  words = ["lasi", "kala"]
+  saved = tasks.map(words, word => {
+    var file = open()
+    _ = tasks.sleep(1s)
+    file.save(with_noun(word)) catch _ { return false }
+    true
+  })
+
+  expect saved.count(is_saved => is_saved) == 1
+  expect open().text == with_noun(if saved[0] { words[0] } else { words[1] })
+}
+
+test "a failing disk or a power cut leaves the old stock or the new one" {
+  var file = open()
+  file.save(with_noun("lasi"))
+  is_saved = simulate(() => {
+    file.save(with_noun("kala")) catch _ { return false }
+    true
+  })
+
+  Disk.restart(Sim.below(9))
+  expect file.text == with_noun(if is_saved { "kala" } else { "lasi" })
+  expect open().text == with_noun("kala") or (not is_saved and open().text == with_noun("lasi"))
+}
