@@ -38,3 +38,9 @@ pub fn Drill.advance(edit self) {
   @question = @practice.next_question(@stock, @question.noun.word)
   @outcome = none
 }
+
+// The current question may not exist in the new stock, so another is picked.
+pub fn Drill.restock(edit self, take stock: Frozen<Stock>) {
+  @stock = stock
+  @advance()
+}

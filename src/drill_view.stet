@@ -150,7 +150,7 @@ fn keys(edit screen: DrillScreen) {
 
   first = if is_answered { "Enter next" } else { "Enter check · {word_input.dots_help}" }
   ui.text(
-    "{first} · ? rules · Esc {if screen.shows_rules { "close" } else { "quit" }}",
+    "{first} · ? rules · Tab edit stock · Esc {if screen.shows_rules { "close" } else { "quit" }}",
     style: muted,
   )
 }

@@ -8,9 +8,8 @@ import settings
 import system
 import terminal
 import extra/term_ui as ui
-import ./drill { Drill }
-import ./drill_view { DrillScreen }
 import ./stock_file { Location, StockFile }
+import ./view { App }
 
 // Drills Finnish noun endings.
 data Options {
@@ -23,10 +22,10 @@ Options is cli.Cli { file as "FILE" }
 const time_to_stop = 5s
 
 // Takes over the terminal, runs the view until it ends, and then puts the terminal back.
-fn run_on_screen(edit app: DrillScreen) -> ui.Ending {
+fn run_on_screen(edit app: App) -> ui.Ending {
   (ending, received) = terminal.full_screen(time_to_stop, screen => with ScreenIo = screen.io() {
     ui.run(edit app, (edit draft, edit provider) => with ui.View = edit provider {
-      drill_view.show(edit draft)
+      view.show(edit draft)
     })
   })
 
@@ -50,7 +49,7 @@ fn main() -> u8 {
     return io.report(1, "endings: {system.unquoted_line(e.message)}")
   }
 
-  var app = DrillScreen { drill: Drill.new(file.stock, Random.below(Int.max_value())) }
+  var app = App.new(file, Random.below(Int.max_value()))
   ending = run_on_screen(edit app) catch e {
     return io.report(1, "endings: can't use the terminal: {e}")
   }

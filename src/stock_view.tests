@@ -1,0 +1,74 @@
+import system { FakeDisk }
+import ./stock_file { Location }
+
+const down = "\x1b[B"
+const end = "\x1b[F"
+const escape = "\x1b"
+const erase_line = "\x15"
+
+const rules = "neutral u\nvowels A | a | ä\nchange t | d\nending inessive | ssA | weak | in the _\n"
+const original = rules + "noun katu | street\n"
+
+with Fs, Disk, FileInfo, FileControl = FakeDisk.new()
+
+fn open(text: Str) -> StockScreen {
+  Fs.files["stock.txt"] = copy text.bytes
+  StockScreen { file: StockFile.open(Location { path: "stock.txt" }) }
+}
+
+// Returns the text on the screen after these keys are typed.
+fn press(edit screen: StockScreen, keys: Str) -> Text {
+  var session = ui.Session.new((80, 24))
+  session.send_keys(keys, uses_alt: false)
+  session.render((edit provider) => with ui.View = edit provider { _ = show(edit screen) }).text()
+}
+
+test "a noun is added, saved and previewed" {
+  var screen = open(original)
+  shown = press(edit screen, "{end}anoun ha;ta; | emergency\r")
+  expect shown.contains("Saved.") and shown.contains("hädässä")
+  expect Fs.files["stock.txt"] == "{original}noun hätä | emergency\n"
+}
+
+test "changing a rule changes the words" {
+  var screen = open(original)
+  expect press(edit screen, "{down}{down}\r\x7fr\r{end}").contains("karussa")
+}
+
+test "a line that's refused says why, and can be corrected" {
+  var screen = open(original)
+  expect press(edit screen, "{end}anoun kala\r").contains("Not saved: line 6: write it like this")
+  expect Fs.files["stock.txt"] == original
+  expect press(edit screen, " | fish\r").contains("kalassa")
+}
+
+test "Esc abandons a change" {
+  var screen = open(original)
+  _ = press(edit screen, "{end}\r{erase_line}noun kala | fish{escape}")
+  expect screen.mode == :browsing and Fs.files["stock.txt"] == original
+}
+
+test "the line that's replaced is the one that was opened" {
+  var screen = open(original)
+  _ = press(edit screen, "{down}{down}\r\t{down}{down}\x7fr\r")
+  expect Fs.files["stock.txt"] == original.replace("t | d", "t | r")
+}
+
+test "a line is deleted only after y, and only if the stock can do without it" {
+  var screen = open("{original}noun kala | fish")
+  expect press(edit screen, "{end}dn").contains("noun kala")
+  expect not press(edit screen, "dy").contains("noun kala")
+  expect press(edit screen, "dy").contains("Not saved: a stock needs at least one noun")
+  expect Fs.files["stock.txt"] == original
+}
+
+test "after a change made elsewhere, editing resumes once it's reloaded" {
+  var screen = open(original)
+  Fs.files["stock.txt"] = copy "{rules}noun kala | fish\n".bytes
+  expect press(edit screen, "{end}a# note\r").contains("changed elsewhere")
+  expect press(edit screen, "{escape}r").contains("kalassa")
+  expect press(edit screen, "a# note\r").contains("Saved.")
+
+  Fs.files["stock.txt"] = copy "nonsense".bytes
+  expect press(edit screen, "r").contains("Not reloaded: ")
+}

@@ -1,0 +1,71 @@
+import system { FakeDisk }
+import ./stock_file { Location }
+
+const end = "\x1b[F"
+
+with Fs, Disk, FileInfo, FileControl = FakeDisk.new()
+
+fn open() -> App {
+  text =
+    "vowels A | a | ä\nchange t | d\nending inessive | ssA | weak | in the _\nnoun pata | pot\n"
+  Fs.files["stock.txt"] = copy text.bytes
+  App.new(StockFile.open(Location { path: "stock.txt" }), 1)
+}
+
+fn render(edit session: ui.Session, edit app: App) -> Text {
+  session.render((edit provider) => with ui.View = edit provider { show(edit app) }).text()
+}
+
+fn screen_after(keys: Str) -> Text {
+  var app = open(), session = ui.Session.new((80, 24))
+  session.send_keys(keys, uses_alt: false)
+  render(edit session, edit app)
+}
+
+test "an exception that's added takes over from the rules at once" {
+  expect screen_after("\t{end}\r | inessive patas\r\tpatas\r").contains("Right! patas")
+  expect screen_after("\t{end}\r | inessive patas\r\tpadassa\r").contains("✗ exception")
+}
+
+test "looking at the stock doesn't disturb an answer" {
+  expect screen_after("pada\t{each("\t", "\x1b")}ssa\r").contains("Right! padassa")
+}
+
+const some_keys = [
+  "\r",
+  "\t",
+  "\x1b",
+  "?",
+  ";",
+  "a",
+  "d",
+  "y",
+  "r",
+  "\x7f",
+  "\x15",
+  "\x1b[A",
+  "\x1b[B",
+  end,
+  "padassa",
+  "patassä",
+  "noun kala | fish",
+  "change t | -",
+  "ending genitive | n | weak | of _",
+  "\x1b[200~# two\rlines\x1b[201~",
+]
+
+test "whatever is pressed, the file holds the stock that's in use" (
+  choices: List<u8>,
+  columns: u8,
+  rows: u8,
+) {
+  var app = open(), session = ui.Session.new((Int(columns) + 1, Int(rows) % 40 + 1))
+  for choice in choices {
+    session.send_keys(some_keys[choice % some_keys.size], uses_alt: false)
+    _ = render(edit session, edit app)
+    if session.has_quit() { break }
+    saved = StockFile.open(Location { path: "stock.txt" })
+    expect saved.stock
+      == if app.is_editing { app.stock_screen.file.stock } else { app.drill_screen.drill.stock }
+  }
+}
