@@ -28,13 +28,20 @@ pub fn show(edit screen: DrillScreen) {
     ui.label("{screen.drill.right} of {screen.drill.answered} right", style: muted)
   })
 
-  question_panel(edit screen)
+  // The scroll below keeps its last column for a bar, and the panels should line up.
+  ui.row(() => {
+    question_panel(edit screen)
+    ui.label("", width: :fixed(1))
+  })
+
   ui.scroll("lesson", takes_focus: false, () => {
     if screen.shows_rules {
       crib.show(screen.drill.stock.grammar)
     } else if screen.drill.outcome is some(outcome) {
       lesson(screen.drill, outcome)
       workbench(edit screen)
+    } else if screen.drill.answered == 0 {
+      ui.column(padding: (2, 1), () => welcome())
     }
   })
 
@@ -43,7 +50,7 @@ pub fn show(edit screen: DrillScreen) {
 }
 
 fn question_panel(edit screen: DrillScreen) {
-  ui.panel("Say it in one word", height: :fit, padding: (1, 0), () => {
+  ui.panel("Say it in one word", width: :fill, height: :fit, padding: (1, 0), () => {
     question = screen.drill.question
     ui.styled_text([
       run(question.noun.word, strong),
@@ -64,10 +71,22 @@ fn question_panel(edit screen: DrillScreen) {
   })
 }
 
+fn welcome() {
+  ui.styled_text([
+    run("Finnish adds an "),
+    run("ending", style_of(:ending)),
+    run(" where English says “in” or “from”. Its "),
+    run("vowels", style_of(:vowels)),
+    run(" match the word's, and the word's "),
+    run("consonants", style_of(:consonants)),
+    run(" may change. Type the whole word, or press ? to see the rules."),
+  ])
+}
+
 fn lesson(drill: Drill, outcome: Outcome) {
   grammar = drill.stock.grammar
   form = inflect(grammar, drill.question)
-  ui.column(padding: (2, 0), () => match outcome.verdict {
+  ui.column(padding: (2, 1), () => match outcome.verdict {
     :right => {
       ui.styled_text([run("Right! ", good)] + paint(form))
       checks(feedback.findings(grammar, drill.question, Slips {}))
@@ -141,10 +160,15 @@ fn keys(edit screen: DrillScreen) {
     if screen.shows_rules { screen.shows_rules = false } else { ui.quit() }
   }
 
-  // The answer's input would otherwise take this key as a letter.
+  // The answer's input would otherwise take these keys.
   ui.intercept_keys(event => {
-    if event is not :key(:char('?'), :plain) { return false }
-    screen.shows_rules = not screen.shows_rules
+    match event {
+      :key(:char('?'), :plain) => screen.shows_rules = not screen.shows_rules
+      :key(:up, :plain) => ui.scroll_by("lesson", -1)
+      :key(:down, :plain) => ui.scroll_by("lesson", 1)
+      else => return false
+    }
+
     true
   })
 

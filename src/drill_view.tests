@@ -11,11 +11,15 @@ fn drill_of(words: [Str], ending_name: Str) -> DrillScreen {
   DrillScreen { drill: Drill.new(Frozen.of(Stock { grammar, nouns }), 1) }
 }
 
+fn render(edit session: ui.Session, edit screen: DrillScreen) -> Text {
+  session.render((edit provider) => with ui.View = edit provider { show(edit screen) }).text()
+}
+
 // Returns the text on the screen after these keys are typed.
 fn press(edit screen: DrillScreen, keys: Str) -> Text {
   var session = ui.Session.new((80, 24))
   session.send_keys(keys)
-  session.render((edit provider) => with ui.View = edit provider { show(edit screen) }).text()
+  render(edit session, edit screen)
 }
 
 test "a question gives the noun and a meaning, and not the answer" {
@@ -65,8 +69,8 @@ test "the word is built one step after another" {
   session.send_keys("x\r")
   notes = ["t weakens to d", "kadu + ssA", "u is a back vowel"]
   for beat in 0..5 {
-    frame = session.render((edit provider) => with ui.View = edit provider { show(edit screen) })
-    for index, note in notes { expect frame.text().contains(note) == (index < beat) }
+    shown = render(edit session, edit screen)
+    for index, note in notes { expect shown.contains(note) == (index < beat) }
     session.advance(step_time)
   }
 }
@@ -77,4 +81,19 @@ test "a question mark shows the rules, without disturbing the answer" {
   expect shown.contains("-ssA") and shown.contains("kk → k") and shown.contains("A is a or ä")
   expect not press(edit screen, each("?", "\x1b")).contains("-ssA")
   expect press(edit screen, "?ssa\r").contains("Right!")
+}
+
+test "the first question comes with an introduction" {
+  var screen = drill_of(["katu"], "inessive")
+  expect press(edit screen, "").contains("Finnish adds an ending")
+  expect not press(edit screen, "kadussa\r\r").contains("Finnish adds an ending")
+}
+
+test "on a small screen, the arrows reach the rest of the lesson" {
+  var screen = drill_of(["katu"], "inessive"), session = ui.Session.new((60, 12))
+  session.send_keys("katussa\r")
+  expect render(edit session, edit screen).contains("Not quite")
+  session.send_keys("\x1b[B".repeat(20))
+  shown = render(edit session, edit screen)
+  expect shown.contains("│ vowels") and not shown.contains("Not quite")
 }

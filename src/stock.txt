@@ -7,8 +7,8 @@ neutral e
 neutral i
 
 # change strong | weak
-# It's made just before a stem's last vowel. The longest that fits wins.
-# A dash drops the letter, and the same letters twice stop a shorter change.
+# It's made just before a stem's last vowel, and the longest wins.
+# A dash drops the letter. The same on both sides means it stays.
 change kk | k
 change pp | p
 change tt | t
@@ -25,7 +25,7 @@ change st | st
 change tk | tk
 
 # ending name | letters | weak or strong | meaning
-# Only a weak ending changes consonants. V repeats the stem's last vowel.
+# Only a weak ending changes consonants. V repeats the last vowel.
 ending inessive | ssA | weak | in the _
 ending elative | stA | weak | from inside the _
 ending illative | Vn | strong | into the _
@@ -92,7 +92,7 @@ noun kirjasto | library
 noun matka | trip
 noun mutka | bend
 
-# Add "stem" if endings attach to something other than the word itself.
+# Add "stem" if endings don't attach to the word itself.
 noun järvi | lake | stem järve
 noun ovi | door | stem ove
 noun saari | island | stem saare
