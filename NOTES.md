@@ -6,7 +6,7 @@
   and the vowels: together they reproduce it letter for letter, and neither does alone. On the
   stricter reading it would only get the difference.
 - **What if two different mistakes spell the same answer?** The one with fewer slips is blamed. On
-  a tie, an overlooked exception comes first, and then the ending, stem, consonants and vowels.
+  a tie, an overlooked exception comes first, and then the stem, ending, consonants and vowels.
 
 ## Rules that always hold
 1. My answer is marked right exactly when it's the word that the stock builds.

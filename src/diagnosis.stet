@@ -2,7 +2,7 @@
 // slips, and seeing which of those come out exactly as it was typed.
 import unicode
 import ./inflection { Question, attempt, change_for, fitting_changes, inflect }
-import ./slips { ConsonantSlip, EndingSlip, Slips }
+import ./slips { Check, ConsonantSlip, EndingSlip, Slips }
 import ./stock { Grammar }
 
 pub type Verdict = right | slipped(Slips) | unexplained
@@ -11,27 +11,108 @@ pub type Verdict = right | slipped(Slips) | unexplained
 pub fn normalize(typed: Str) -> Text { unicode.nfc(unicode.lower(unicode.trim(typed))) }
 
 pub fn diagnose(grammar: Grammar, question: Question, answer: Str) -> Verdict {
+  claim (result is :right) == (answer == inflect(grammar, question).word())
+
+  // What's blamed reproduces the answer letter for letter.
+  claim if result is :slipped(blamed) {
+    blamed.count() > 0 and attempt(grammar, question, blamed).word() == answer
+  }
+
+  // Nobody is blamed for a slip that their answer can be explained without.
+  claim if result is :slipped(blamed) {
+    every check: Check {
+      if blamed.has(check) {
+        attempt(grammar, question, blamed.without(check)).word() != answer
+      }
+    }
+  }
+
+  // It gives up only if no slips would do.
+  claim if result is :unexplained {
+    every slips: Slips {
+      if is_possible(grammar, question, slips) {
+        attempt(grammar, question, slips).word() != answer
+      }
+    }
+  }
+
   if answer == inflect(grammar, question).word() { return :right }
 
   matching = possible_slips(grammar, question)
     .filter(slips => attempt(grammar, question, slips).word() == answer)
-  simplest = matching.min_by(slips => slips.count()) else return :unexplained
+  simplest = matching.min_by(slips => (slips.count(), tie_break(slips))) else return :unexplained
+  prove every check: Check {
+    if simplest.has(check) {
+      is_possible(grammar, question, simplest.without(check))
+        and simplest.without(check).count() < simplest.count()
+    }
+  }
+
   :slipped(simplest)
 }
 
-// Each slip comes before its absence, so the order of these loops is the order that breaks ties.
+// Of two explanations that are as simple, the one that blames an earlier check sorts first.
+fn tie_break(slips: Slips) -> List<Bool> { Check.all.map(check => not slips.has(check)) }
+
+// Any slips are possible, so long as a wrong ending is another of the stock's, and a wrong change
+// is another that fits the stem.
+spec fn is_possible(grammar: Grammar, question: Question, slips: Slips) -> Bool {
+  is_ending_slip(grammar, question, slips.ending)
+    and is_consonant_slip(grammar, question.noun.stem, slips.consonants)
+}
+
+spec fn is_ending_slip(grammar: Grammar, question: Question, slip: EndingSlip?) -> Bool {
+  some(:other(ending)) = slip else return true
+  grammar.endings.has(ending) and ending != question.ending
+}
+
+spec fn is_consonant_slip(grammar: Grammar, stem: Str, slip: ConsonantSlip?) -> Bool {
+  some(:other(change)) = slip else return true
+  fitting_changes(grammar, stem).has(change) and change != change_for(grammar, stem)
+}
+
 fn possible_slips(grammar: Grammar, question: Question) -> List<Slips> {
-  endings = ending_slips(grammar, question)
-  changes = consonant_slips(grammar, question)
+  claim every slips: Slips { result.has(slips) == is_possible(grammar, question, slips) }
+
+  combinations(ending_slips(grammar, question), consonant_slips(grammar, question.noun.stem))
+}
+
+fn combinations(endings: [EndingSlip?], changes: [ConsonantSlip?]) -> List<Slips> {
+  claim every slips: Slips {
+    result.has(slips) == (endings.has(slips.ending) and changes.has(slips.consonants))
+  }
+
+  var all = List<Slips>()
+  for row, ending in endings {
+    invariant every slips: Slips {
+      all.has(slips) == (endings[..row].has(slips.ending) and changes.has(slips.consonants))
+    }
+
+    spec earlier = all
+    for column, consonants in changes {
+      invariant every slips: Slips {
+        all.has(slips)
+          == (earlier.has(slips)
+            or (slips.ending == ending and changes[..column].has(slips.consonants)))
+      }
+
+      all += with_other_slips(ending, consonants)
+    }
+  }
+
+  all
+}
+
+fn with_other_slips(ending: EndingSlip?, consonants: ConsonantSlip?) -> List<Slips> {
+  claim every slips: Slips {
+    result.has(slips) == (slips.ending == ending and slips.consonants == consonants)
+  }
+
   var all = List<Slips>()
   for overlooks_exception in [true, false] {
-    for ending in endings {
-      for skips_stem in [true, false] {
-        for consonants in changes {
-          for swaps_vowels in [true, false] {
-            all.push(Slips { overlooks_exception, skips_stem, ending, consonants, swaps_vowels })
-          }
-        }
+    for skips_stem in [true, false] {
+      for swaps_vowels in [true, false] {
+        all.push(Slips { overlooks_exception, skips_stem, ending, consonants, swaps_vowels })
       }
     }
   }
@@ -40,6 +121,8 @@ fn possible_slips(grammar: Grammar, question: Question) -> List<Slips> {
 }
 
 fn ending_slips(grammar: Grammar, question: Question) -> List<EndingSlip?> {
+  claim every slip: EndingSlip? { result.has(slip) == is_ending_slip(grammar, question, slip) }
+
   var found: List<EndingSlip?> = [:left_off]
   for ending in grammar.endings {
     if ending != question.ending { found.push(:other(ending)) }
@@ -48,10 +131,21 @@ fn ending_slips(grammar: Grammar, question: Question) -> List<EndingSlip?> {
   found + [none]
 }
 
-fn consonant_slips(grammar: Grammar, question: Question) -> List<ConsonantSlip?> {
-  due = change_for(grammar, question.noun.stem)
+fn consonant_slips(grammar: Grammar, stem: Str) -> List<ConsonantSlip?> {
+  claim every slip: ConsonantSlip? { result.has(slip) == is_consonant_slip(grammar, stem, slip) }
+
+  due = change_for(grammar, stem)
   var found: List<ConsonantSlip?> = [:skipped, :unneeded]
-  for change in fitting_changes(grammar, question.noun.stem) {
+  fitting = fitting_changes(grammar, stem)
+  for at, change in fitting {
+    invariant every slip: ConsonantSlip? {
+      found.has(slip) == match slip {
+        some(:other(other)) => fitting[..at].has(other) and other != due
+        some(_) => true
+        none => false
+      }
+    }
+
     if change != due { found.push(:other(change)) }
   }
 

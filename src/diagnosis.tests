@@ -1,3 +1,4 @@
+import ./rules
 import ./samples { ask, sample }
 import ./stock { Change, Ending }
 
@@ -70,5 +71,10 @@ test "any slips are explained by no more than were made" (noun: u8, ending: u8, 
     :slipped(blamed) => expect attempt(sample.grammar, question, blamed).word() == typed
       and 1 <= blamed.count() <= made.count()
     :unexplained => expect false
+  }
+
+  // Otherwise a check could be marked as passed, though it's part of the explanation.
+  if diagnose(sample.grammar, question, typed) is :slipped(blamed) {
+    expect rules.missed(sample.grammar, question, blamed).size == blamed.count()
   }
 }

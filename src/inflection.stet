@@ -49,6 +49,13 @@ pub fn Form.word(self) -> Text {
 
 // Returns the right answer.
 pub fn inflect(grammar: Grammar, question: Question) -> Form {
+  // A listed exception overrides the general rules, whatever those are.
+  claim if question.noun.listed_forms.get(question.ending.name) is some(listed) {
+    result.word() == listed
+  } else if question.ending.grade is :weak and question.noun.weak_stem is some(listed) {
+    result is :built(built) and built.stem.text() == listed
+  }
+
   attempt(grammar, question, Slips {})
 }
 

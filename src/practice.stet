@@ -39,6 +39,12 @@ pub fn Practice.record(edit self, grammar: Grammar, question: Question, verdict:
 
 // `previous` is the noun that was just asked.
 pub fn Practice.next_question(edit self, stock: Stock, previous: Str) -> Question {
+  claim if has_other_noun(questions(stock), previous) { result.noun.word != previous }
+  claim if (old @weaknesses).first() is some(latest)
+      and can_practice(stock.grammar, questions(stock), latest.rule, previous) {
+    exercises(stock.grammar, result, latest.rule)
+  }
+
   all = questions(stock)
 
   // After an edit, the stock may have no way to practice a rule, and so no way to clear it.
@@ -53,6 +59,8 @@ pub fn Practice.next_question(edit self, stock: Stock, previous: Str) -> Questio
 }
 
 fn Practice.least_asked(edit self, pool: [Question]) -> Question {
+  claim any question in pool { identical(question, result) }
+
   fewest = pool.map(question => @count_for(question)).min()
   freshest = pool.filter(question => @count_for(question) == fewest)
   @rng.choice(freshest) else panic("a stock has at least one question")
@@ -63,6 +71,10 @@ fn Practice.count_for(self, question: Question) -> Int {
 }
 
 fn questions(stock: Stock) -> List<Question> {
+  claim every noun in stock.nouns {
+    every ending in stock.grammar.endings { result.has(Question { noun, ending }) }
+  }
+
   stock.nouns.flat_map(noun => stock.grammar.endings.map(ending => Question { noun, ending }))
 }
 
@@ -73,12 +85,38 @@ fn best_questions(
   weaknesses: [Weakness],
   previous: Str,
 ) -> List<Question> {
+  claim if has_other_noun(all, previous) {
+    every question in result { question.noun.word != previous }
+  }
+
+  claim if weaknesses.first() is some(latest)
+      and can_practice(grammar, all, latest.rule, previous) {
+    every question in result { exercises(grammar, question, latest.rule) }
+  }
+
   var pool = all.filter(question => question.noun.word != previous)
   if pool.is_empty() { pool = copy all }
-  for weakness in weaknesses {
+  spec others = pool
+  for at, weakness in weaknesses {
+    invariant if at == 0 {
+      identical(pool, others)
+    } else if can_practice(grammar, all, weaknesses[0].rule, previous) {
+      every question in pool { exercises(grammar, question, weaknesses[0].rule) }
+    }
+
     narrowed = pool.filter(question => exercises(grammar, question, weakness.rule))
     if not narrowed.is_empty() { pool = narrowed }
   }
 
   pool
+}
+
+spec fn has_other_noun(all: [Question], previous: Str) -> Bool {
+  any question in all { question.noun.word != previous }
+}
+
+spec fn can_practice(grammar: Grammar, all: [Question], rule: Rule, previous: Str) -> Bool {
+  any question in all {
+    question.noun.word != previous and exercises(grammar, question, rule)
+  }
 }

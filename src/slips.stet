@@ -29,3 +29,13 @@ pub fn Slips.has(self, check: Check) -> Bool {
 }
 
 pub fn Slips.count(self) -> Int { Check.all.count(check => @has(check)) }
+
+pub spec fn Slips.without(self, check: Check) -> Slips {
+  match check {
+    :exception => Slips { ..self, overlooks_exception: false }
+    :stem => Slips { ..self, skips_stem: false }
+    :ending => Slips { ..self, ending: none }
+    :consonants => Slips { ..self, consonants: none }
+    :vowels => Slips { ..self, swaps_vowels: false }
+  }
+}

@@ -29,6 +29,10 @@ type ChangedElsewhere {}
 
 // Saves `text` only if it loads, and the file still holds what this last read or saved.
 pub fn StockFile.save(edit self, text: Str) {
+  claim before replace_file(_, _, written) { parse(written) returned _ }
+  claim never uses files except [replace_file]
+  claim if fails { @text == old @text and identical(@stock, old @stock) }
+
   stock = parse(text) catch e { fail Failure { message: e.message() } }
   replace_file(@location, @text, text) catch e {
     fail match e {
