@@ -83,11 +83,7 @@ fn combinations(endings: [EndingSlip?], changes: [ConsonantSlip?]) -> List<Slips
   }
 
   var all = List<Slips>()
-  for row, ending in endings {
-    invariant every slips: Slips {
-      all.has(slips) == (endings[..row].has(slips.ending) and changes.has(slips.consonants))
-    }
-
+  for ending in endings {
     spec earlier = all
     for column, consonants in changes {
       invariant every slips: Slips {
