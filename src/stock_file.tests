@@ -59,3 +59,10 @@ test "a failing disk or a power cut leaves the old stock or the new one" {
   expect file.text == with_noun(if is_saved { "kala" } else { "lasi" })
   expect open().text == with_noun("kala") or (not is_saved and open().text == with_noun("lasi"))
 }
+
+test "a file from another editor can be saved over" {
+  Fs.files["config/stock.txt"] = copy "\u{feff}{built_in().replace("\n", "\r\n")}".bytes
+  var file = open()
+  file.save(with_noun("lasi"))
+  expect open().text == with_noun("lasi")
+}

@@ -1,7 +1,7 @@
 // Types into the built program, PROGRAM, on a terminal of its own, and checks what it draws.
-//
-// Keep this to starting, a key or two and quitting. Test whole screens with a ui.Session.
+// The stock is far larger than anyone would write by hand, and an edit to it has to reach the disk.
 import exec
+import io
 import net
 import settings
 import tasks
@@ -15,7 +15,22 @@ fn wait_for(terminal: net.Conn, edit screen: tui.Pane, text: Str) {
   }
 }
 
+// Returns a stock of 4,913 made-up nouns.
+fn large_stock() -> Text {
+  var stock = Text("vowels A | a | ä\nneutral u\nchange t | d\n")
+  stock.add("ending inessive | ssA | weak | in the _\n")
+  letters = "bcdfghjlmnpqrsvxz".char_list()
+  for a in letters {
+    for b in letters {
+      for c in letters { stock.add("noun {a}a{b}a{c}a | thing\n") }
+    }
+  }
+
+  stock
+}
+
 fn main() {
+  io.save("stock.txt", large_stock())
   program = settings.program("PROGRAM") else panic("PROGRAM isn't set")
   options = exec.Start {
     input: :terminal,
@@ -25,16 +40,23 @@ fn main() {
     input_permit: exec.any_input(),
   }
 
-  // To pass arguments, write "{program} ARG" in place of `program`.
-  :started(child) = exec.start(program, options) else panic("it didn't start")
+  :started(child) = exec.start("{program} stock.txt", options) else panic("it didn't start")
   terminal = Exec.stream(child, :input) else panic("it has no terminal")
   var screen = tui.Pane.new(80, 24, 0)
   wait_for(terminal, edit screen, "0 of 0 right")
   terminal.add("x\r".bytes)
   wait_for(terminal, edit screen, "0 of 1 right")
+  wait_for(terminal, edit screen, "a is a back vowel")
+  terminal.add("\tanoun ha;ta; | emergency\r".bytes)
+  wait_for(terminal, edit screen, "hädässä")
+  terminal.add("\t".bytes)
+  wait_for(terminal, edit screen, "Say it in one word")
   terminal.add("\x1b".bytes)
 
   // Read to the end, since it can't end while the terminal's buffer is full.
   while tasks.limit_waits(10s, () => terminal.next()) is not none {}
   if not exec.wait_for_end(child) is :exited(0) { panic("it didn't end cleanly") }
+  if not io.read_text("stock.txt").contains("\nnoun hätä | emergency\n") {
+    panic("the edit wasn't saved")
+  }
 }
