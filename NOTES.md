@@ -14,6 +14,26 @@
 3. I'm blamed for a rule only if skipping or misapplying it reproduces my answer letter for letter.
    Otherwise I'm just shown the difference.
 4. I'm never blamed for a rule that made no difference to my answer.
-5. After I miss a rule, I get a different noun that exercises it, if the stock has one.
+5. After I miss a rule, I get a different noun that exercises it, if the stock has one. If I've
+   missed several and no question covers them all, the latest goes first.
 6. The word that's built on the screen is the word that my answer was marked against.
 7. Editing never leaves me with a stock that won't load, or overwrites a change made elsewhere.
+
+## Other rules
+- The known slips are: overlooking an exception; building on the word in place of its stem; leaving
+  the ending off, or using another of the stock's; skipping a consonant change, making one before a
+  strong ending, or making a shorter one that also fits; and swapping back and front vowels.
+- With a wrong ending, the vowels and consonants are judged against the ending that was typed.
+- A check that the answer gave nothing to judge isn't listed.
+- The stem's last back or front vowel decides the harmony. With only neutral vowels, it's front.
+- Each question has one right answer, so the built-in stock avoids nouns with two accepted forms.
+- Capitals and spaces around an answer are ignored. A blank answer isn't counted.
+- A missed rule is cleared by two right answers that exercise it, and another miss restarts the
+  count. An unexplained answer counts as wrong, and doesn't change what's practiced.
+- Among the questions that suit, the nouns that have been asked least come first.
+- The score and the rules to practice last for one run. Only the stock is saved.
+- Changing the stock's nouns or rules replaces the current question, and drops any rule to practice
+  that the stock no longer exercises.
+- A stock file that won't load stops the program at the start, with the line's number and exit code
+  1. It's never replaced by the built-in stock.
+- If the file was changed elsewhere, an edit is refused until it's reloaded with r.
