@@ -54,8 +54,11 @@ const some_keys = [
   "\x1b[200~# two\rlines\x1b[201~",
 ]
 
+// Each key redraws the screen and reloads the file, so thousands would take minutes.
+type Choices = List<u8> where it.size <= 150
+
 test "whatever is pressed, the file holds the stock that's in use" (
-  choices: List<u8>,
+  choices: Choices,
   columns: u8,
   rows: u8,
 ) {
@@ -68,4 +71,8 @@ test "whatever is pressed, the file holds the stock that's in use" (
     expect saved.stock
       == if app.is_editing { app.stock_screen.file.stock } else { app.drill_screen.drill.stock }
   }
+}
+
+test "a very long answer is marked like any other" {
+  expect screen_after("\x1b[200~{"a".repeat(5000)}\x1b[201~\r").contains("No rule explains that")
 }
