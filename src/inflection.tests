@@ -1,3 +1,5 @@
+import ./made_up { all_questions, made_up_stock }
+import ./model
 import ./samples { ask, sample }
 import ./stock_text
 
@@ -60,3 +62,19 @@ test "an ending can have several matching vowels" {
 }
 
 expect ask("katu", "adessive").meaning() == "on the street"
+
+fn expect_as_modeled(grammar: Grammar, question: Question) {
+  expect inflect(grammar, question).word() == model.right_word(grammar, question)
+  for slips in model.known_slips(grammar, question) {
+    expect attempt(grammar, question, slips).word() == model.mistaken_word(grammar, question, slips)
+  }
+}
+
+test "the right word and every slip agree with a plain model, on the built-in stock" {
+  for question in all_questions(sample) { expect_as_modeled(sample.grammar, question) }
+}
+
+test "the right word and every slip agree with a plain model, on any stock" (seed: Int) {
+  stock = made_up_stock(seed)
+  for question in all_questions(stock) { expect_as_modeled(stock.grammar, question) }
+}

@@ -1,3 +1,5 @@
+import ./made_up { made_up_stock, written }
+
 const tiny = """
   vowels A | a | ä
   neutral e
@@ -82,4 +84,9 @@ test "a stock with nothing to ask is refused" {
 test "any line is either read or refused" (keyword: Keyword, fields: List<Text>) {
   outcome = refusal_of("{keyword.name} {fields.join("|")}")
   expect outcome == "accepted" or outcome.starts_with("line ")
+}
+
+test "a stock is read as it was written" (seed: Int) {
+  stock = made_up_stock(seed)
+  expect parse(written(stock)) == stock
 }

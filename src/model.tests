@@ -1,0 +1,150 @@
+// A slow, plain version of the rules, written from the words of README.md and NOTES.md. It uses the
+// program's records but none of its functions, so that a mistake there isn't repeated here.
+import ./inflection { Question }
+import ./slips { ConsonantSlip, EndingSlip, Slips }
+import ./stock { Change, Ending, Grammar, Noun, Side, Vowels }
+
+pub fn right_word(grammar: Grammar, question: Question) -> Text {
+  Question { noun, ending } = question
+  if noun.listed_forms.get(ending.name) is some(word) { return word }
+  with_ending(grammar.vowels, stem_before(grammar, noun, ending), ending.letters)
+}
+
+pub fn stem_before(grammar: Grammar, noun: Noun, ending: Ending) -> Text {
+  if ending.grade is :strong { return noun.stem }
+  noun.weak_stem else weakened(grammar, noun.stem)
+}
+
+// The longest change that fits just before the stem's last vowel is made.
+pub fn weakened(grammar: Grammar, stem: Str) -> Text {
+  longest = changes_for(grammar, stem).first() else return stem
+  changed(stem, longest)
+}
+
+// Returns the changes that fit, from the longest to the shortest.
+pub fn changes_for(grammar: Grammar, stem: Str) -> List<Change> {
+  letters = stem.char_list()
+  last = letters.size - 1
+  if not is_vowel(grammar.vowels, letters[last]) { return [] }
+  var found = List<Change>()
+  for start in 0..last {
+    found += grammar.changes.filter(change => change.strong == text_of(letters[start..last]))
+  }
+
+  found
+}
+
+pub fn changed(stem: Str, change: Change) -> Text {
+  letters = stem.char_list()
+  last = letters.size - 1
+  text_of(letters[..last - change.strong.char_count()]) + change.weak + text_of(letters[last..])
+}
+
+pub fn with_ending(vowels: Vowels, stem: Str, letters: Str) -> Text {
+  with_vowels(vowels, stem, letters, side_of(vowels, stem), last_vowel(vowels, stem))
+}
+
+pub fn with_vowels(vowels: Vowels, stem: Str, letters: Str, side: Side, repeated: Str) -> Text {
+  var ending = letters.replace("V", repeated)
+  for pair in vowels.pairs {
+    ending = ending.replace("{pair.letter}", "{if side is :back { pair.back } else { pair.front }}")
+  }
+
+  "{stem}{ending}"
+}
+
+// The stem's last back or front vowel decides. With only neutral vowels, it's front.
+pub fn side_of(vowels: Vowels, stem: Str) -> Side {
+  for letter in stem.char_list().reversed() {
+    for pair in vowels.pairs {
+      if letter == pair.back { return :back }
+      if letter == pair.front { return :front }
+    }
+  }
+
+  :front
+}
+
+pub fn last_vowel(vowels: Vowels, stem: Str) -> Text {
+  text_of(stem.char_list().filter(letter => is_vowel(vowels, letter)).last_items(1))
+}
+
+fn is_vowel(vowels: Vowels, letter: Char) -> Bool {
+  vowels.neutral.has(letter) or vowels.pairs.any(pair => [pair.back, pair.front].has(letter))
+}
+
+fn text_of(letters: [Char]) -> Text { letters.map(letter => "{letter}").join("") }
+
+// Returns what a learner types who makes these slips.
+pub fn mistaken_word(grammar: Grammar, question: Question, slips: Slips) -> Text {
+  // Each of these slips is the right way to answer some other question.
+  var noun = copy question.noun, ending = copy question.ending
+  if slips.overlooks_exception {
+    noun = Noun { word: noun.word, meaning: "", stem: noun.stem }
+  }
+
+  if slips.skips_stem { noun.stem = noun.word }
+  if slips.ending is some(:other(other)) { ending = other }
+  if slips.ending is some(:left_off) { ending = Ending { ..ending, name: "", letters: "" } }
+  if slips.consonants is some(:skipped) { ending.grade = :strong }
+  if slips.consonants is some(:unneeded) { ending.grade = :weak }
+  if slips.consonants is some(:other(change))
+      and noun.weak_stem is none
+      and changes_for(grammar, noun.stem).has(change) {
+    noun.weak_stem = changed(noun.stem, change)
+  }
+
+  if not slips.swaps_vowels or noun.listed_forms.has(ending.name) {
+    return right_word(grammar, Question { noun, ending })
+  }
+
+  vowels = grammar.vowels
+  stem = stem_before(grammar, noun, ending)
+  side: Side = if side_of(vowels, stem) is :back { :front } else { :back }
+  with_vowels(vowels, stem, ending.letters, side, swapped(vowels, last_vowel(vowels, stem)))
+}
+
+fn swapped(vowels: Vowels, vowel: Str) -> Text {
+  for pair in vowels.pairs {
+    if vowel == "{pair.back}" { return "{pair.front}" }
+    if vowel == "{pair.front}" { return "{pair.back}" }
+  }
+
+  vowel
+}
+
+// Returns every combination of the known slips, including none at all.
+pub fn known_slips(grammar: Grammar, question: Question) -> List<Slips> {
+  var endings: List<EndingSlip?> = [none, :left_off]
+  for ending in grammar.endings {
+    if ending.name != question.ending.name { endings.push(:other(ending)) }
+  }
+
+  var changes: List<ConsonantSlip?> = [none, :skipped, :unneeded]
+  for at, change in changes_for(grammar, question.noun.stem) {
+    if at > 0 { changes.push(:other(change)) }
+  }
+
+  var all = List<Slips>()
+  for ending in endings {
+    for consonants in changes {
+      for bits in 0..8 {
+        all.push(Slips {
+          overlooks_exception: (bits & 1) != 0,
+          skips_stem: (bits & 2) != 0,
+          ending,
+          consonants,
+          swaps_vowels: (bits & 4) != 0,
+        })
+      }
+    }
+  }
+
+  all
+}
+
+// Returns each wrong answer that the known slips can give.
+pub fn mistaken_words(grammar: Grammar, question: Question) -> List<Text> {
+  words = known_slips(grammar, question).map(slips => mistaken_word(grammar, question, slips))
+  Set.of(words).keys().filter(word => word != right_word(grammar, question))
+}
