@@ -1,3 +1,6 @@
+import random
+import ./made_up { all_questions, made_up_stock, pick }
+import ./model
 import ./rules
 import ./samples { ask, sample }
 import ./stock { Change, Ending }
@@ -76,5 +79,34 @@ test "any slips are explained by no more than were made" (noun: u8, ending: u8, 
   // Otherwise a check could be marked as passed, though it's part of the explanation.
   if diagnose(sample.grammar, question, typed) is :slipped(blamed) {
     expect rules.missed(sample.grammar, question, blamed).size == blamed.count()
+  }
+}
+
+fn expect_blame_as_modeled(grammar: Grammar, question: Question, edit rng: random.Rng) {
+  right = model.right_word(grammar, question)
+  expect diagnose(grammar, question, right) == :right
+
+  // A word with a letter added or dropped is sometimes another mistake, and usually none.
+  mistakes = model.mistaken_words(grammar, question)
+  near = pick(edit rng, mistakes + [right])
+  for answer in mistakes + ["{near}n", near.first_bytes(near.size - 1)] {
+    explanations = model.explanations(grammar, question, answer)
+    match diagnose(grammar, question, answer) {
+      :right => expect answer == right
+      :slipped(blamed) => {
+        expect explanations.has(blamed)
+        expect rules.missed(grammar, question, blamed)
+          == model.broken_rules(grammar, question, blamed)
+      }
+      :unexplained => expect explanations == []
+    }
+  }
+}
+
+test "the slips and rules that are blamed agree with a plain model, on any stock" (seed: Int) {
+  stock = made_up_stock(seed)
+  var rng = random.new(seed)
+  for question in all_questions(stock) {
+    expect_blame_as_modeled(stock.grammar, question, edit rng)
   }
 }

@@ -1,6 +1,7 @@
 // A slow, plain version of the rules, written from the words of README.md and NOTES.md. It uses the
 // program's records but none of its functions, so that a mistake there isn't repeated here.
 import ./inflection { Question }
+import ./rules { Rule }
 import ./slips { ConsonantSlip, EndingSlip, Slips }
 import ./stock { Change, Ending, Grammar, Noun, Side, Vowels }
 
@@ -147,4 +148,51 @@ pub fn known_slips(grammar: Grammar, question: Question) -> List<Slips> {
 pub fn mistaken_words(grammar: Grammar, question: Question) -> List<Text> {
   words = known_slips(grammar, question).map(slips => mistaken_word(grammar, question, slips))
   Set.of(words).keys().filter(word => word != right_word(grammar, question))
+}
+
+// Returns the slips that may be blamed for an answer, which are none if no slips give it. The
+// fewest slips win. On a tie the exception comes first, and then the stem, ending, consonants and
+// vowels.
+pub fn explanations(grammar: Grammar, question: Question, answer: Str) -> List<Slips> {
+  matching = known_slips(grammar, question)
+    .filter(slips => mistaken_word(grammar, question, slips) == answer)
+  best = matching.map(slips => rank(slips)).min()
+  matching.filter(slips => rank(slips) == best)
+}
+
+fn rank(slips: Slips) -> (Int, Text) {
+  var made = ""
+  if slips.overlooks_exception { made.add("1") }
+  if slips.skips_stem { made.add("2") }
+  if slips.ending is not none { made.add("3") }
+  if slips.consonants is not none { made.add("4") }
+  if slips.swaps_vowels { made.add("5") }
+  (made.size, made)
+}
+
+// Returns the rules that these slips break, in the order that they're checked.
+pub fn broken_rules(grammar: Grammar, question: Question, slips: Slips) -> List<Rule> {
+  noun = question.noun
+  base = if slips.skips_stem { noun.word } else { noun.stem }
+  var broken = List<Rule>()
+  if slips.overlooks_exception { broken.push(:exception) }
+  if slips.skips_stem { broken.push(:stem) }
+  if slips.ending is not none { broken.push(:ending(question.ending.name)) }
+  if slips.consonants == :unneeded {
+    broken.push(:stays_strong)
+  } else if slips.consonants is not none {
+    has_weak_stem = noun.weak_stem is not none and not slips.overlooks_exception
+    broken.push(if has_weak_stem { :exception } else { :change(changes_for(grammar, base)[0]) })
+  }
+
+  if slips.swaps_vowels {
+    // The vowels are judged against the stem and the ending that were typed.
+    typed = if slips.ending is some(:other(ending)) { ending } else { question.ending }
+    stem =
+      mistaken_word(grammar, Question { noun, ending: typed }, Slips { ..slips, ending: :left_off })
+    has_pair = grammar.vowels.pairs.any(pair => typed.letters.contains("{pair.letter}"))
+    broken.push(if has_pair { :harmony(side_of(grammar.vowels, stem)) } else { :echo })
+  }
+
+  broken
 }
