@@ -1,4 +1,5 @@
 // Builds a word from a noun and an ending, and keeps each step so that it can be shown.
+import ./rulebook
 import ./slips { Slips }
 import ./stock { Change, Ending, Grammar, Noun, Side, Vowels, echo_letter }
 
@@ -35,8 +36,15 @@ pub fn Stem.text(self) -> Text {
 }
 
 pub fn Built.word(self) -> Text {
+  claim result == @stem.text().bytes + rulebook.encoded(@suffix.map(each => each.letter))
+
   var word = @stem.text()
-  for each in @suffix { word.push_char(each.letter) }
+  for at, each in @suffix {
+    invariant word == @stem.text().bytes + rulebook.encoded(@suffix[..at].map(done => done.letter))
+
+    word.push_char(each.letter)
+  }
+
   word
 }
 
@@ -47,13 +55,35 @@ pub fn Form.word(self) -> Text {
   }
 }
 
+pub spec fn has_exception(question: Question) -> Bool {
+  question.noun.listed_forms.has(question.ending.name)
+    or (question.ending.grade is :weak and question.noun.weak_stem is not none)
+}
+
 // Returns the right answer.
 pub fn inflect(grammar: Grammar, question: Question) -> Form {
   // A listed exception overrides the general rules, whatever those are.
   claim if question.noun.listed_forms.get(question.ending.name) is some(listed) {
     result.word() == listed
   } else if question.ending.grade is :weak and question.noun.weak_stem is some(listed) {
-    result is :built(built) and built.stem.text() == listed
+    result.word() == rulebook.with_ending(grammar.vowels, listed, question.ending.letters)
+      and result is :built(built)
+      and built.stem.text() == listed
+  }
+
+  // Any other word is the ending on the stem, whose consonants change only before a weak ending.
+  claim if not has_exception(question) {
+    result is :built(built)
+      and result.word()
+        == rulebook.with_ending(grammar.vowels, built.stem.text(), question.ending.letters)
+      and if question.ending.grade is :strong
+          or rulebook.nothing_fits(grammar, question.noun.stem) {
+            built.stem.text() == question.noun.stem
+          } else {
+            built.change is some(change)
+              and rulebook.is_longest_fit(grammar, change, question.noun.stem)
+              and built.stem.text() == rulebook.changed(question.noun.stem, change)
+          }
   }
 
   attempt(grammar, question, Slips {})
@@ -106,16 +136,26 @@ pub fn ending_used(question: Question, slips: Slips) -> Ending {
 
 // Returns the changes whose strong consonants come just before the stem's last vowel.
 pub fn fitting_changes(grammar: Grammar, stem: Str) -> List<Change> {
+  claim every change: Change { result.has(change) == rulebook.fits(grammar, change, stem) }
+
   last = stem.char_list().last() else return []
   if not grammar.vowels.has(last) { return [] }
   grammar.changes.filter(change => stem.ends_with("{change.strong}{last}"))
 }
 
 pub fn change_for(grammar: Grammar, stem: Str) -> Change? {
+  claim if result is some(change) {
+    rulebook.is_longest_fit(grammar, change, stem)
+  } else {
+    rulebook.nothing_fits(grammar, stem)
+  }
+
   fitting_changes(grammar, stem).max_by(change => change.strong.size)
 }
 
 fn grade(base: Str, change: Change, is_weak: Bool) -> Stem {
+  claim result.text() == if is_weak { rulebook.changed(base, change) } else { base.bytes }
+
   last = base.char_list().last() else panic("a change only fits a stem that ends in a vowel")
   before = base.strip_suffix("{change.strong}{last}") else panic("the change fits this stem")
   :graded(before, if is_weak { change.weak } else { change.strong }, "{last}")
@@ -123,6 +163,8 @@ fn grade(base: Str, change: Change, is_weak: Bool) -> Stem {
 
 // The last vowel that takes a side decides, so a compound word follows its last part.
 fn harmony_of(vowels: Vowels, stem: Str) -> Harmony {
+  claim result.side == rulebook.side_for(vowels, stem)
+
   var harmony = Harmony { side: :front, decided_by: none }
   for letter in stem.chars {
     if vowels.side_of(letter) is some(side) { harmony = Harmony { side, decided_by: letter } }
@@ -132,6 +174,8 @@ fn harmony_of(vowels: Vowels, stem: Str) -> Harmony {
 }
 
 fn spell(vowels: Vowels, letters: Str, stem: Str, side: Side) -> List<SuffixLetter> {
+  claim result.map(each => each.letter) == rulebook.filled_in(vowels, stem, letters, side)
+
   var suffix = List<SuffixLetter>()
   for letter in letters.chars {
     if letter == echo_letter {

@@ -1,0 +1,54 @@
+// The general rules, as README.md words them. Claims are stated in these terms, and the program
+// never runs them.
+import ./stock { Change, Grammar, Side, Vowels, echo_letter }
+
+pub spec fn with_ending(vowels: Vowels, stem: Str, letters: Str) -> [u8] {
+  with_vowels(vowels, stem, letters, side_for(vowels, stem))
+}
+
+pub spec fn with_vowels(vowels: Vowels, stem: Str, letters: Str, side: Side) -> [u8] {
+  stem.bytes + encoded(filled_in(vowels, stem, letters, side))
+}
+
+// The stem's last back or front vowel decides. With only neutral vowels, it's front.
+pub spec fn side_for(vowels: Vowels, stem: Str) -> Side {
+  stem.char_list().filter_map(letter => vowels.side_of(letter)).last() else :front
+}
+
+// Returns an ending's letters, with a vowel in place of each capital.
+pub spec fn filled_in(vowels: Vowels, stem: Str, letters: Str, side: Side) -> [Char] {
+  letters.char_list().filter_map(letter => letter_for(vowels, stem, letter, side))
+}
+
+pub spec fn letter_for(vowels: Vowels, stem: Str, letter: Char, side: Side) -> Char? {
+  if letter == echo_letter { return stem.char_list().last_where(each => vowels.has(each)) }
+  pair = vowels.pair_for(letter) else return letter
+  if side is :back { pair.back } else { pair.front }
+}
+
+pub spec fn encoded(letters: [Char]) -> [u8] { letters.flat_map(letter => "{letter}".bytes) }
+
+// A change fits if its strong consonants come just before the vowel that the stem ends in.
+pub spec fn fits(grammar: Grammar, change: Change, stem: Str) -> Bool {
+  last = stem.char_list().last() else return false
+  grammar.changes.has(change)
+    and grammar.vowels.has(last)
+    and stem.ends_with("{change.strong}{last}")
+}
+
+pub spec fn is_longest_fit(grammar: Grammar, change: Change, stem: Str) -> Bool {
+  fits(grammar, change, stem) and every other in grammar.changes {
+    if fits(grammar, other, stem) { other.strong.size <= change.strong.size }
+  }
+}
+
+pub spec fn nothing_fits(grammar: Grammar, stem: Str) -> Bool {
+  every change in grammar.changes { not fits(grammar, change, stem) }
+}
+
+pub spec fn changed(stem: Str, change: Change) -> [u8] {
+  last = stem.char_list().last() else return stem.bytes
+  tail = "{change.strong}{last}"
+  if not stem.ends_with(tail) { return stem.bytes }
+  stem.bytes[..stem.size - tail.size] + "{change.weak}{last}".bytes
+}
