@@ -18,12 +18,15 @@
    missed several and no question covers them all, the latest goes first.
 6. The word that's built on the screen is the word that my answer was marked against.
 7. Editing never leaves me with a stock that won't load, or overwrites a change made elsewhere.
+8. The advice on a ✗ line leads to the right word, so an exception overrides the rules there too.
 
 ## Other rules
 - The known slips are: overlooking an exception; building on the word in place of its stem; leaving
   the ending off, or using another of the stock's; skipping a consonant change, making one before a
   strong ending, or making a shorter one that also fits; and swapping back and front vowels.
 - With a wrong ending, the vowels and consonants are judged against the ending that was typed.
+- If the right word doesn't use the rule that was broken, the ✗ line says what it needs instead. The
+  broken rule is still the one that's practiced.
 - A check that the answer gave nothing to judge isn't listed.
 - The stem's last back or front vowel decides the harmony. With only neutral vowels, it's front.
 - Each question has one right answer, so the built-in stock avoids nouns with two accepted forms.

@@ -3,7 +3,7 @@ import extra/term_ui as ui
 import extra/tui { Editor, Run }
 import ./crib
 import ./drill { Drill, Outcome }
-import ./feedback { Finding }
+import ./feedback
 import ./inflection { inflect }
 import ./palette { bad, good, muted, paint, run, strong, style_of }
 import ./practice { answers_to_clear }
@@ -84,16 +84,15 @@ fn welcome() {
 }
 
 fn lesson(drill: Drill, outcome: Outcome) {
-  grammar = drill.stock.grammar
-  form = inflect(grammar, drill.question)
+  form = inflect(drill.stock.grammar, drill.question)
   ui.column(padding: (2, 1), () => match outcome.verdict {
     :right => {
       ui.styled_text([run("Right! ", good)] + paint(form))
-      checks(feedback.findings(grammar, drill.question, Slips {}))
+      checks(drill, Slips {})
     }
     :slipped(slips) => {
       ui.styled_text([run("Not quite. ", bad), run("It's ")] + paint(form))
-      checks(feedback.findings(grammar, drill.question, slips))
+      checks(drill, slips)
     }
     :unexplained => {
       ui.styled_text([
@@ -107,12 +106,14 @@ fn lesson(drill: Drill, outcome: Outcome) {
   })
 }
 
-fn checks(findings: [Finding]) {
-  for finding in findings {
+fn checks(drill: Drill, slips: Slips) {
+  for finding in feedback.findings(drill.stock.grammar, drill.question, slips) {
     ui.row(() => {
       mark = if finding.fault is none { run("✓ ", good) } else { run("✗ ", bad) }
       ui.styled_text([mark, run(finding.check.name, style_of(finding.check))], width: :fixed(14))
-      if finding.fault is some(fault) { ui.text(fault, width: :fill) }
+      if finding.fault is some(fault) {
+        ui.text(feedback.describe(drill.question, slips, finding.check, fault), width: :fill)
+      }
     })
   }
 }

@@ -1,21 +1,28 @@
 // Puts a verdict into words: what each check found, or else how the two words differ.
 import diff
 import extra/tui { Run, Style }
-import ./inflection { Question, attempt, ending_used, inflect }
+import ./advice { Advice, advice_for }
+import ./inflection { Question, attempt, inflect }
 import ./palette { bad, good, run }
 import ./rules { Rule }
 import ./slips { Check, Slips }
 import ./stock { Change, Ending, Grammar, Side }
 
 // `fault` is none if the check passed.
-pub data Finding { check: Check, fault: Text? }
+pub data Finding { check: Check, fault: Fault? }
+
+// The rule that the answer broke, and what the right word needs.
+pub data Fault { rule: Rule, advice: Advice? }
 
 // A check is left out if the answer gave it nothing to judge, as when no consonant could change.
 pub fn findings(grammar: Grammar, question: Question, slips: Slips) -> List<Finding> {
   var found = List<Finding>()
   for check in Check.all {
     if rules.broken_rule(grammar, question, slips, check) is some(rule) {
-      found.push(Finding { check, fault: describe_slip(question, slips, check, rule) })
+      found.push(Finding {
+        check,
+        fault: Fault { rule, advice: advice_for(grammar, question, check) },
+      })
     } else if was_at_stake(grammar, question, slips, check) {
       found.push(Finding { check, fault: none })
     }
@@ -36,23 +43,71 @@ fn was_at_stake(grammar: Grammar, question: Question, slips: Slips, check: Check
   }
 }
 
-fn describe_slip(question: Question, slips: Slips, check: Check, rule: Rule) -> Text {
+// Restates the broken rule if the right word needs it. Otherwise that would mislead, so this says
+// what was wrong and what's needed separately.
+pub fn describe(question: Question, slips: Slips, check: Check, fault: Fault) -> Text {
+  word = question.noun.word
+  mistake = describe_mistake(question, slips, check, fault.rule)
+  advice = fault.advice else return "{mistake}, which is wrong for {typed_parts(question, slips)}."
+  match (fault.rule, advice) {
+    (:exception, :listed_word(_) | :listed_stem(_)) if check is :exception =>
+      "{mistake}, but {word} is a listed exception."
+    (:exception, :listed_stem(_)) => "{mistake}, but {word} has a listed weak stem."
+    (:stem, :stem(stem)) => "{mistake}, but endings go on its stem, {stem}-."
+    (:ending(_), :ending(ending)) if slips.ending == :left_off => "You left off {label(ending)}."
+    (:change(broken), :change(due)) if broken == due => if slips.consonants is some(:other(_)) {
+      "{mistake}, but the longer rule wins: {change_title(due)}."
+    } else {
+      "{mistake}, but a weak ending needs {change_title(due)}."
+    }
+    (:stays_strong, :no_change) =>
+      "{mistake}, but {label(judged_ending(question, slips))} leaves it strong."
+    (:harmony(broken), :side(side)) if broken == side =>
+      "{mistake}, but this word takes {side.name} ones."
+    (:echo, :echo) => "{mistake}."
+    (:stem | :ending(_), _) | (_, :listed_word(_)) =>
+      "{mistake}. This needs {advice_title(advice)}."
+    else => "{mistake}, which is wrong for {typed_parts(question, slips)}. This needs {advice_title(advice)}."
+  }
+}
+
+fn describe_mistake(question: Question, slips: Slips, check: Check, rule: Rule) -> Text {
   noun = question.noun
-  used = ending_used(question, slips)
+  ending = judged_ending(question, slips)
   match rule {
-    :exception if check is :consonants =>
-      "You kept the consonants, but {noun.word} has a listed weak stem."
-    :exception => "You followed the general rules, but {noun.word} is a listed exception."
-    :stem => "You built on {noun.word}, but endings go on its stem, {noun.stem}-."
-    :ending(_) if slips.ending == :left_off => "You left off {label(question.ending)}."
-    :ending(_) => "You used {label(used)}, “{Question { noun, ending: used }.meaning()}”. This needs {label(question.ending)}."
-    :change(due) if slips.consonants is some(:other(made)) =>
-      "You used {change_title(made)}, but the longer rule wins: {change_title(due)}."
-    :change(due) => "You kept {due.strong}, but a weak ending needs {change_title(due)}."
-    :stays_strong => "You weakened the stem, but {label(used)} leaves it strong."
-    :harmony(side) =>
-      "You used {other_side(side).name} vowels, but this word takes {side.name} ones."
-    :echo => "You changed the vowel that {label(used)} should repeat."
+    :exception if check is :consonants => "You kept the consonants"
+    :exception => "You followed the general rules"
+    :stem => "You built on {noun.word}"
+    :ending(_) if slips.ending == :left_off => "You left off the ending"
+    :ending(_) => "You used {label(ending)}, “{Question { noun, ending }.meaning()}”"
+    :change(_) if slips.consonants is some(:other(made)) => "You used {change_title(made)}"
+    :change(broken) => "You kept {broken.strong}"
+    :stays_strong => "You weakened the stem"
+    :harmony(side) => "You used {other_side(side).name} vowels"
+    :echo => "You changed the vowel that {label(ending)} should repeat"
+  }
+}
+
+// An answer with no ending is judged against the one that was asked for.
+fn judged_ending(question: Question, slips: Slips) -> Ending {
+  if slips.ending is some(:other(ending)) { ending } else { question.ending }
+}
+
+fn typed_parts(question: Question, slips: Slips) -> Text {
+  base = if slips.skips_stem { question.noun.word } else { question.noun.stem }
+  "{base} + {judged_ending(question, slips).letters}"
+}
+
+fn advice_title(advice: Advice) -> Text {
+  match advice {
+    :listed_word(word) => "the listed word, {word}"
+    :listed_stem(stem) => "the listed weak stem, {stem}-"
+    :stem(stem) => "its stem, {stem}-"
+    :ending(ending) => label(ending)
+    :change(change) if change.weak != change.strong => change_title(change)
+    :change(_) | :no_change => "no consonant change"
+    :side(side) => "{side.name} vowels"
+    :echo => "the last vowel repeated"
   }
 }
 

@@ -1,16 +1,24 @@
 import ./diagnosis { diagnose }
+import ./made_up { all_questions, made_up_stock }
+import ./model
 import ./samples { ask, sample }
+import ./stock { Noun, Stock }
+import ./stock_text
 
-fn report(word: Str, ending_name: Str, typed: Str) -> Text {
-  question = ask(word, ending_name)
-  slips = match diagnose(sample.grammar, question, typed) {
+fn Finding.line(self, question: Question, slips: Slips) -> Text? {
+  describe(question, slips, @check, try @fault)
+}
+
+fn report(word: Str, ending_name: Str, typed: Str, from: Stock = sample) -> Text {
+  question = ask(word, ending_name, from)
+  slips = match diagnose(from.grammar, question, typed) {
     :right => Slips {}
     :slipped(made) => made
     :unexplained => return "unexplained"
   }
 
-  findings(sample.grammar, question, slips)
-    .map(finding => finding.fault else "{finding.check.name} ok.")
+  findings(from.grammar, question, slips)
+    .map(finding => finding.line(question, slips) else "{finding.check.name} ok.")
     .join(" ")
 }
 
@@ -73,6 +81,100 @@ test "each slip is described, beside the checks that passed" {
     ("yö", "illative", "yöön", "You followed the general rules, but yö is a listed exception."),
   )
   expect report(word, ending, typed) == expected
+}
+
+test "a listed word overrides the general rules in the advice too" {
+  needs = "This needs the listed word, huoneeseen."
+  expect report("huone", "illative", "huoneen") == "You used -n, “of the room”. {needs}"
+  expect report("huone", "illative", "huonee") == "You left off the ending. {needs}"
+  expect report("huone", "illative", "huone")
+    == "You built on huone. {needs} You left off the ending. {needs}"
+}
+
+test "a listed weak stem overrides the stem and the changes in the advice too" {
+  expect report("jälki", "genitive", "jälkin")
+    == "You built on jälki. This needs the listed weak stem, jälje-. ending ok. "
+      + "You kept the consonants, but jälki has a listed weak stem."
+
+  edited = stock_text.parse(stock_text.built_in() + "noun britti | Briton | weak britti")
+  expect report("britti", "genitive", "britdin", edited)
+    == "You followed the general rules, but britti is a listed exception. ending ok. "
+      + "You used t → d, which is wrong for britti + n. This needs the listed weak stem, britti-."
+}
+
+test "a rule that was broken before a wrong ending isn't advised for the right one" {
+  expect report("katu", "illative", "katun")
+    == "You used -n, “of the street”. This needs -Vn. "
+      + "You kept t, which is wrong for katu + n. This needs no consonant change."
+  expect report("katu", "genitive", "kaduna")
+    == "You used -nA, “as the street”. This needs -n. "
+      + "You weakened the stem, which is wrong for katu + nA. This needs t → d. vowels ok."
+  expect report("talo", "allative", "talollä")
+    == "You used -llA, “on the house”. This needs -lle. "
+      + "You used front vowels, which is wrong for talo + llA."
+}
+
+test "an answer with no ending is judged against the one that was asked for" {
+  expect report("katu", "essive", "kadu")
+    == "You left off -nA. You weakened the stem, but -nA leaves it strong."
+}
+
+// Returns the word that comes of taking a ✗ line at its word, and getting the rest right.
+fn follow(line: Str, grammar: Grammar, question: Question) -> Text {
+  Question { noun, ending } = question
+  vowels = grammar.vowels
+  stem = model.stem_before(grammar, noun, ending)
+  on_weak_stem = model.with_ending(vowels, noun.weak_stem else "no such stem", ending.letters)
+  repeated = model.last_vowel(vowels, stem)
+  match line.trim_suffix(".").words().list().reversed() {
+    [word, "word,", "listed", ..] => word
+    ["exception", "listed", ..] => noun.listed_forms.get(ending.name) else on_weak_stem
+    ["stem", "weak", "listed", ..] => on_weak_stem
+    [listed, "stem,", "weak", ..] =>
+      model.with_ending(vowels, listed.trim_suffix("-"), ending.letters)
+    [base, "stem,", "its", ..] => model.right_word(grammar, Question {
+      noun: Noun { word: noun.word, meaning: "", stem: base.trim_suffix("-") },
+      ending,
+    })
+    [letters, "needs" | "off", ..] => model.with_ending(vowels, stem, letters.trim_prefix("-"))
+    [weak, "→", strong, ..] => {
+      change = Change { strong, weak: if weak == "nothing" { "" } else { weak } }
+      if not model.changes_for(grammar, noun.stem).has(change) { return "no such change" }
+      model.with_ending(vowels, model.changed(noun.stem, change), ending.letters)
+    }
+    ["stays" | "strong", ..] | ["change", "consonant", "no", ..] =>
+      model.with_ending(vowels, noun.stem, ending.letters)
+    ["ones" | "vowels", "back", ..] =>
+      model.with_vowels(vowels, stem, ending.letters, :back, repeated)
+    ["ones" | "vowels", "front", ..] =>
+      model.with_vowels(vowels, stem, ending.letters, :front, repeated)
+    ["repeat" | "repeated", ..] => model.with_ending(vowels, stem, ending.letters)
+    // This only says what was wrong with the ending that was typed.
+    [_, "+", _, "for", "wrong", ..] => model.right_word(grammar, question)
+    else => "no such advice"
+  }
+}
+
+fn expect_sound_advice(grammar: Grammar, question: Question) {
+  right = model.right_word(grammar, question)
+  for slips in model.known_slips(grammar, question) {
+    for finding in findings(grammar, question, slips) {
+      line = finding.line(question, slips) else continue
+      expect (line, follow(line, grammar, question)) == (line, right)
+    }
+  }
+}
+
+test "the advice on every ✗ line leads to the right word, on the built-in stock" {
+  ending = sample.grammar.endings[each(0..sample.grammar.endings.size)]
+  for noun in sample.nouns {
+    expect_sound_advice(sample.grammar, Question { noun, ending })
+  }
+}
+
+test "the advice on every ✗ line leads to the right word, on any stock" (seed: Int) {
+  stock = made_up_stock(seed)
+  for question in all_questions(stock) { expect_sound_advice(stock.grammar, question) }
 }
 
 test "a difference lines up the letters that match" {

@@ -37,8 +37,7 @@ fn consonant_rule(grammar: Grammar, question: Question, slips: Slips) -> Rule? {
 
 fn vowel_rule(grammar: Grammar, question: Question, slips: Slips) -> Rule? {
   :built(built) = attempt(grammar, question, slips) else return none
-  has_pair = ending_used(question, slips).letters.chars
-    .any(letter => grammar.vowels.pair_for(letter) is not none)
+  has_pair = grammar.vowels.has_pair_in(ending_used(question, slips))
   if has_pair { :harmony(built.harmony.side) } else { :echo }
 }
 

@@ -57,6 +57,10 @@ pub fn Vowels.pair_for(self, capital: Char) -> VowelPair? {
   @pairs.first_where(pair => pair.letter == capital)
 }
 
+pub fn Vowels.has_pair_in(self, ending: Ending) -> Bool {
+  ending.letters.chars.any(letter => @pair_for(letter) is not none)
+}
+
 // Returns the other vowel of a pair. A neutral vowel is its own opposite.
 pub fn Vowels.opposite(self, vowel: Char) -> Char {
   for pair in @pairs {
