@@ -1,8 +1,9 @@
 // Says what the right word needs. That isn't always the rule that a slip broke, since an exception
 // may override it, or the learner may have broken it on a wrong stem or before a wrong ending.
-import ./inflection { Question, inflect }
+import ./inflection { Question, has_exception, inflect }
+import ./rulebook { changed, has_vowel_to_match, with_ending, with_vowels }
 import ./slips { Check }
-import ./stock { Change, Ending, Grammar, Side, echo_letter }
+import ./stock { Change, Ending, Grammar, Side, Vowels, echo_letter }
 
 pub type Advice =
   | listed_word(Text)
@@ -16,6 +17,24 @@ pub type Advice =
 
 // Returns none if the right word has no exception, or no vowel to match.
 pub fn advice_for(grammar: Grammar, question: Question, check: Check) -> Advice? {
+  // A listed word overrides every rule, so it's the only advice.
+  claim if question.noun.listed_forms.get(question.ending.name) is some(listed) {
+    result == :listed_word(listed)
+  }
+
+  claim if inflect(grammar, question) returns form
+      and form.word() returns word
+      and form is :built(right)
+      and right.stem.text() returns stem
+      and result is some(advice) {
+    leads_to(word, stem, grammar.vowels, question, advice)
+  }
+
+  claim if result is none {
+    (check is :exception and not has_exception(question))
+      or (check is :vowels and not has_vowel_to_match(grammar.vowels, question.ending))
+  }
+
   Question { noun, ending } = question
   form = inflect(grammar, question)
   :built(built) = form else return :listed_word(form.word())
@@ -29,5 +48,22 @@ pub fn advice_for(grammar: Grammar, question: Question, check: Check) -> Advice?
     :vowels if grammar.vowels.has_pair_in(ending) => :side(built.harmony.side)
     :vowels if ending.letters.chars.has(echo_letter) => :echo
     :vowels => none
+  }
+}
+
+// Says whether a learner who follows this advice, and gets the rest right, types `word`. Its stem,
+// after any consonant change, is `stem`.
+spec fn leads_to(word: Str, stem: Str, vowels: Vowels, question: Question, advice: Advice) -> Bool {
+  Question { noun, ending } = question
+  match advice {
+    :listed_word(listed) => word == listed
+    :listed_stem(listed) => word == with_ending(vowels, listed, ending.letters)
+    :stem(base) => base == noun.stem and not has_exception(question)
+    :ending(advised) => advised == ending and word == with_ending(vowels, stem, advised.letters)
+    :change(change) =>
+      stem == changed(noun.stem, change) and word == with_ending(vowels, stem, ending.letters)
+    :no_change => word == with_ending(vowels, noun.stem, ending.letters)
+    :side(side) => word == with_vowels(vowels, stem, ending.letters, side)
+    :echo => ending.letters.char_list().has(echo_letter)
   }
 }

@@ -1,7 +1,7 @@
 // Marks an answer. A wrong one is explained by building the word again with every combination of
 // slips, and seeing which of those come out exactly as it was typed.
 import unicode
-import ./inflection { Question, attempt, change_for, fitting_changes, inflect }
+import ./inflection { Question, all_matter, attempt, change_for, fitting_changes, inflect }
 import ./slips { Check, ConsonantSlip, EndingSlip, Slips }
 import ./stock { Grammar }
 
@@ -26,6 +26,8 @@ pub fn diagnose(grammar: Grammar, question: Question, answer: Str) -> Verdict {
       }
     }
   }
+
+  claim if result is :slipped(blamed) { all_matter(grammar, question, blamed) }
 
   // It gives up only if no slips would do.
   claim if result is :unexplained {

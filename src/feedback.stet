@@ -2,7 +2,7 @@
 import diff
 import extra/tui { Run, Style }
 import ./advice { Advice, advice_for }
-import ./inflection { Question, attempt, inflect }
+import ./inflection { Question, all_matter, attempt, inflect, matters }
 import ./palette { bad, good, run }
 import ./rules { Rule }
 import ./slips { Check, Slips }
@@ -16,19 +16,47 @@ pub data Fault { rule: Rule, advice: Advice? }
 
 // A check is left out if the answer gave it nothing to judge, as when no consonant could change.
 pub fn findings(grammar: Grammar, question: Question, slips: Slips) -> List<Finding> {
-  var found = List<Finding>()
-  for check in Check.all {
-    if rules.broken_rule(grammar, question, slips, check) is some(rule) {
-      found.push(Finding {
-        check,
-        fault: Fault { rule, advice: advice_for(grammar, question, check) },
-      })
-    } else if was_at_stake(grammar, question, slips, check) {
-      found.push(Finding { check, fault: none })
+  // A check is marked ✗ only for a slip, and no slip that mattered is hidden or marked ✓.
+  claim every line in result {
+    if line.fault is not none { slips.has(line.check) }
+  }
+
+  claim if all_matter(grammar, question, slips) {
+    every check: Check {
+      if slips.has(check) {
+        any line in result { line.check == check }
+      }
+    }
+      and every line in result {
+        if line.fault is none { not slips.has(line.check) }
+      }
+  }
+
+  // Each ✗ names the rule that its slip breaks, and gives the advice for the right word.
+  claim every line in result {
+    if line.fault is some(fault) {
+      fault.rule == rules.broken_rule(grammar, question, slips, line.check)
+        and fault.advice == advice_for(grammar, question, line.check)
     }
   }
 
-  found
+  Check.all.filter_map(check => finding_for(grammar, question, slips, check))
+}
+
+fn finding_for(grammar: Grammar, question: Question, slips: Slips, check: Check) -> Finding? {
+  claim if result is some(line) { line.check == check }
+  claim result?.fault?.rule == rules.broken_rule(grammar, question, slips, check)
+  claim if result?.fault is some(fault) {
+    slips.has(check) and fault.advice == advice_for(grammar, question, check)
+  }
+
+  claim if matters(grammar, question, slips, check) { result?.fault is not none }
+
+  if rules.broken_rule(grammar, question, slips, check) is some(rule) {
+    return Finding { check, fault: Fault { rule, advice: advice_for(grammar, question, check) } }
+  }
+
+  if was_at_stake(grammar, question, slips, check) { Finding { check, fault: none } } else { none }
 }
 
 fn was_at_stake(grammar: Grammar, question: Question, slips: Slips, check: Check) -> Bool {

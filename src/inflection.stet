@@ -1,6 +1,6 @@
 // Builds a word from a noun and an ending, and keeps each step so that it can be shown.
 import ./rulebook
-import ./slips { Slips }
+import ./slips { Check, Slips }
 import ./stock { Change, Ending, Grammar, Noun, Side, Vowels, echo_letter }
 
 pub data Question { noun: Noun, ending: Ending }
@@ -86,6 +86,14 @@ pub fn inflect(grammar: Grammar, question: Question) -> Form {
           }
   }
 
+  // The steps that are kept are the ones that made the word.
+  claim (result is :listed(_)) == question.noun.listed_forms.has(question.ending.name)
+  claim if result is :built(built) {
+    (built.stem is :listed(_)) == has_exception(question)
+      and (built.change is none) == rulebook.nothing_fits(grammar, question.noun.stem)
+      and built.harmony.side == rulebook.side_for(grammar.vowels, built.stem.text())
+  }
+
   attempt(grammar, question, Slips {})
 }
 
@@ -124,6 +132,19 @@ pub fn attempt(grammar: Grammar, question: Question, slips: Slips) -> Form {
   }
 
   :built(Built { base, change, stem, harmony, suffix })
+}
+
+// Says whether there's a slip in this check, without which the word would be spelled differently.
+pub spec fn matters(grammar: Grammar, question: Question, slips: Slips, check: Check) -> Bool {
+  slips.has(check)
+    and attempt(grammar, question, slips.without(check)).word()
+      != attempt(grammar, question, slips).word()
+}
+
+pub spec fn all_matter(grammar: Grammar, question: Question, slips: Slips) -> Bool {
+  every check: Check {
+    if slips.has(check) { matters(grammar, question, slips, check) }
+  }
 }
 
 pub fn ending_used(question: Question, slips: Slips) -> Ending {
@@ -175,6 +196,12 @@ fn harmony_of(vowels: Vowels, stem: Str) -> Harmony {
 
 fn spell(vowels: Vowels, letters: Str, stem: Str, side: Side) -> List<SuffixLetter> {
   claim result.map(each => each.letter) == rulebook.filled_in(vowels, stem, letters, side)
+
+  claim if result.any(each => each.is_matched) {
+    any letter in letters.char_list() {
+      letter == echo_letter or vowels.pair_for(letter) is not none
+    }
+  }
 
   var suffix = List<SuffixLetter>()
   for letter in letters.chars {

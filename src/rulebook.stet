@@ -1,6 +1,6 @@
 // The general rules, as README.md words them. Claims are stated in these terms, and the program
 // never runs them.
-import ./stock { Change, Grammar, Side, Vowels, echo_letter }
+import ./stock { Change, Ending, Grammar, Side, Vowels, echo_letter }
 
 pub spec fn with_ending(vowels: Vowels, stem: Str, letters: Str) -> [u8] {
   with_vowels(vowels, stem, letters, side_for(vowels, stem))
@@ -24,6 +24,12 @@ pub spec fn letter_for(vowels: Vowels, stem: Str, letter: Char, side: Side) -> C
   if letter == echo_letter { return stem.char_list().last_where(each => vowels.has(each)) }
   pair = vowels.pair_for(letter) else return letter
   if side is :back { pair.back } else { pair.front }
+}
+
+pub spec fn has_vowel_to_match(vowels: Vowels, ending: Ending) -> Bool {
+  any letter in ending.letters.char_list() {
+    letter == echo_letter or vowels.pair_for(letter) is not none
+  }
 }
 
 pub spec fn encoded(letters: [Char]) -> [u8] { letters.flat_map(letter => "{letter}".bytes) }

@@ -1,7 +1,8 @@
 // Names the rule that a slip breaks, and says which questions give practice in it.
-import ./inflection { Question, attempt, ending_used, fitting_changes, inflect }
+import ./inflection { Form, Question, attempt, ending_used, fitting_changes, inflect, matters }
+import ./rulebook
 import ./slips { Check, Slips }
-import ./stock { Change, Grammar, Side }
+import ./stock { Change, Grammar, Side, echo_letter }
 
 pub type Rule =
   | exception
@@ -13,11 +14,23 @@ pub type Rule =
   | echo
 
 pub fn missed(grammar: Grammar, question: Question, slips: Slips) -> List<Rule> {
+  claim every rule: Rule {
+    result.has(rule) == any check: Check { broken_rule(grammar, question, slips, check) == rule }
+  }
+
   Check.all.filter_map(check => broken_rule(grammar, question, slips, check))
 }
 
-// Returns none if there's no slip in this check, or no rule that it could have broken.
+// Returns none if there's no slip in this check, or no rule that it could have broken. A slip that
+// made a difference always has one.
 pub fn broken_rule(grammar: Grammar, question: Question, slips: Slips, check: Check) -> Rule? {
+  claim if not slips.has(check) { result is none }
+  claim if matters(grammar, question, slips, check) { result is not none }
+  claim if attempt(grammar, question, slips) returns answer
+      and matters(grammar, question, slips, check) {
+    result is some(rule) and is_broken(grammar, question, slips, answer, check, rule)
+  }
+
   if not slips.has(check) { return none }
   match check {
     :exception => :exception
@@ -25,6 +38,35 @@ pub fn broken_rule(grammar: Grammar, question: Question, slips: Slips, check: Ch
     :ending => :ending(question.ending.name)
     :consonants => consonant_rule(grammar, question, slips)
     :vowels => vowel_rule(grammar, question, slips)
+  }
+}
+
+// Says whether this check's slip breaks this rule, on the stem and the ending that were typed.
+// `answer` is what the slips build.
+pub spec fn is_broken(
+  grammar: Grammar,
+  question: Question,
+  slips: Slips,
+  answer: Form,
+  check: Check,
+  rule: Rule,
+) -> Bool {
+  noun = question.noun
+  typed = ending_used(question, slips)
+  base = if slips.skips_stem { noun.word } else { noun.stem }
+  match (check, rule) {
+    (:exception, :exception) => noun.listed_forms.has(typed.name) or noun.weak_stem is not none
+    (:stem, :stem) => noun.word != noun.stem
+    (:ending, :ending(name)) => name == question.ending.name
+    (:consonants, :exception) => typed.grade is :weak and noun.weak_stem is not none
+    (:consonants, :change(change)) => typed.grade is :weak
+      and (noun.weak_stem is none or slips.overlooks_exception)
+      and rulebook.is_longest_fit(grammar, change, base)
+    (:consonants, :stays_strong) => typed.grade is :strong
+    (:vowels, :harmony(side)) =>
+      grammar.vowels.has_pair_in(typed) and answer is :built(built) and side == built.harmony.side
+    (:vowels, :echo) => typed.letters.char_list().has(echo_letter)
+    else => false
   }
 }
 
