@@ -31,6 +31,7 @@
 - The stem's last back or front vowel decides the harmony. With only neutral vowels, it's front.
 - Each question has one right answer, so the built-in stock avoids nouns with two accepted forms.
 - Capitals and spaces around an answer are ignored. A blank answer isn't counted.
+- A question exercises a rule if breaking just that rule would give a wrong answer.
 - A missed rule is cleared by two right answers that exercise it, and another miss restarts the
   count. An unexplained answer counts as wrong, and doesn't change what's practiced.
 - Among the questions that suit, the nouns that have been asked least come first.

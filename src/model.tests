@@ -196,3 +196,11 @@ pub fn broken_rules(grammar: Grammar, question: Question, slips: Slips) -> List<
 
   broken
 }
+
+// A question exercises a rule if one slip can break that rule and give a wrong answer.
+pub fn exercised_rules(grammar: Grammar, question: Question) -> List<Rule> {
+  right = right_word(grammar, question)
+  known_slips(grammar, question)
+    .filter(slips => rank(slips).0 == 1 and mistaken_word(grammar, question, slips) != right)
+    .flat_map(slips => broken_rules(grammar, question, slips))
+}

@@ -95,6 +95,11 @@ fn ways_to_break(grammar: Grammar, question: Question, rule: Rule) -> List<Slips
   match rule {
     :exception => [Slips { overlooks_exception: true }, Slips { consonants: :skipped }]
     :stem => [Slips { skips_stem: true }]
+    :ending(name) if name != question.ending.name => []
+    // A listed word may be the bare stem, and then only another ending can get it wrong.
+    :ending(_) if question.noun.listed_forms.has(question.ending.name) => [
+      Slips { ending: :left_off },
+    ] + grammar.endings.map(ending => Slips { ending: :other(ending) })
     :ending(_) => [Slips { ending: :left_off }]
     :change(_) => fitting_changes(grammar, question.noun.stem)
         .map(change => Slips { consonants: :other(change) })

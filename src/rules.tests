@@ -1,5 +1,8 @@
 import ./diagnosis { diagnose }
+import ./made_up { all_questions, made_up_stock }
+import ./model
 import ./samples { ask, sample }
+import ./stock_text
 
 fn change(strong: Str, weak: Str) -> Rule { :change(Change { strong, weak }) }
 
@@ -43,7 +46,25 @@ test "the other rules are exercised only where they matter" {
   expect not exercises(sample.grammar, ask("talo", "essive"), each(Rule.stem, Rule.harmony(:front)))
 }
 
+test "a listed word that's just the stem exercises its ending" {
+  edited = stock_text.parse(stock_text.built_in() + "noun koto | home | essive koto")
+  expect exercises(edited.grammar, ask("koto", "essive", edited), :ending("essive"))
+}
+
 test "the built-in stock has three nouns for every change" {
   rule = Rule.change(sample.grammar.changes[each(0..sample.grammar.changes.size)])
   expect nouns_for(rule, "inessive").words().count() >= 3
+}
+
+test "a question exercises just the rules that it can be failed on, on any stock" (seed: Int) {
+  stock = made_up_stock(seed)
+  grammar = stock.grammar
+  all_rules = [Rule.exception, :stem, :stays_strong, :harmony(:back), :harmony(:front), :echo]
+    + grammar.endings.map(ending => Rule.ending(ending.name))
+    + grammar.changes.map(each => Rule.change(each))
+  for question in all_questions(stock) {
+    exercised = model.exercised_rules(grammar, question)
+    expect all_rules.filter(rule => exercises(grammar, question, rule))
+      == all_rules.filter(rule => exercised.has(rule))
+  }
 }
