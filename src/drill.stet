@@ -1,8 +1,9 @@
 // One sitting of the drill: the question, how it was answered, and the score.
 import ./diagnosis { Verdict, diagnose, normalize }
 import ./inflection { Question }
-import ./practice { Practice }
-import ./stock { Stock }
+import ./practice { Practice, is_in }
+import ./rules { Rule, exercises, missed }
+import ./stock { Grammar, Stock }
 
 pub data Outcome { answer: Text, verdict: Verdict }
 
@@ -15,6 +16,14 @@ pub type Drill {
   pub readonly answered: Size = 0,
   pub readonly right: Size = 0,
 }
+  claim is_in(@stock, @question)
+  // An answer is only ever kept beside the question and the stock that it was marked against.
+  claim if @outcome is some(outcome) {
+    outcome.verdict == diagnose(@stock.grammar, @question, outcome.answer)
+  }
+  claim if @outcome?.verdict is some(:slipped(slips)) {
+    @practice.starts_with(missed(@stock.grammar, @question, slips))
+  }
 
 pub fn Drill.new(take stock: Frozen<Stock>, seed: Int) -> Drill {
   var practice = Practice.new(seed)
@@ -24,6 +33,13 @@ pub fn Drill.new(take stock: Frozen<Stock>, seed: Int) -> Drill {
 
 // A blank answer is ignored, so that a second Enter doesn't throw a question away.
 pub fn Drill.submit(edit self, typed: Str) {
+  claim identical(@stock, old @stock) and identical(@question, old @question)
+  claim if old @outcome is none and not normalize(typed).is_empty() {
+    @outcome?.answer == normalize(typed)
+  } else {
+    identical(self, old self)
+  }
+
   answer = normalize(typed)
   if answer.is_empty() or @outcome is not none { return }
 
@@ -35,12 +51,54 @@ pub fn Drill.submit(edit self, typed: Str) {
 }
 
 pub fn Drill.advance(edit self) {
+  claim identical(@stock, old @stock) and @outcome is none
+  claim if (old @outcome)?.verdict is some(:slipped(slips)) {
+    @follows_up(old @question, missed(@stock.grammar, old @question, slips))
+  }
+
   @question = @practice.next_question(@stock, @question.noun.word)
   @outcome = none
 }
 
 // The current question may not exist in the new stock, so another is picked.
 pub fn Drill.restock(edit self, take stock: Frozen<Stock>) {
+  claim identical(@stock, old stock) and @outcome is none
+  claim if (old @outcome)?.verdict is some(:slipped(slips)) {
+    @follows_up(old @question, missed((old @stock).grammar, old @question, slips))
+  }
+
+  @question = @practice.next_question(stock, @question.noun.word)
   @stock = stock
-  @advance()
+  @outcome = none
+}
+
+// Says that the question has another noun if the stock does, and that no question with another noun
+// would be better practice for these rules.
+pub spec fn Drill.follows_up(self, previous: Question, rules: [Rule]) -> Bool {
+  grammar = @stock.grammar
+  every noun in @stock.nouns {
+    every ending in grammar.endings {
+      if noun.word != previous.noun.word {
+        @question.noun.word != previous.noun.word
+          and covers_as_much(grammar, @question, Question { noun, ending }, rules)
+      }
+    }
+  }
+}
+
+// A rule that the rival exercises is left out only for an earlier one that the rival doesn't. So if
+// the rival exercises the first rule, or all of them, then so does the question that's asked.
+pub spec fn covers_as_much(
+  grammar: Grammar,
+  asked: Question,
+  rival: Question,
+  rules: [Rule],
+) -> Bool {
+  every at, rule in rules {
+    if exercises(grammar, rival, rule) and not exercises(grammar, asked, rule) {
+      any earlier in 0..at {
+        exercises(grammar, asked, rules[earlier]) and not exercises(grammar, rival, rules[earlier])
+      }
+    }
+  }
 }

@@ -19,7 +19,14 @@ pub type Practice {
 
 pub fn Practice.new(seed: Int) -> Practice { Practice { rng: random.new(seed) } }
 
+// Says whether these rules are at the front of the list to practice.
+pub spec fn Practice.starts_with(self, latest: [Rule]) -> Bool {
+  latest.size <= @weaknesses.size and every at, rule in latest { @weaknesses[at].rule == rule }
+}
+
 pub fn Practice.record(edit self, grammar: Grammar, question: Question, verdict: Verdict) {
+  claim if verdict is :slipped(slips) { @starts_with(rules.missed(grammar, question, slips)) }
+
   match verdict {
     :right => {
       for edit weakness in @weaknesses {
@@ -39,21 +46,37 @@ pub fn Practice.record(edit self, grammar: Grammar, question: Question, verdict:
 
 // `previous` is the noun that was just asked.
 pub fn Practice.next_question(edit self, stock: Stock, previous: Str) -> Question {
-  claim if has_other_noun(questions(stock), previous) { result.noun.word != previous }
-  claim if (old @weaknesses).first() is some(latest)
-      and can_practice(stock.grammar, questions(stock), latest.rule, previous) {
-    exercises(stock.grammar, result, latest.rule)
+  claim is_in(stock, result)
+  claim if any noun in stock.nouns { noun.word != previous } { result.noun.word != previous }
+  claim every noun in stock.nouns {
+    every ending in stock.grammar.endings {
+      if noun.word != previous {
+        is_as_good(stock.grammar, result, Question { noun, ending }, old @weaknesses)
+      }
+    }
   }
 
   all = questions(stock)
+  pool = best_questions(stock.grammar, all, @weaknesses, previous)
 
   // After an edit, the stock may have no way to practice a rule, and so no way to clear it.
   @weaknesses.retain(
     weakness => all.any(question => exercises(stock.grammar, question, weakness.rule))
   )
 
-  pool = best_questions(stock.grammar, all, @weaknesses, previous)
   question = @least_asked(pool)
+  prove every rival in all {
+    if rival.noun.word != previous { is_as_good(stock.grammar, question, rival, old @weaknesses) }
+  }
+
+  prove every noun in stock.nouns {
+    every ending in stock.grammar.endings {
+      if noun.word != previous {
+        is_as_good(stock.grammar, question, Question { noun, ending }, old @weaknesses)
+      }
+    }
+  }
+
   @times_asked.increment(question.noun.word)
   question
 }
@@ -72,8 +95,10 @@ fn Practice.count_for(self, question: Question) -> Int {
 
 fn questions(stock: Stock) -> List<Question> {
   claim every noun in stock.nouns {
-    every ending in stock.grammar.endings { result.has(Question { noun, ending }) }
+    every ending in stock.grammar.endings { holds(result, Question { noun, ending }) }
   }
+
+  claim every question in result { is_in(stock, question) }
 
   stock.nouns.flat_map(noun => stock.grammar.endings.map(ending => Question { noun, ending }))
 }
@@ -85,38 +110,115 @@ fn best_questions(
   weaknesses: [Weakness],
   previous: Str,
 ) -> List<Question> {
+  claim every question in result { holds(all, question) }
   claim if has_other_noun(all, previous) {
     every question in result { question.noun.word != previous }
   }
 
-  claim if weaknesses.first() is some(latest)
-      and can_practice(grammar, all, latest.rule, previous) {
-    every question in result { exercises(grammar, question, latest.rule) }
+  claim every question in result {
+    every rival in all {
+      if rival.noun.word != previous { is_as_good(grammar, question, rival, weaknesses) }
+    }
   }
 
   var pool = all.filter(question => question.noun.word != previous)
   if pool.is_empty() { pool = copy all }
-  spec others = pool
   for at, weakness in weaknesses {
-    invariant if at == 0 {
-      identical(pool, others)
-    } else if can_practice(grammar, all, weaknesses[0].rule, previous) {
-      every question in pool { exercises(grammar, question, weaknesses[0].rule) }
+    invariant every question in pool { holds(all, question) }
+    invariant if has_other_noun(all, previous) {
+      every question in pool { question.noun.word != previous }
+    }
+
+    invariant every question in pool {
+      every rival in all {
+        if rival.noun.word != previous {
+          every i in 0..at { is_as_good_at(grammar, question, rival, weaknesses, i) }
+        }
+      }
+    }
+
+    invariant every question in pool {
+      every rival in all {
+        if rival.noun.word != previous and keeps_up(grammar, question, rival, weaknesses, at) {
+          holds(pool, rival)
+        }
+      }
     }
 
     narrowed = pool.filter(question => exercises(grammar, question, weakness.rule))
+    prove every question in narrowed {
+      holds(pool, question) and exercises(grammar, question, weakness.rule)
+    }
+
+    prove every rival in all {
+      if holds(pool, rival) and exercises(grammar, rival, weakness.rule) { holds(narrowed, rival) }
+    }
+
+    prove every question in pool {
+      every rival in all {
+        if keeps_up(grammar, question, rival, weaknesses, at + 1) {
+          keeps_up(grammar, question, rival, weaknesses, at)
+            and (exercises(grammar, rival, weakness.rule)
+              or not exercises(grammar, question, weakness.rule))
+        }
+      }
+    }
+
     if not narrowed.is_empty() { pool = narrowed }
   }
 
   pool
 }
 
+// Unlike `has`, this tells apart two nouns whose exceptions are listed in different orders.
+spec fn holds(all: [Question], question: Question) -> Bool {
+  any each in all { identical(each, question) }
+}
+
 spec fn has_other_noun(all: [Question], previous: Str) -> Bool {
   any question in all { question.noun.word != previous }
 }
 
-spec fn can_practice(grammar: Grammar, all: [Question], rule: Rule, previous: Str) -> Bool {
-  any question in all {
-    question.noun.word != previous and exercises(grammar, question, rule)
+pub spec fn is_in(stock: Stock, question: Question) -> Bool {
+  stock.grammar.endings.has(question.ending)
+    and any noun in stock.nouns { identical(noun, question.noun) }
+}
+
+// A question may only leave out a rule that its rival exercises for the sake of an earlier one.
+pub spec fn is_as_good(
+  grammar: Grammar,
+  question: Question,
+  rival: Question,
+  weaknesses: [Weakness],
+) -> Bool {
+  opaque
+  every at in 0..weaknesses.size { is_as_good_at(grammar, question, rival, weaknesses, at) }
+}
+
+pub spec fn is_as_good_at(
+  grammar: Grammar,
+  question: Question,
+  rival: Question,
+  weaknesses: [Weakness],
+  at: Int,
+) -> Bool {
+  weakness = weaknesses.get(at) else return true
+  exercises(grammar, question, weakness.rule)
+    or not exercises(grammar, rival, weakness.rule)
+    or not keeps_up(grammar, question, rival, weaknesses, at)
+}
+
+// Says whether the rival exercises each of the first `count` rules that the question does.
+pub spec fn keeps_up(
+  grammar: Grammar,
+  question: Question,
+  rival: Question,
+  weaknesses: [Weakness],
+  count: Int,
+) -> Bool {
+  every at, weakness in weaknesses {
+    if at < count and exercises(grammar, question, weakness.rule) {
+      exercises(grammar, rival, weakness.rule)
+    }
   }
 }

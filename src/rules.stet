@@ -85,22 +85,44 @@ fn vowel_rule(grammar: Grammar, question: Question, slips: Slips) -> Rule? {
 
 // A question exercises a rule if breaking just that rule would give a wrong answer.
 pub fn exercises(grammar: Grammar, question: Question, rule: Rule) -> Bool {
+  claim result == any slips: Slips {
+    is_one_slip(grammar, question, slips)
+      and missed(grammar, question, slips).has(rule)
+      and attempt(grammar, question, slips).word() != inflect(grammar, question).word()
+  }
+
   ways_to_break(grammar, question, rule).any(slips => {
     missed(grammar, question, slips).has(rule)
       and attempt(grammar, question, slips).word() != inflect(grammar, question).word()
   })
 }
 
+// A wrong ending has to be one of the stock's. A wrong change has to fit, and not be overridden.
+spec fn is_one_slip(grammar: Grammar, question: Question, slips: Slips) -> Bool {
+  noun = question.noun
+  slips.count() == 1
+    and if slips.ending is some(:other(ending)) { grammar.endings.has(ending) }
+    and if slips.consonants is some(:other(change)) {
+      rulebook.fits(grammar, change, noun.stem) and noun.weak_stem is none
+    }
+}
+
 fn ways_to_break(grammar: Grammar, question: Question, rule: Rule) -> List<Slips> {
+  claim every slips in result { is_one_slip(grammar, question, slips) }
+  claim every slips: Slips {
+    if is_one_slip(grammar, question, slips) and missed(grammar, question, slips).has(rule) {
+      result.has(slips)
+    }
+  }
+
   match rule {
     :exception => [Slips { overlooks_exception: true }, Slips { consonants: :skipped }]
     :stem => [Slips { skips_stem: true }]
     :ending(name) if name != question.ending.name => []
-    // A listed word may be the bare stem, and then only another ending can get it wrong.
-    :ending(_) if question.noun.listed_forms.has(question.ending.name) => [
-      Slips { ending: :left_off },
-    ] + grammar.endings.map(ending => Slips { ending: :other(ending) })
+    // Leaving it off isn't enough, since a listed word may be the bare stem.
     :ending(_) => [Slips { ending: :left_off }]
+      + grammar.endings.map(ending => Slips { ending: :other(ending) })
+    :change(_) if question.noun.weak_stem is not none => []
     :change(_) => fitting_changes(grammar, question.noun.stem)
         .map(change => Slips { consonants: :other(change) })
       + [Slips { consonants: :skipped }]
