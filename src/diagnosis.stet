@@ -7,6 +7,11 @@ import ./stock { Grammar }
 
 pub type Verdict = right | slipped(Slips) | unexplained
 
+// Returns the slips that are blamed, which are none unless a wrong answer was explained.
+pub fn Verdict.slips(self) -> Slips {
+  if self is :slipped(blamed) { blamed } else { Slips {} }
+}
+
 // Capitals, spaces around the word and how a keyboard encodes ä aren't part of an answer.
 pub fn normalize(typed: Str) -> Text { unicode.nfc(unicode.lower(unicode.trim(typed))) }
 

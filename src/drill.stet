@@ -1,6 +1,6 @@
 // One sitting of the drill: the question, how it was answered, and the score.
 import ./diagnosis { Verdict, diagnose, normalize }
-import ./inflection { Question }
+import ./inflection { Question, inflect }
 import ./practice { Practice, is_in }
 import ./rules { Rule, exercises, missed }
 import ./stock { Grammar, Stock }
@@ -20,6 +20,9 @@ pub type Drill {
   // An answer is only ever kept beside the question and the stock that it was marked against.
   claim if @outcome is some(outcome) {
     outcome.verdict == diagnose(@stock.grammar, @question, outcome.answer)
+  }
+  claim if @outcome is some(outcome) {
+    (outcome.verdict is :right) == (outcome.answer == inflect(@stock.grammar, @question).spelling())
   }
   claim if @outcome?.verdict is some(:slipped(slips)) {
     @practice.starts_with(missed(@stock.grammar, @question, slips))

@@ -4,11 +4,9 @@ import extra/tui { Editor, Run }
 import ./crib
 import ./drill { Drill, Outcome }
 import ./feedback
-import ./inflection { inflect }
-import ./palette { bad, good, muted, paint, run, strong, style_of }
+import ./lesson
+import ./palette { bad, good, muted, run, strong, style_of }
 import ./practice { answers_to_clear }
-import ./slips { Slips }
-import ./walkthrough
 import ./word_input
 
 const step_time = 350ms
@@ -38,7 +36,7 @@ pub fn show(edit screen: DrillScreen) {
     if screen.shows_rules {
       crib.show(screen.drill.stock.grammar)
     } else if screen.drill.outcome is some(outcome) {
-      lesson(screen.drill, outcome)
+      marking(screen.drill, outcome)
       workbench(edit screen)
     } else if screen.drill.answered == 0 {
       ui.column(padding: (2, 1), () => welcome())
@@ -83,31 +81,32 @@ fn welcome() {
   ])
 }
 
-fn lesson(drill: Drill, outcome: Outcome) {
-  form = inflect(drill.stock.grammar, drill.question)
+fn marking(drill: Drill, outcome: Outcome) {
+  word = lesson.right_word(drill)
   ui.column(padding: (2, 1), () => match outcome.verdict {
     :right => {
-      ui.styled_text([run("Right! ", good)] + paint(form))
-      checks(drill, Slips {})
+      ui.styled_text([run("Right! ", good)] + word)
+      checks(drill, outcome)
     }
-    :slipped(slips) => {
-      ui.styled_text([run("Not quite. ", bad), run("It's ")] + paint(form))
-      checks(drill, slips)
+    :slipped(_) => {
+      ui.styled_text([run("Not quite. ", bad), run("It's ")] + word)
+      checks(drill, outcome)
     }
     :unexplained => {
       ui.styled_text([
         run("Not quite. ", bad),
         run("No rule explains that, so here's the difference."),
       ])
-      (typed, expected) = feedback.difference(outcome.answer, form.word())
+      (typed, expected) = feedback.difference(outcome.answer, word.map(each => each.text).join(""))
       ui.styled_text([run("You typed  ", muted)] + typed, wraps: false)
       ui.styled_text([run("It's       ", muted)] + expected, wraps: false)
     }
   })
 }
 
-fn checks(drill: Drill, slips: Slips) {
-  for finding in feedback.findings(drill.stock.grammar, drill.question, slips) {
+fn checks(drill: Drill, outcome: Outcome) {
+  slips = outcome.verdict.slips()
+  for finding in lesson.findings(drill) {
     ui.row(() => {
       mark = if finding.fault is none { run("✓ ", good) } else { run("✗ ", bad) }
       ui.styled_text([mark, run(finding.check.name, style_of(finding.check))], width: :fixed(14))
@@ -119,7 +118,7 @@ fn checks(drill: Drill, slips: Slips) {
 }
 
 fn workbench(edit screen: DrillScreen) {
-  steps = walkthrough.steps(screen.drill.stock.grammar, screen.drill.question)
+  steps = lesson.steps(screen.drill)
   if screen.steps_shown < steps.size and ui.every("build", step_time) { screen.steps_shown += 1 }
 
   word_width = steps.map(step => step.word.sum(each => each.text.char_count())).max() else 0

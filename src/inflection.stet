@@ -28,7 +28,24 @@ pub data Harmony { side: Side, decided_by: Char? }
 // `is_matched` says that the letter was chosen to suit the stem.
 pub data SuffixLetter { letter: Char, is_matched: Bool }
 
+pub spec fn Stem.spelling(self) -> [u8] {
+  match self {
+    :plain(text) | :listed(text) => text.bytes
+    :graded(before, consonants, after) => before.bytes + consonants.bytes + after.bytes
+  }
+}
+
+// The word that's marked and the word that's painted are each proved to be this.
+pub spec fn Form.spelling(self) -> [u8] {
+  match self {
+    :listed(word) => word.bytes
+    :built(built) => built.stem.spelling() + rulebook.encoded(built.suffix.map(each => each.letter))
+  }
+}
+
 pub fn Stem.text(self) -> Text {
+  claim result == @spelling()
+
   match self {
     :plain(text) | :listed(text) => text
     :graded(before, consonants, after) => "{before}{consonants}{after}"
@@ -36,11 +53,11 @@ pub fn Stem.text(self) -> Text {
 }
 
 pub fn Built.word(self) -> Text {
-  claim result == @stem.text().bytes + rulebook.encoded(@suffix.map(each => each.letter))
+  claim result == @stem.spelling() + rulebook.encoded(@suffix.map(each => each.letter))
 
   var word = @stem.text()
   for at, each in @suffix {
-    invariant word == @stem.text().bytes + rulebook.encoded(@suffix[..at].map(done => done.letter))
+    invariant word == @stem.spelling() + rulebook.encoded(@suffix[..at].map(done => done.letter))
 
     word.push_char(each.letter)
   }
@@ -49,6 +66,8 @@ pub fn Built.word(self) -> Text {
 }
 
 pub fn Form.word(self) -> Text {
+  claim result == @spelling()
+
   match self {
     :listed(word) => word
     :built(built) => built.word()

@@ -1,6 +1,7 @@
 // Each part of a word has one color, wherever it's shown.
 import extra/tui { Run, Style }
-import ./inflection { Form, Stem }
+import ./inflection { Form, Stem, SuffixLetter }
+import ./rulebook
 import ./slips { Check }
 
 pub const muted = Style { dim: true }
@@ -18,7 +19,12 @@ pub table style_of(check: Check) -> Style {
 
 pub fn run(text: Str, style: Style = Style {}) -> Run { Run { text, style } }
 
+// Returns the letters that these runs put on the screen.
+pub spec fn spelled(runs: [Run]) -> [u8] { runs.flat_map(each => each.text.bytes) }
+
 pub fn paint_stem(stem: Stem) -> List<Run> {
+  claim spelled(result) == stem.spelling()
+
   match stem {
     :plain(text) => [run(text, style_of(:stem))]
     :listed(text) => [run(text, style_of(:exception))]
@@ -31,10 +37,23 @@ pub fn paint_stem(stem: Stem) -> List<Run> {
 }
 
 pub fn paint(form: Form) -> List<Run> {
+  claim spelled(result) == form.spelling()
+
   match form {
     :listed(word) => [run(word, style_of(:exception))]
-    :built(built) => paint_stem(built.stem) + built.suffix.map(
-      each => run("{each.letter}", style_of(if each.is_matched { :vowels } else { :ending }))
-    )
+    :built(built) => paint_stem(built.stem) + paint_suffix(built.suffix)
   }
+}
+
+fn paint_suffix(suffix: [SuffixLetter]) -> List<Run> {
+  claim spelled(result) == rulebook.encoded(suffix.map(each => each.letter))
+
+  var runs = List<Run>()
+  for at, each in suffix {
+    invariant spelled(runs) == rulebook.encoded(suffix[..at].map(done => done.letter))
+
+    runs.push(run("{each.letter}", style_of(if each.is_matched { :vowels } else { :ending })))
+  }
+
+  runs
 }

@@ -3,13 +3,16 @@ import unicode
 import extra/tui { Run }
 import ./feedback { label }
 import ./inflection { Built, Question, inflect }
-import ./palette { muted, paint, paint_stem, run, style_of }
+import ./palette { muted, paint, paint_stem, run, spelled, style_of }
 import ./stock { Ending, Grammar, echo_letter }
 
 // `word` is the word as it stands after this step.
 pub data Step { title: Text, word: List<Run>, note: Text }
 
 pub fn steps(grammar: Grammar, question: Question) -> List<Step> {
+  claim result.first() is some(first) and spelled(first.word) == question.noun.word
+  claim result.last() is some(last) and spelled(last.word) == inflect(grammar, question).spelling()
+
   Question { noun, ending } = question
   var all: List<Step> = [
     Step { title: "noun", word: [run(noun.word, style_of(:stem))], note: noun.meaning },
