@@ -1,4 +1,8 @@
+import random
+import ./made_up { made_up_stock, pick }
+import ./model
 import ./samples { sample }
+import ./slips { Slips }
 import ./stock { Stock }
 
 const left = "\x1b[D"
@@ -96,4 +100,56 @@ test "on a small screen, the arrows reach the rest of the lesson" {
   session.send_keys("\x1b[B".repeat(20))
   shown = render(edit session, edit screen)
   expect shown.contains("│ vowels") and not shown.contains("Not quite")
+}
+
+test "a listed word is the advice, as well as the word that's built" {
+  var screen = drill_of(["huone"], "illative")
+  shown = press(edit screen, "huonee\r")
+  expect shown.contains("✗ ending      You left off the ending. This needs the listed word,")
+  expect not shown.contains("-Vn")
+}
+
+// Returns the words of each row, once the word has been built all the way.
+fn finished_rows(edit session: ui.Session, edit screen: DrillScreen) -> List<List<Text>> {
+  for _ in 0..5 {
+    _ = render(edit session, edit screen)
+    session.advance(step_time)
+  }
+
+  render(edit session, edit screen)
+    .lines()
+    .map(row => row.replace("│", "").words().map(word => Text(word)))
+}
+
+test "the screen agrees with a plain model, on any stock" (seed: Int) {
+  stock = made_up_stock(seed)
+  grammar = stock.grammar
+  var screen = DrillScreen { drill: Drill.new(Frozen.of(stock), seed) }
+  var session = ui.Session.new((140, 24)), rng = random.new(seed)
+  for _ in 0..4 {
+    question = screen.drill.question
+    right = model.right_word(grammar, question)
+    typed = pick(edit rng, [right, "xyz"] + model.mistaken_words(grammar, question))
+    session.send_keys("{typed}\r")
+    rows = finished_rows(edit session, edit screen)
+    said = rows.map(row => row.join(" "))
+    expect said.has("{question.noun.word} (thing) → {question.ending.name} thing")
+
+    marks = rows.filter(row => row.first() is some("✓" | "✗")).map(row => row[..2].join(" "))
+    if typed == right {
+      expect said.has("Right! {right}") and marks == model.marks(grammar, question, Slips {})
+    } else if typed == "xyz" {
+      expect said.has("It's {right}") and marks == []
+    } else {
+      expect said.has("Not quite. It's {right}")
+      expect model.explanations(grammar, question, typed)
+        .any(slips => marks == model.marks(grammar, question, slips))
+    }
+
+    last_step = rows.last_where(row => row.first() is some("vowels" | "exception"))
+    expect last_step?.get(1) == right
+    session.send_keys("\r")
+    _ = render(edit session, edit screen)
+    expect (screen.drill.question.noun.word == question.noun.word) == (stock.nouns.size == 1)
+  }
 }

@@ -204,3 +204,33 @@ pub fn exercised_rules(grammar: Grammar, question: Question) -> List<Rule> {
     .filter(slips => rank(slips).0 == 1 and mistaken_word(grammar, question, slips) != right)
     .flat_map(slips => broken_rules(grammar, question, slips))
 }
+
+// Returns the start of each ✓ and ✗ line. A check is left out if it had nothing to judge.
+pub fn marks(grammar: Grammar, question: Question, slips: Slips) -> List<Text> {
+  noun = question.noun
+  typed = if slips.ending is some(:other(ending)) { ending } else { question.ending }
+  has_ending = slips.ending != :left_off
+  is_listed = noun.listed_forms.has(question.ending.name)
+  is_by_rule =
+    not is_listed and (slips.overlooks_exception or not noun.listed_forms.has(typed.name))
+  is_weak = slips.consonants == :unneeded or (typed.grade is :weak and slips.consonants != :skipped)
+  is_on_weak_stem = is_weak and noun.weak_stem is not none and not slips.overlooks_exception
+  can_change = changes_for(grammar, if slips.skips_stem { noun.word } else { noun.stem }) != []
+  has_capital = typed.letters != typed.letters.lower_ascii()
+  if is_listed and slips == Slips {} { return ["✓ exception"] }
+
+  checks = [
+    ("exception", slips.overlooks_exception, is_on_weak_stem),
+    ("stem", slips.skips_stem, noun.stem != noun.word and not is_on_weak_stem),
+    ("ending", slips.ending is not none, true),
+    (
+      "consonants",
+      slips.consonants is not none,
+      can_change and not is_on_weak_stem and not slips.overlooks_exception,
+    ),
+    ("vowels", slips.swaps_vowels, has_ending and has_capital),
+  ]
+  checks.filter_map(((name, has_slipped, is_judged)) => {
+    if has_slipped { "✗ {name}" } else if is_by_rule and is_judged { "✓ {name}" } else { none }
+  })
+}

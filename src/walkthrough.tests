@@ -1,3 +1,5 @@
+import ./made_up { all_questions, made_up_stock }
+import ./model
 import ./samples { ask, sample }
 
 fn plain(runs: [Run]) -> Text { runs.map(each => each.text).join("") }
@@ -43,5 +45,21 @@ test "the last step always spells the right answer" {
       last = steps(sample.grammar, question).last() else panic("there are no steps")
       expect plain(last.word) == inflect(sample.grammar, question).word()
     }
+  }
+}
+
+test "each step shows the word as a plain model has it, on any stock" (seed: Int) {
+  stock = made_up_stock(seed)
+  for question in all_questions(stock) {
+    Question { noun, ending } = question
+    var expected: List<Text> = [noun.word]
+    if not noun.listed_forms.has(ending.name) {
+      if noun.stem != noun.word { expected.push(noun.stem) }
+      stem = model.stem_before(stock.grammar, noun, ending)
+      expected += [stem, "{stem} + {ending.letters}"]
+    }
+
+    expected.push(model.right_word(stock.grammar, question))
+    expect steps(stock.grammar, question).map(step => plain(step.word)) == expected
   }
 }
