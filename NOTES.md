@@ -40,4 +40,5 @@
   that the stock no longer exercises.
 - A stock file that won't load stops the program at the start, with the line's number and exit code
   1. It's never replaced by the built-in stock.
-- If the file was changed elsewhere, an edit is refused until it's reloaded with r.
+- If the file was changed elsewhere, an edit is refused until it's reloaded with r. If it was
+  deleted, the next edit writes it again.

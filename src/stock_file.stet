@@ -13,8 +13,12 @@ pub type StockFile {
   pub readonly text: Text,
   pub readonly stock: Frozen<Stock>,
 }
+  // The stock that's in use is the one that the text loads as.
+  claim identical(parse(@text), @stock)
 
 pub fn StockFile.open(location: Location) -> StockFile {
+  claim never uses files except [io.read_text]
+
   path = location.path
   text = io.read_text(path) catch e {
     if e.reason is not :missing { fail Failure { message: "can't read the stock: {e}" } }
@@ -30,7 +34,9 @@ type ChangedElsewhere {}
 // Saves `text` only if it loads, and the file still holds what this last read or saved.
 pub fn StockFile.save(edit self, text: Str) {
   claim before replace_file(_, _, written) { parse(written) returned _ }
+  claim before replace_file(_, expected, _) { expected == old @text }
   claim never uses files except [replace_file]
+  claim if succeeds { @text == text and replace_file(text: text) returned _ }
   claim if fails { @text == old @text and identical(@stock, old @stock) }
 
   stock = parse(text) catch e { fail Failure { message: e.message() } }
@@ -48,14 +54,26 @@ pub fn StockFile.save(edit self, text: Str) {
 }
 
 fn replace_file(location: Location, expected: Str, text: Str) {
+  claim never uses files except [io.make_folders, io.update]
+  claim if succeeds { replacement(expected: expected, text: text) returned _ }
+
   if location.folder is some(folder) { io.make_folders(folder) }
 
   // The screen is frozen meanwhile, so this doesn't wait long for another run's turn.
-  io.update(location.path, wait: 2s, had => {
-    if had is some(bytes) and bytes != expected.bytes and bytes != text.bytes {
-      fail ChangedElsewhere {}
-    }
+  io.update(location.path, wait: 2s, had => replacement(had, expected, text))
+}
 
-    copy text.bytes
-  })
+// Returns what to write over `had`, which is none if there's no file.
+fn replacement(had: [u8]?, expected: Str, text: Str) -> List<u8> {
+  claim if had is some(bytes) and bytes != expected.bytes and bytes != text.bytes {
+    fails ChangedElsewhere
+  } else {
+    succeeds and result == text.bytes
+  }
+
+  if had is some(bytes) and bytes != expected.bytes and bytes != text.bytes {
+    fail ChangedElsewhere {}
+  }
+
+  copy text.bytes
 }

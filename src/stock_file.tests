@@ -66,3 +66,11 @@ test "a file from another editor can be saved over" {
   file.save(with_noun("lasi"))
   expect open().text == with_noun("lasi")
 }
+
+test "a file that was deleted elsewhere is written again" {
+  var file = open()
+  file.save(with_noun("lasi"))
+  io.remove("config/stock.txt")
+  file.save(with_noun("kala"))
+  expect open().text == with_noun("kala")
+}
