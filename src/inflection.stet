@@ -56,12 +56,7 @@ pub fn Built.word(self) -> Text {
   claim result == @stem.spelling() + rulebook.encoded(@suffix.map(each => each.letter))
 
   var word = @stem.text()
-  for at, each in @suffix {
-    invariant word == @stem.spelling() + rulebook.encoded(@suffix[..at].map(done => done.letter))
-
-    word.push_char(each.letter)
-  }
-
+  for each in @suffix { word.push_char(each.letter) }
   word
 }
 

@@ -49,9 +49,7 @@ fn paint_suffix(suffix: [SuffixLetter]) -> List<Run> {
   claim spelled(result) == rulebook.encoded(suffix.map(each => each.letter))
 
   var runs = List<Run>()
-  for at, each in suffix {
-    invariant spelled(runs) == rulebook.encoded(suffix[..at].map(done => done.letter))
-
+  for each in suffix {
     runs.push(run("{each.letter}", style_of(if each.is_matched { :vowels } else { :ending })))
   }
 

@@ -65,18 +65,6 @@ pub fn Practice.next_question(edit self, stock: Stock, previous: Str) -> Questio
   )
 
   question = @least_asked(pool)
-  prove every rival in all {
-    if rival.noun.word != previous { is_as_good(stock.grammar, question, rival, old @weaknesses) }
-  }
-
-  prove every noun in stock.nouns {
-    every ending in stock.grammar.endings {
-      if noun.word != previous {
-        is_as_good(stock.grammar, question, Question { noun, ending }, old @weaknesses)
-      }
-    }
-  }
-
   @times_asked.increment(question.noun.word)
   question
 }

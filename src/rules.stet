@@ -115,6 +115,17 @@ fn ways_to_break(grammar: Grammar, question: Question, rule: Rule) -> List<Slips
     }
   }
 
+  // Only a slip in the consonants breaks a change, and only if no listed weak stem overrides it.
+  prove every slips: Slips {
+    if is_one_slip(grammar, question, slips)
+        and missed(grammar, question, slips).has(rule)
+        and rule is :change(_) {
+      slips == Slips { consonants: slips.consonants }
+        and slips.consonants is some(:skipped | :other(_))
+        and question.noun.weak_stem is none
+    }
+  }
+
   match rule {
     :exception => [Slips { overlooks_exception: true }, Slips { consonants: :skipped }]
     :stem => [Slips { skips_stem: true }]
