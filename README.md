@@ -57,19 +57,40 @@ that, any text editor will do as well.
 
 ## What's proved
 For any stock, and any answer once it's trimmed and in lower case:
-- An answer is marked right exactly when it's the word that the program builds.
-- A listed word is always the word that's built. Failing that, a listed weak stem is always the stem
-  that's used before a weak ending.
-- The slips that are blamed reproduce the answer letter for letter, and without any one of them the
-  rest wouldn't. An answer is left unexplained only if no combination of the known slips gives it.
-- The next question has a different noun, if the stock has one. It exercises the rule that's first
-  in the list to practice, if any other noun does.
-- Saving writes only a stock that loads, and a failed save leaves the stock in use as it was.
+- **The right word.** A listed word is always the right word. Failing that, the right word is the
+  ending on the listed weak stem, if the ending is weak and there is one. Any other word follows the
+  rules above, as [src/rulebook.stet](src/rulebook.stet) states them. Which letters count as back,
+  front or neutral vowels is only tested.
+- **Marking.** The question comes from the stock that's in use. An answer is marked right exactly
+  when it's the right word, and the last colored step spells that same word.
+- **Blame.** The checks that are marked ✗ are slips that reproduce the answer letter for letter, and
+  without any one of them the rest wouldn't. None of those is left out or marked ✓. A right answer
+  has no ✗. An answer is left unexplained only if no combination of the known slips gives it, and
+  then it has no ✓ or ✗. What each slip does to a word is only tested.
+- **The rule behind a ✗** belongs to that check, and applies to the stem and ending that were typed.
+  For a consonant change, it's the longest that fits. Which side it names for vowels is only tested.
+- **The advice behind a ✗** is true of the right word, and if that word is listed, it's the only
+  advice. Putting it into a sentence is only tested.
+- **The next question,** after a wrong answer or an edit that follows one, has a different noun if
+  the stock has one. If any such question exercises a rule that was just missed, the next one does
+  too, unless it exercises a rule higher on the list that the other doesn't. So if one covers them
+  all, the next one does. The same goes for the older rules on the list to practice.
+- **Saving.** Only a save writes files, and only a text that loads. A save that succeeds puts that
+  text in use, and has found the file missing, unchanged, or already the same as that text. A failed
+  save leaves the stock in use as it was.
+
+The proofs stop at the values that are handed to the screen, and at the library call that replaces
+the file. They say nothing of a call that panics.
 
 ## What's only tested
 - That the rules give real Finnish. Every built-in noun is compared with two forms written by hand,
   and three nouns with all nine.
-- What each slip does to a word, which rule it's put down to, that a missed rule goes to the front
-  of the list to practice, and which questions count as exercising it.
-- Reading the stock, the keys, and all that's on the screen, including the colored steps.
-- That a save doesn't overwrite a change made elsewhere, and survives a failing disk.
+- Against [a plain model](src/model.tests) of the rules, on generated stocks that needn't be Finnish:
+  - reading a stock, and what each slip does to a word
+  - which of two explanations is blamed, and which checks get a ✓
+  - the advice in each ✗ sentence, by following it literally
+  - the steps before the last, and that the screen shows the marks and the word
+  - how earlier misses are kept in order and cleared, and the score
+- The rest of the wording, the colors, the keys and the stock's editor.
+- That two runs can't both save over the same text, and that a save survives a failing disk. A change
+  that another editor makes in the instant before the file is replaced can still be lost.
