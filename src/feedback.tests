@@ -114,6 +114,16 @@ test "a rule that was broken before a wrong ending isn't advised for the right o
       + "You used front vowels, which is wrong for talo + llA."
 }
 
+test "a rule that was broken on a wrong stem isn't advised for the right one" {
+  edited = stock_text.parse(stock_text.built_in() + "noun sentti | cent | stem sapa")
+  wrong_stem = "You built on sentti, but endings go on its stem, sapa-. ending ok."
+  expect report("sentti", "genitive", "senttin", edited)
+    == "{wrong_stem} You kept tt, which is wrong for sentti + n. This needs p → v."
+  expect report("sentti", "essive", "senttina", edited)
+    == "{wrong_stem} consonants ok. "
+      + "You used back vowels, which is wrong for sentti + nA. This needs back vowels."
+}
+
 test "an answer with no ending is judged against the one that was asked for" {
   expect report("katu", "essive", "kadu")
     == "You left off -nA. You weakened the stem, but -nA leaves it strong."
@@ -175,6 +185,19 @@ test "the advice on every ✗ line leads to the right word, on the built-in stoc
 test "the advice on every ✗ line leads to the right word, on any stock" (seed: Int) {
   stock = made_up_stock(seed)
   for question in all_questions(stock) { expect_sound_advice(stock.grammar, question) }
+}
+
+test "the checks that are listed agree with a plain model, on any stock" (seed: Int) {
+  stock = made_up_stock(seed)
+  grammar = stock.grammar
+  for question in all_questions(stock) {
+    for answer in model.mistaken_words(grammar, question) + [model.right_word(grammar, question)] {
+      slips = diagnose(grammar, question, answer).slips()
+      marks = findings(grammar, question, slips)
+        .map(line => "{if line.fault is none { "✓" } else { "✗" }} {line.check.name}")
+      expect marks == model.marks(grammar, question, slips)
+    }
+  }
 }
 
 test "a difference lines up the letters that match" {
