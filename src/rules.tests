@@ -2,14 +2,15 @@ import ./diagnosis { diagnose }
 import ./made_up { all_questions, made_up_stock }
 import ./model
 import ./samples { ask, sample }
+import ./stock { Stock }
 import ./stock_text
 
 fn change(strong: Str, weak: Str) -> Rule { :change(Change { strong, weak }) }
 
-fn blamed(word: Str, ending_name: Str, typed: Str) -> List<Rule> {
-  question = ask(word, ending_name)
-  :slipped(slips) = diagnose(sample.grammar, question, typed) else return []
-  missed(sample.grammar, question, slips)
+fn blamed(word: Str, ending_name: Str, typed: Str, from: Stock = sample) -> List<Rule> {
+  question = ask(word, ending_name, from)
+  :slipped(slips) = diagnose(from.grammar, question, typed) else return []
+  missed(from.grammar, question, slips)
 }
 
 fn nouns_for(rule: Rule, ending_name: Str) -> Text {
@@ -28,6 +29,20 @@ test "each slip is put down to the rule that should have been followed" {
   expect blamed("kylä", "illative", "kyläan") == [:echo]
   expect blamed("käsi", "inessive", "käsissä") == [:stem]
   expect blamed("aika", "inessive", each("aikassa", "aiassa")) == [:exception]
+}
+
+test "a shorter change before a strong ending is explained" {
+  expect blamed("ranta", "essive", "randana") == [:stays_strong]
+}
+
+test "a shorter change is explained when it's made on the word in place of its stem" {
+  edited = stock_text.parse(stock_text.built_in() + "noun hanke | project | stem hankkee")
+  expect blamed("hanke", "genitive", "hanen", edited) == [:stem, change("nk", "ng")]
+}
+
+test "a listed word can be overlooked by someone who knows the listed weak stem" {
+  edited = stock_text.parse(stock_text.built_in() + "noun pata | pot | weak paja | elative padast")
+  expect blamed("pata", "elative", each("padasta", "pajasta"), edited) == [:exception]
 }
 
 test "a change is exercised only where it's really made" {
