@@ -2,8 +2,9 @@
 // slips, and seeing which of those come out exactly as it was typed.
 import unicode
 import ./inflection { Question, all_matter, attempt, change_for, fitting_changes, inflect }
+import ./rulebook
 import ./slips { Check, ConsonantSlip, EndingSlip, Slips }
-import ./stock { Grammar }
+import ./stock { Grammar, Noun }
 
 pub type Verdict = right | slipped(Slips) | unexplained
 
@@ -62,10 +63,10 @@ pub fn diagnose(grammar: Grammar, question: Question, answer: Str) -> Verdict {
 fn tie_break(slips: Slips) -> List<Bool> { Check.all.map(check => not slips.has(check)) }
 
 // Any slips are possible, so long as a wrong ending is another of the stock's, and a wrong change
-// is another that fits the stem.
+// fits the word or its stem.
 spec fn is_possible(grammar: Grammar, question: Question, slips: Slips) -> Bool {
   is_ending_slip(grammar, question, slips.ending)
-    and is_consonant_slip(grammar, question.noun.stem, slips.consonants)
+    and is_consonant_slip(grammar, question.noun, slips.consonants)
 }
 
 spec fn is_ending_slip(grammar: Grammar, question: Question, slip: EndingSlip?) -> Bool {
@@ -73,15 +74,15 @@ spec fn is_ending_slip(grammar: Grammar, question: Question, slip: EndingSlip?) 
   grammar.endings.has(ending) and ending != question.ending
 }
 
-spec fn is_consonant_slip(grammar: Grammar, stem: Str, slip: ConsonantSlip?) -> Bool {
+spec fn is_consonant_slip(grammar: Grammar, noun: Noun, slip: ConsonantSlip?) -> Bool {
   some(:other(change)) = slip else return true
-  fitting_changes(grammar, stem).has(change) and change != change_for(grammar, stem)
+  rulebook.fits(grammar, change, noun.word) or rulebook.fits(grammar, change, noun.stem)
 }
 
 fn possible_slips(grammar: Grammar, question: Question) -> List<Slips> {
   claim every slips: Slips { result.has(slips) == is_possible(grammar, question, slips) }
 
-  combinations(ending_slips(grammar, question), consonant_slips(grammar, question.noun.stem))
+  combinations(ending_slips(grammar, question), consonant_slips(grammar, question.noun))
 }
 
 fn combinations(endings: [EndingSlip?], changes: [ConsonantSlip?]) -> List<Slips> {
@@ -134,12 +135,12 @@ fn ending_slips(grammar: Grammar, question: Question) -> List<EndingSlip?> {
   found + [none]
 }
 
-fn consonant_slips(grammar: Grammar, stem: Str) -> List<ConsonantSlip?> {
-  claim every slip: ConsonantSlip? { result.has(slip) == is_consonant_slip(grammar, stem, slip) }
+fn consonant_slips(grammar: Grammar, noun: Noun) -> List<ConsonantSlip?> {
+  claim every slip: ConsonantSlip? { result.has(slip) == is_consonant_slip(grammar, noun, slip) }
 
-  due = change_for(grammar, stem)
+  due = change_for(grammar, noun.stem)
   var found: List<ConsonantSlip?> = [:skipped, :unneeded]
-  fitting = fitting_changes(grammar, stem)
+  fitting = fitting_changes(grammar, noun.stem)
   for at, change in fitting {
     invariant every slip: ConsonantSlip? {
       found.has(slip) == match slip {

@@ -110,3 +110,29 @@ test "the slips and rules that are blamed agree with a plain model, on any stock
     expect_blame_as_modeled(stock.grammar, question, edit rng)
   }
 }
+
+// Returns each stem that a learner might put an ending on, whether or not the rules call for it.
+fn stems_of(grammar: Grammar, noun: Noun) -> List<Text> {
+  var stems = List<Text>()
+  for base in [noun.word, noun.stem] {
+    stems.push(base)
+    stems += model.changes_for(grammar, base).map(change => model.changed(base, change))
+  }
+
+  if noun.weak_stem is some(listed) { stems.push(listed) }
+  Set.of(stems).keys()
+}
+
+// This puts words together without listing slips, so it can't share a gap in the program's list.
+test "any of a noun's stems with any ending is explained, on any stock" (seed: Int) {
+  stock = made_up_stock(seed)
+  grammar = stock.grammar
+  for question in all_questions(stock) {
+    for stem in stems_of(grammar, question.noun) {
+      for letters in grammar.endings.map(ending => ending.letters) + [""] {
+        answer = model.with_ending(grammar.vowels, stem, letters)
+        expect diagnose(grammar, question, answer) != :unexplained
+      }
+    }
+  }
+}
