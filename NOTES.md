@@ -21,9 +21,10 @@
 8. The advice on a ✗ line leads to the right word, so an exception overrides the rules there too.
 
 ## Other rules
-- The known slips are: overlooking an exception; building on the word in place of its stem; leaving
-  the ending off, or using another of the stock's; skipping a consonant change, making one before a
-  strong ending, or making a shorter one that also fits; and swapping back and front vowels.
+- The known slips are: overlooking a listed word, a listed weak stem or both; building on the word
+  in place of its stem; leaving the ending off, or using another of the stock's; skipping a consonant
+  change, making a shorter one that also fits, or using the weak stem or any change that fits before
+  a strong ending; and swapping back and front vowels.
 - With a wrong ending, the vowels and consonants are judged against the ending that was typed.
 - If the right word doesn't use the rule that was broken, the ✗ line says what it needs instead. The
   broken rule is still the one that's practiced.
@@ -31,7 +32,8 @@
 - The stem's last back or front vowel decides the harmony. With only neutral vowels, it's front.
 - Each question has one right answer, so the built-in stock avoids nouns with two accepted forms.
 - Capitals and spaces around an answer are ignored. A blank answer isn't counted.
-- A question exercises a rule if breaking just that rule would give a wrong answer.
+- A question exercises a rule if breaking just that rule would give a wrong answer. Strong endings
+  are only practiced on nouns whose weak stem would be wrong there, so not on *posti* or *auto*.
 - A missed rule is cleared by two right answers that exercise it, and another miss restarts the
   count. An unexplained answer counts as wrong, and doesn't change what's practiced.
 - Among the questions that suit, the nouns that have been asked least come first.

@@ -1,9 +1,9 @@
 // Marks an answer. A wrong one is explained by building the word again with every combination of
 // slips, and seeing which of those come out exactly as it was typed.
 import unicode
-import ./inflection { Question, all_matter, attempt, change_for, fitting_changes, inflect }
+import ./inflection { Question, all_matter, attempt, fitting_changes, inflect }
 import ./rulebook
-import ./slips { Check, ConsonantSlip, EndingSlip, Slips }
+import ./slips { Check, ConsonantSlip, EndingSlip, Overlooked, Slips }
 import ./stock { Grammar, Noun }
 
 pub type Verdict = right | slipped(Slips) | unexplained
@@ -113,10 +113,13 @@ fn with_other_slips(ending: EndingSlip?, consonants: ConsonantSlip?) -> List<Sli
   }
 
   var all = List<Slips>()
-  for overlooks_exception in [true, false] {
+
+  // On a tie the earlier choice is blamed, and so a weak stem that was overlooked too is one slip.
+  choices: List<Overlooked?> = [:exceptions, :listed_word, none]
+  for overlooks in choices {
     for skips_stem in [true, false] {
       for swaps_vowels in [true, false] {
-        all.push(Slips { overlooks_exception, skips_stem, ending, consonants, swaps_vowels })
+        all.push(Slips { overlooks, skips_stem, ending, consonants, swaps_vowels })
       }
     }
   }
@@ -138,20 +141,8 @@ fn ending_slips(grammar: Grammar, question: Question) -> List<EndingSlip?> {
 fn consonant_slips(grammar: Grammar, noun: Noun) -> List<ConsonantSlip?> {
   claim every slip: ConsonantSlip? { result.has(slip) == is_consonant_slip(grammar, noun, slip) }
 
-  due = change_for(grammar, noun.stem)
+  fitting = fitting_changes(grammar, noun.stem) + fitting_changes(grammar, noun.word)
   var found: List<ConsonantSlip?> = [:skipped, :unneeded]
-  fitting = fitting_changes(grammar, noun.stem)
-  for at, change in fitting {
-    invariant every slip: ConsonantSlip? {
-      found.has(slip) == match slip {
-        some(:other(other)) => fitting[..at].has(other) and other != due
-        some(_) => true
-        none => false
-      }
-    }
-
-    if change != due { found.push(:other(change)) }
-  }
-
+  for change in fitting { found.push_unique(:other(change)) }
   found + [none]
 }

@@ -31,8 +31,8 @@ test "one slip is named" {
     ("maa", "inessive", "maahan", Slips { ending: ending_of("illative") }),
     ("maa", "illative", "maa", Slips { ending: :left_off }),
     ("käsi", "inessive", "käsissä", Slips { skips_stem: true }),
-    ("auto", "inessive", "audossa", Slips { overlooks_exception: true }),
-    ("tie", "illative", "tieen", Slips { overlooks_exception: true }),
+    ("auto", "inessive", "audossa", Slips { overlooks: :exceptions }),
+    ("tie", "illative", "tieen", Slips { overlooks: :exceptions }),
     ("aika", "inessive", "aikassa", Slips { consonants: :skipped }),
     ("aika", "inessive", "ajassä", Slips { swaps_vowels: true }),
   )
@@ -57,7 +57,7 @@ test "of two slips that spell the same word, the exception is blamed before the 
   var grammar = sample.grammar
   grammar.endings.push(Ending { name: "made-up", letters: "en", grade: :weak, meaning: "_" })
   expect diagnose(grammar, ask("tie", "illative"), "tieen")
-    == :slipped(Slips { overlooks_exception: true })
+    == :slipped(Slips { overlooks: :exceptions })
 }
 
 test "any slips are explained by no more than were made" (noun: u8, ending: u8, choice: u16) {
@@ -95,8 +95,9 @@ fn expect_blame_as_modeled(grammar: Grammar, question: Question, edit rng: rando
       :right => expect answer == right
       :slipped(blamed) => {
         expect explanations.has(blamed)
-        expect rules.missed(grammar, question, blamed)
-          == model.broken_rules(grammar, question, blamed)
+        missed = rules.missed(grammar, question, blamed)
+        expect missed == model.broken_rules(grammar, question, blamed)
+        expect missed.all(rule => missed.count(other => other == rule) == 1)
       }
       :unexplained => expect explanations == []
     }

@@ -66,7 +66,7 @@ fn was_at_stake(grammar: Grammar, question: Question, slips: Slips, check: Check
     :exception => built.stem is :listed(_)
     :stem => built.base != question.noun.word and built.stem is not :listed(_)
     :ending => true
-    :consonants => built.stem is :graded(_, _, _) and not slips.overlooks_exception
+    :consonants => built.stem is :graded(_, _, _) and slips.overlooks is none
     :vowels => built.suffix.any(each => each.is_matched)
   }
 }

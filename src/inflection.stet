@@ -115,19 +115,19 @@ pub fn inflect(grammar: Grammar, question: Question) -> Form {
 pub fn attempt(grammar: Grammar, question: Question, slips: Slips) -> Form {
   noun = question.noun
   ending = ending_used(question, slips)
-  if not slips.overlooks_exception and slips.ending != :left_off {
+  if slips.overlooks is none and slips.ending != :left_off {
     if noun.listed_forms.get(ending.name) is some(word) { return :listed(word) }
   }
 
   base = if slips.skips_stem { noun.word } else { noun.stem }
   is_weak = match slips.consonants {
     some(:skipped) => false
-    some(:unneeded) => true
-    some(:other(_)) | none => ending.grade is :weak
+    some(:unneeded | :other(_)) => true
+    none => ending.grade is :weak
   }
 
   change = change_for(grammar, base)
-  stem: Stem = if is_weak and not slips.overlooks_exception and noun.weak_stem is some(listed) {
+  stem: Stem = if is_weak and slips.overlooks != :exceptions and noun.weak_stem is some(listed) {
     :listed(listed)
   } else if slips.consonants is some(:other(wrong)) and fitting_changes(grammar, base).has(wrong) {
     grade(base, wrong, is_weak)

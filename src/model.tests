@@ -2,7 +2,7 @@
 // program's records but none of its functions, so that a mistake there isn't repeated here.
 import ./inflection { Question }
 import ./rules { Rule }
-import ./slips { ConsonantSlip, EndingSlip, Slips }
+import ./slips { ConsonantSlip, EndingSlip, Overlooked, Slips }
 import ./stock { Change, Ending, Grammar, Noun, Side, Vowels }
 
 pub fn right_word(grammar: Grammar, question: Question) -> Text {
@@ -80,15 +80,13 @@ fn text_of(letters: [Char]) -> Text { letters.map(letter => "{letter}").join("")
 pub fn mistaken_word(grammar: Grammar, question: Question, slips: Slips) -> Text {
   // Each of these slips is the right way to answer some other question.
   var noun = copy question.noun, ending = copy question.ending
-  if slips.overlooks_exception {
-    noun = Noun { word: noun.word, meaning: "", stem: noun.stem }
-  }
-
+  if slips.overlooks is not none { noun.listed_forms = Map() }
+  if slips.overlooks == :exceptions { noun.weak_stem = none }
   if slips.skips_stem { noun.stem = noun.word }
   if slips.ending is some(:other(other)) { ending = other }
   if slips.ending is some(:left_off) { ending = Ending { ..ending, name: "", letters: "" } }
   if slips.consonants is some(:skipped) { ending.grade = :strong }
-  if slips.consonants is some(:unneeded) { ending.grade = :weak }
+  if slips.consonants is some(:unneeded | :other(_)) { ending.grade = :weak }
   if slips.consonants is some(:other(change))
       and noun.weak_stem is none
       and changes_for(grammar, noun.stem).has(change) {
@@ -122,21 +120,24 @@ pub fn known_slips(grammar: Grammar, question: Question) -> List<Slips> {
   }
 
   var changes: List<ConsonantSlip?> = [none, :skipped, :unneeded]
-  for at, change in changes_for(grammar, question.noun.stem) {
-    if at > 0 { changes.push(:other(change)) }
+  for base in [question.noun.word, question.noun.stem] {
+    for change in changes_for(grammar, base) { changes.push_unique(:other(change)) }
   }
 
+  overlooked: List<Overlooked?> = [none, :exceptions, :listed_word]
   var all = List<Slips>()
   for ending in endings {
     for consonants in changes {
-      for bits in 0..8 {
-        all.push(Slips {
-          overlooks_exception: (bits & 1) != 0,
-          skips_stem: (bits & 2) != 0,
-          ending,
-          consonants,
-          swaps_vowels: (bits & 4) != 0,
-        })
+      for overlooks in overlooked {
+        for bits in 0..4 {
+          all.push(Slips {
+            overlooks,
+            skips_stem: (bits & 1) != 0,
+            ending,
+            consonants,
+            swaps_vowels: (bits & 2) != 0,
+          })
+        }
       }
     }
   }
@@ -162,7 +163,7 @@ pub fn explanations(grammar: Grammar, question: Question, answer: Str) -> List<S
 
 fn rank(slips: Slips) -> (Int, Text) {
   var made = ""
-  if slips.overlooks_exception { made.add("1") }
+  if slips.overlooks is not none { made.add("1") }
   if slips.skips_stem { made.add("2") }
   if slips.ending is not none { made.add("3") }
   if slips.consonants is not none { made.add("4") }
@@ -174,20 +175,20 @@ fn rank(slips: Slips) -> (Int, Text) {
 pub fn broken_rules(grammar: Grammar, question: Question, slips: Slips) -> List<Rule> {
   noun = question.noun
   base = if slips.skips_stem { noun.word } else { noun.stem }
+  typed = if slips.ending is some(:other(ending)) { ending } else { question.ending }
   var broken = List<Rule>()
-  if slips.overlooks_exception { broken.push(:exception) }
+  if slips.overlooks is not none { broken.push(:exception) }
   if slips.skips_stem { broken.push(:stem) }
   if slips.ending is not none { broken.push(:ending(question.ending.name)) }
-  if slips.consonants == :unneeded {
+  if slips.consonants is not none and typed.grade is :strong {
     broken.push(:stays_strong)
   } else if slips.consonants is not none {
-    has_weak_stem = noun.weak_stem is not none and not slips.overlooks_exception
+    has_weak_stem = noun.weak_stem is not none and slips.overlooks != :exceptions
     broken.push(if has_weak_stem { :exception } else { :change(changes_for(grammar, base)[0]) })
   }
 
   if slips.swaps_vowels {
     // The vowels are judged against the stem and the ending that were typed.
-    typed = if slips.ending is some(:other(ending)) { ending } else { question.ending }
     stem =
       mistaken_word(grammar, Question { noun, ending: typed }, Slips { ..slips, ending: :left_off })
     has_pair = grammar.vowels.pairs.any(pair => typed.letters.contains("{pair.letter}"))
@@ -197,11 +198,13 @@ pub fn broken_rules(grammar: Grammar, question: Question, slips: Slips) -> List<
   broken
 }
 
-// A question exercises a rule if one slip can break that rule and give a wrong answer.
+// A question exercises a rule if one slip can break that rule and give a wrong answer. A strong
+// ending only counts if the noun's weak stem would be wrong before it.
 pub fn exercised_rules(grammar: Grammar, question: Question) -> List<Rule> {
   right = right_word(grammar, question)
   known_slips(grammar, question)
     .filter(slips => rank(slips).0 == 1 and mistaken_word(grammar, question, slips) != right)
+    .filter(slips => question.ending.grade is :weak or slips.consonants is not some(:other(_)))
     .flat_map(slips => broken_rules(grammar, question, slips))
 }
 
@@ -212,21 +215,26 @@ pub fn marks(grammar: Grammar, question: Question, slips: Slips) -> List<Text> {
   has_ending = slips.ending != :left_off
   is_listed = noun.listed_forms.has(question.ending.name)
   is_by_rule =
-    not is_listed and (slips.overlooks_exception or not noun.listed_forms.has(typed.name))
-  is_weak = slips.consonants == :unneeded or (typed.grade is :weak and slips.consonants != :skipped)
-  is_on_weak_stem = is_weak and noun.weak_stem is not none and not slips.overlooks_exception
+    not is_listed and (slips.overlooks is not none or not noun.listed_forms.has(typed.name))
+  is_weak = if slips.consonants is none {
+    typed.grade is :weak
+  } else {
+    slips.consonants != :skipped
+  }
+
+  is_on_weak_stem = is_weak and noun.weak_stem is not none and slips.overlooks != :exceptions
   can_change = changes_for(grammar, if slips.skips_stem { noun.word } else { noun.stem }) != []
   has_capital = typed.letters != typed.letters.lower_ascii()
   if is_listed and slips == Slips {} { return ["✓ exception"] }
 
   checks = [
-    ("exception", slips.overlooks_exception, is_on_weak_stem),
+    ("exception", slips.overlooks is not none, is_on_weak_stem),
     ("stem", slips.skips_stem, noun.stem != noun.word and not is_on_weak_stem),
     ("ending", slips.ending is not none, true),
     (
       "consonants",
       slips.consonants is not none,
-      can_change and not is_on_weak_stem and not slips.overlooks_exception,
+      can_change and not is_on_weak_stem and slips.overlooks is none,
     ),
     ("vowels", slips.swaps_vowels, has_ending and has_capital),
   ]

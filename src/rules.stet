@@ -60,7 +60,7 @@ pub spec fn is_broken(
     (:ending, :ending(name)) => name == question.ending.name
     (:consonants, :exception) => typed.grade is :weak and noun.weak_stem is not none
     (:consonants, :change(change)) => typed.grade is :weak
-      and (noun.weak_stem is none or slips.overlooks_exception)
+      and (noun.weak_stem is none or slips.overlooks == :exceptions)
       and rulebook.is_longest_fit(grammar, change, base)
     (:consonants, :stays_strong) => typed.grade is :strong
     (:vowels, :harmony(side)) =>
@@ -72,7 +72,11 @@ pub spec fn is_broken(
 
 fn consonant_rule(grammar: Grammar, question: Question, slips: Slips) -> Rule? {
   if slips.consonants == :unneeded { return :stays_strong }
-  if question.noun.weak_stem is not none and not slips.overlooks_exception { return :exception }
+  if slips.consonants is some(:other(_)) and ending_used(question, slips).grade is :strong {
+    return :stays_strong
+  }
+
+  if question.noun.weak_stem is not none and slips.overlooks != :exceptions { return :exception }
   :built(built) = attempt(grammar, question, slips) else return none
   :change(try built.change)
 }
@@ -97,13 +101,16 @@ pub fn exercises(grammar: Grammar, question: Question, rule: Rule) -> Bool {
   })
 }
 
-// A wrong ending has to be one of the stock's. A wrong change has to fit, and not be overridden.
+// A wrong ending has to be one of the stock's. A wrong change has to fit, before a weak ending, and
+// not be overridden. So a strong ending is only practiced where the weak stem would be wrong.
 spec fn is_one_slip(grammar: Grammar, question: Question, slips: Slips) -> Bool {
   noun = question.noun
   slips.count() == 1
     and if slips.ending is some(:other(ending)) { grammar.endings.has(ending) }
     and if slips.consonants is some(:other(change)) {
-      rulebook.fits(grammar, change, noun.stem) and noun.weak_stem is none
+      rulebook.fits(grammar, change, noun.stem)
+        and question.ending.grade is :weak
+        and noun.weak_stem is none
     }
 }
 
@@ -127,13 +134,17 @@ fn ways_to_break(grammar: Grammar, question: Question, rule: Rule) -> List<Slips
   }
 
   match rule {
-    :exception => [Slips { overlooks_exception: true }, Slips { consonants: :skipped }]
+    :exception => [
+      Slips { overlooks: :exceptions },
+      Slips { overlooks: :listed_word },
+      Slips { consonants: :skipped },
+    ]
     :stem => [Slips { skips_stem: true }]
     :ending(name) if name != question.ending.name => []
     // Leaving it off isn't enough, since a listed word may be the bare stem.
     :ending(_) => [Slips { ending: :left_off }]
       + grammar.endings.map(ending => Slips { ending: :other(ending) })
-    :change(_) if question.noun.weak_stem is not none => []
+    :change(_) if question.ending.grade is :strong or question.noun.weak_stem is not none => []
     :change(_) => fitting_changes(grammar, question.noun.stem)
         .map(change => Slips { consonants: :other(change) })
       + [Slips { consonants: :skipped }]

@@ -4,14 +4,18 @@ import ./stock { Change, Ending }
 // The parts of an answer that are checked separately.
 pub type Check = exception | stem | ending | consonants | vowels
 
+// A learner may overlook a noun's listed word, and still know its listed weak stem.
+pub type Overlooked = exceptions | listed_word
+
 pub type EndingSlip = left_off | other(Ending)
 
-// `unneeded` weakens before a strong ending. `other` makes a change that a longer one should beat.
+// `unneeded` uses the weak stem before a strong ending. `other` makes a change that fits but isn't
+// due, because a longer one should beat it or the ending is strong.
 pub type ConsonantSlip = skipped | unneeded | other(Change)
 
 // The default has no slips, and so gives the right answer.
 pub data Slips {
-  overlooks_exception: Bool = false,
+  overlooks: Overlooked? = none,
   skips_stem: Bool = false,
   ending: EndingSlip? = none,
   consonants: ConsonantSlip? = none,
@@ -20,7 +24,7 @@ pub data Slips {
 
 pub fn Slips.has(self, check: Check) -> Bool {
   match check {
-    :exception => @overlooks_exception
+    :exception => @overlooks is not none
     :stem => @skips_stem
     :ending => @ending is not none
     :consonants => @consonants is not none
@@ -32,7 +36,7 @@ pub fn Slips.count(self) -> Int { Check.all.count(check => @has(check)) }
 
 pub spec fn Slips.without(self, check: Check) -> Slips {
   match check {
-    :exception => Slips { ..self, overlooks_exception: false }
+    :exception => Slips { ..self, overlooks: none }
     :stem => Slips { ..self, skips_stem: false }
     :ending => Slips { ..self, ending: none }
     :consonants => Slips { ..self, consonants: none }
