@@ -124,6 +124,12 @@ test "a rule that was broken on a wrong stem isn't advised for the right one" {
       + "You used back vowels, which is wrong for sentti + nA. This needs back vowels."
 }
 
+test "a listed weak stem is neither missed nor passed before a strong ending" {
+  (word, typed) = each(("auto", "audona"), ("aika", "aiana"), ("aika", "ajana"))
+  expect report(word, "essive", typed)
+    == "ending ok. You weakened the stem, but -nA leaves it strong. vowels ok."
+}
+
 test "an answer with no ending is judged against the one that was asked for" {
   expect report("katu", "essive", "kadu")
     == "You left off -nA. You weakened the stem, but -nA leaves it strong."
