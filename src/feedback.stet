@@ -2,7 +2,7 @@
 import diff
 import extra/tui { Run, Style }
 import ./advice { Advice, advice_for }
-import ./inflection { Question, all_matter, attempt, inflect, matters }
+import ./inflection { Question, all_matter, attempt, ending_used, has_exception, inflect, matters }
 import ./palette { bad, good, run }
 import ./rules { Rule }
 import ./slips { Check, Slips }
@@ -32,6 +32,11 @@ pub fn findings(grammar: Grammar, question: Question, slips: Slips) -> List<Find
       }
   }
 
+  // Nobody is praised for an exception that neither the question nor their own ending has.
+  claim every line in result {
+    if line.check is :exception and line.fault is none { meets_exception(question, slips) }
+  }
+
   // Each ✗ names the rule that its slip breaks, and gives the advice for the right word.
   claim every line in result {
     if line.fault is some(fault) {
@@ -43,6 +48,11 @@ pub fn findings(grammar: Grammar, question: Question, slips: Slips) -> List<Find
   Check.all.filter_map(check => finding_for(grammar, question, slips, check))
 }
 
+spec fn meets_exception(question: Question, slips: Slips) -> Bool {
+  has_exception(question)
+    or has_exception(Question { ..question, ending: ending_used(question, slips) })
+}
+
 fn finding_for(grammar: Grammar, question: Question, slips: Slips, check: Check) -> Finding? {
   claim if result is some(line) { line.check == check }
   claim result?.fault?.rule == rules.broken_rule(grammar, question, slips, check)
@@ -51,6 +61,9 @@ fn finding_for(grammar: Grammar, question: Question, slips: Slips, check: Check)
   }
 
   claim if matters(grammar, question, slips, check) { result?.fault is not none }
+  claim if check is :exception and result is some(line) and line.fault is none {
+    meets_exception(question, slips)
+  }
 
   if rules.broken_rule(grammar, question, slips, check) is some(rule) {
     return Finding { check, fault: Fault { rule, advice: advice_for(grammar, question, check) } }

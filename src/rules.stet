@@ -1,5 +1,7 @@
 // Names the rule that a slip breaks, and says which questions give practice in it.
-import ./inflection { Form, Question, attempt, ending_used, fitting_changes, inflect, matters }
+import ./inflection {
+  Form, Question, attempt, ending_used, fitting_changes, has_exception, inflect, matters,
+}
 import ./rulebook
 import ./slips { Check, Slips }
 import ./stock { Change, Grammar, Side, echo_letter }
@@ -55,7 +57,7 @@ pub spec fn is_broken(
   typed = ending_used(question, slips)
   base = if slips.skips_stem { noun.word } else { noun.stem }
   match (check, rule) {
-    (:exception, :exception) => noun.listed_forms.has(typed.name) or noun.weak_stem is not none
+    (:exception, :exception) => has_exception(Question { noun, ending: typed })
     (:stem, :stem) => noun.word != noun.stem
     (:ending, :ending(name)) => name == question.ending.name
     (:consonants, :exception) => typed.grade is :weak and noun.weak_stem is not none
