@@ -25,6 +25,8 @@
   in place of its stem; leaving the ending off, or using another of the stock's; skipping a consonant
   change, making a shorter one that also fits, or using the weak stem or any change that fits before
   a strong ending; and swapping back and front vowels.
+- A listed weak stem is an exception only before a weak ending. Weakening before a strong one is
+  blamed on the consonants alone.
 - With a wrong ending, the vowels and consonants are judged against the ending that was typed.
 - If the right word doesn't use the rule that was broken, the ✗ line says what it needs instead. The
   broken rule is still the one that's practiced.

@@ -76,7 +76,7 @@ fn was_at_stake(grammar: Grammar, question: Question, slips: Slips, check: Check
   if inflect(grammar, question) is :listed(_) { return check is :exception and slips.count() == 0 }
   :built(built) = attempt(grammar, question, slips) else return false
   match check {
-    :exception => built.stem is :listed(_)
+    :exception => built.stem is :listed(_) and ending_used(question, slips).grade is :weak
     :stem => built.base != question.noun.word and built.stem is not :listed(_)
     :ending => true
     :consonants => built.stem is :graded(_, _, _) and slips.overlooks is none

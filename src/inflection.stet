@@ -126,8 +126,14 @@ pub fn attempt(grammar: Grammar, question: Question, slips: Slips) -> Form {
     none => ending.grade is :weak
   }
 
+  // A listed weak stem is no exception to a strong ending, so there it can't be overlooked.
+  wants_weak_stem = match ending.grade {
+    :weak => is_weak and slips.overlooks != :exceptions
+    :strong => slips.consonants == :unneeded
+  }
+
   change = change_for(grammar, base)
-  stem: Stem = if is_weak and slips.overlooks != :exceptions and noun.weak_stem is some(listed) {
+  stem: Stem = if wants_weak_stem and noun.weak_stem is some(listed) {
     :listed(listed)
   } else if slips.consonants is some(:other(wrong)) and fitting_changes(grammar, base).has(wrong) {
     grade(base, wrong, is_weak)

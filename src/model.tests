@@ -81,10 +81,13 @@ pub fn mistaken_word(grammar: Grammar, question: Question, slips: Slips) -> Text
   // Each of these slips is the right way to answer some other question.
   var noun = copy question.noun, ending = copy question.ending
   if slips.overlooks is not none { noun.listed_forms = Map() }
-  if slips.overlooks == :exceptions { noun.weak_stem = none }
   if slips.skips_stem { noun.stem = noun.word }
   if slips.ending is some(:other(other)) { ending = other }
   if slips.ending is some(:left_off) { ending = Ending { ..ending, name: "", letters: "" } }
+
+  // A listed weak stem is only an exception before a weak ending.
+  if ending.grade is :weak and slips.overlooks == :exceptions { noun.weak_stem = none }
+  if ending.grade is :strong and slips.consonants is some(:other(_)) { noun.weak_stem = none }
   if slips.consonants is some(:skipped) { ending.grade = :strong }
   if slips.consonants is some(:unneeded | :other(_)) { ending.grade = :weak }
   if slips.consonants is some(:other(change))
@@ -216,19 +219,19 @@ pub fn marks(grammar: Grammar, question: Question, slips: Slips) -> List<Text> {
   is_listed = noun.listed_forms.has(question.ending.name)
   is_by_rule =
     not is_listed and (slips.overlooks is not none or not noun.listed_forms.has(typed.name))
-  is_weak = if slips.consonants is none {
-    typed.grade is :weak
-  } else {
-    slips.consonants != :skipped
-  }
+  is_on_weak_stem = noun.weak_stem is not none
+    and if typed.grade is :weak {
+      slips.consonants != :skipped and slips.overlooks != :exceptions
+    } else {
+      slips.consonants == :unneeded
+    }
 
-  is_on_weak_stem = is_weak and noun.weak_stem is not none and slips.overlooks != :exceptions
   can_change = changes_for(grammar, if slips.skips_stem { noun.word } else { noun.stem }) != []
   has_capital = typed.letters != typed.letters.lower_ascii()
   if is_listed and slips == Slips {} { return ["✓ exception"] }
 
   checks = [
-    ("exception", slips.overlooks is not none, is_on_weak_stem),
+    ("exception", slips.overlooks is not none, is_on_weak_stem and typed.grade is :weak),
     ("stem", slips.skips_stem, noun.stem != noun.word and not is_on_weak_stem),
     ("ending", slips.ending is not none, true),
     (
