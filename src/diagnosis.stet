@@ -143,6 +143,17 @@ fn consonant_slips(grammar: Grammar, noun: Noun) -> List<ConsonantSlip?> {
 
   fitting = fitting_changes(grammar, noun.stem) + fitting_changes(grammar, noun.word)
   var found: List<ConsonantSlip?> = [:skipped, :unneeded]
-  for change in fitting { found.push_unique(:other(change)) }
+  for at, change in fitting {
+    invariant every slip: ConsonantSlip? {
+      found.has(slip) == match slip {
+        some(:other(other)) => fitting[..at].has(other)
+        some(_) => true
+        none => false
+      }
+    }
+
+    found.push_unique(:other(change))
+  }
+
   found + [none]
 }

@@ -1,7 +1,7 @@
 // One sitting of the drill: the question, how it was answered, and the score.
 import ./diagnosis { Verdict, diagnose, normalize }
 import ./inflection { Question, inflect }
-import ./practice { Practice, is_in }
+import ./practice { Practice, Weakness, is_as_good, is_as_good_at, is_in }
 import ./rules { Rule, exercises, missed }
 import ./stock { Grammar, Stock }
 
@@ -59,6 +59,7 @@ pub fn Drill.advance(edit self) {
     @follows_up(old @question, missed(@stock.grammar, old @question, slips))
   }
 
+  proof latest_go_first(@stock.grammar, @practice.weaknesses, @just_missed())
   @question = @practice.next_question(@stock, @question.noun.word)
   @outcome = none
 }
@@ -70,6 +71,7 @@ pub fn Drill.restock(edit self, take stock: Frozen<Stock>) {
     @follows_up(old @question, missed((old @stock).grammar, old @question, slips))
   }
 
+  proof latest_go_first(stock.grammar, @practice.weaknesses, @just_missed())
   @question = @practice.next_question(stock, @question.noun.word)
   @stock = stock
   @outcome = none
@@ -97,10 +99,29 @@ pub spec fn covers_as_much(
   rival: Question,
   rules: [Rule],
 ) -> Bool {
+  opaque
   every at, rule in rules {
     if exercises(grammar, rival, rule) and not exercises(grammar, asked, rule) {
       any earlier in 0..at {
         exercises(grammar, asked, rules[earlier]) and not exercises(grammar, rival, rules[earlier])
+      }
+    }
+  }
+}
+
+spec fn Drill.just_missed(self) -> [Rule] {
+  some(:slipped(slips)) = @outcome?.verdict else return []
+  missed(@stock.grammar, @question, slips)
+}
+
+// What's best for the whole list to practice is best for the rules at its front.
+proof fn latest_go_first(grammar: Grammar, weaknesses: [Weakness], latest: [Rule]) {
+  require latest.size <= weaknesses.size
+    and every at, rule in latest { weaknesses[at].rule == rule }
+  claim every asked: Question {
+    every rival: Question {
+      if is_as_good(grammar, asked, rival, weaknesses) {
+        covers_as_much(grammar, asked, rival, latest)
       }
     }
   }

@@ -146,7 +146,8 @@ fn ways_to_break(grammar: Grammar, question: Question, rule: Rule) -> List<Slips
     // Leaving it off isn't enough, since a listed word may be the bare stem.
     :ending(_) => [Slips { ending: :left_off }]
       + grammar.endings.map(ending => Slips { ending: :other(ending) })
-    :change(_) if question.ending.grade is :strong or question.noun.weak_stem is not none => []
+    :change(_) if question.noun.weak_stem is not none => []
+    :change(_) if question.ending.grade is :strong => [Slips { consonants: :skipped }]
     :change(_) => fitting_changes(grammar, question.noun.stem)
         .map(change => Slips { consonants: :other(change) })
       + [Slips { consonants: :skipped }]
