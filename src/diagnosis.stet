@@ -24,6 +24,9 @@ pub fn diagnose(grammar: Grammar, question: Question, answer: Str) -> Verdict {
     blamed.count() > 0 and attempt(grammar, question, blamed).word() == answer
   }
 
+  // Nobody is blamed for an ending or a change that was made up to suit their answer.
+  claim if result is :slipped(blamed) { is_possible(grammar, question, blamed) }
+
   // Nobody is blamed for a slip that their answer can be explained without.
   claim if result is :slipped(blamed) {
     every check: Check {

@@ -1,7 +1,7 @@
 // One sitting of the drill: the question, how it was answered, and the score.
 import ./diagnosis { Verdict, diagnose, normalize }
 import ./inflection { Question, inflect }
-import ./practice { Practice, Weakness, is_as_good, is_as_good_at, is_in }
+import ./practice { Practice, Weakness, is_as_good, is_in }
 import ./rules { Rule, exercises, missed }
 import ./stock { Grammar, Stock }
 
@@ -55,6 +55,7 @@ pub fn Drill.submit(edit self, typed: Str) {
 
 pub fn Drill.advance(edit self) {
   claim identical(@stock, old @stock) and @outcome is none
+  claim @is_best_after(old @question, old @practice.weaknesses)
   claim if (old @outcome)?.verdict is some(:slipped(slips)) {
     @follows_up(old @question, missed(@stock.grammar, old @question, slips))
   }
@@ -67,6 +68,7 @@ pub fn Drill.advance(edit self) {
 // The current question may not exist in the new stock, so another is picked.
 pub fn Drill.restock(edit self, take stock: Frozen<Stock>) {
   claim identical(@stock, old stock) and @outcome is none
+  claim @is_best_after(old @question, old @practice.weaknesses)
   claim if (old @outcome)?.verdict is some(:slipped(slips)) {
     @follows_up(old @question, missed((old @stock).grammar, old @question, slips))
   }
@@ -78,7 +80,20 @@ pub fn Drill.restock(edit self, take stock: Frozen<Stock>) {
 }
 
 // Says that the question has another noun if the stock does, and that no question with another noun
-// would be better practice for these rules.
+// would be better practice for this list, however the last one was answered.
+pub spec fn Drill.is_best_after(self, previous: Question, weaknesses: [Weakness]) -> Bool {
+  grammar = @stock.grammar
+  every noun in @stock.nouns {
+    every ending in grammar.endings {
+      if noun.word != previous.noun.word {
+        @question.noun.word != previous.noun.word
+          and is_as_good(grammar, @question, Question { noun, ending }, weaknesses)
+      }
+    }
+  }
+}
+
+// Says the same of the rules that were just missed, without relying on the list to hold them.
 pub spec fn Drill.follows_up(self, previous: Question, rules: [Rule]) -> Bool {
   grammar = @stock.grammar
   every noun in @stock.nouns {

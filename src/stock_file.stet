@@ -55,6 +55,7 @@ pub fn StockFile.save(edit self, text: Str) {
 
 fn replace_file(location: Location, expected: Str, text: Str) {
   claim never uses files except [io.make_folders, io.update]
+  claim before io.update(path) { path.display() == location.path.display() }
   claim if succeeds { replacement(expected: expected, text: text) returned _ }
 
   if location.folder is some(folder) { io.make_folders(folder) }
