@@ -102,6 +102,17 @@ test "on a small screen, the arrows reach the rest of the lesson" {
   expect shown.contains("│ vowels") and not shown.contains("Not quite")
 }
 
+test "the verdict is in view, though the rules were scrolled before answering" {
+  var screen = drill_of(["katu"], "inessive"), session = ui.Session.new((60, 12))
+  for keys in ["?", "\x1b[B".repeat(20)] {
+    session.send_keys(keys)
+    _ = render(edit session, edit screen)
+  }
+
+  session.send_keys("katussa\r")
+  expect render(edit session, edit screen).contains("Not quite")
+}
+
 test "a listed word is the advice, as well as the word that's built" {
   var screen = drill_of(["huone"], "illative")
   shown = press(edit screen, "huonee\r")
