@@ -113,6 +113,30 @@ test "the verdict is in view, though the rules were scrolled before answering" {
   expect render(edit session, edit screen).contains("Not quite")
 }
 
+type Move = answer | go_on | toggle_rules | scroll_down
+type Moves = List<Move> where it.size <= 30
+
+test "whatever comes into view starts at its top" (moves: Moves, rows: u8) {
+  size = (60, Size(10 + Int(rows) % 12))
+  var screen = drill_of(["katu"], "inessive"), session = ui.Session.new(size)
+  _ = render(edit session, edit screen)
+  for move in moves {
+    before = (screen.shows_rules, screen.drill.answered)
+    session.send_keys(match move {
+      :answer => "katussa\r"
+      :go_on => "\r"
+      :toggle_rules => "?"
+      :scroll_down => "\x1b[B".repeat(3)
+    })
+
+    shown = render(edit session, edit screen)
+    if before != (screen.shows_rules, screen.drill.answered) {
+      var unscrolled = ui.Session.new(size)
+      expect shown == render(edit unscrolled, edit screen)
+    }
+  }
+}
+
 test "a listed word is the advice, as well as the word that's built" {
   var screen = drill_of(["huone"], "illative")
   shown = press(edit screen, "huonee\r")
