@@ -32,7 +32,7 @@ pub fn show(edit screen: DrillScreen) {
     ui.label("", width: :fixed(1))
   })
 
-  ui.scroll("lesson", takes_focus: false, () => {
+  ui.scroll(screen.page_name(), takes_focus: false, () => {
     if screen.shows_rules {
       crib.show(screen.drill.stock.grammar)
     } else if screen.drill.outcome is some(outcome) {
@@ -45,6 +45,11 @@ pub fn show(edit screen: DrillScreen) {
 
   weaknesses(screen.drill)
   keys(edit screen)
+}
+
+// A scroll keeps its position under its name, so each page has its own and starts at its top.
+fn DrillScreen.page_name(self) -> Text {
+  if @shows_rules { "rules" } else { "lesson {@drill.answered}" }
 }
 
 fn question_panel(edit screen: DrillScreen) {
@@ -164,8 +169,8 @@ fn keys(edit screen: DrillScreen) {
   ui.intercept_keys(event => {
     match event {
       :key(:char('?'), :plain) => screen.shows_rules = not screen.shows_rules
-      :key(:up, :plain) => ui.scroll_by("lesson", -1)
-      :key(:down, :plain) => ui.scroll_by("lesson", 1)
+      :key(:up, :plain) => ui.scroll_by(screen.page_name(), -1)
+      :key(:down, :plain) => ui.scroll_by(screen.page_name(), 1)
       else => return false
     }
 
