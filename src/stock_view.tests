@@ -1,3 +1,4 @@
+import io
 import system { FakeDisk }
 import ./stock_file { Location }
 
@@ -71,4 +72,12 @@ test "after a change made elsewhere, editing resumes once it's reloaded" {
 
   Fs.files["stock.txt"] = copy "nonsense".bytes
   expect press(edit screen, "r").contains("Not reloaded: ")
+}
+
+test "reloading a file that was deleted keeps the stock, and the next edit writes it again" {
+  var screen = open(original)
+  io.remove("stock.txt")
+  expect press(edit screen, "r").contains("Not reloaded: ")
+  _ = press(edit screen, "{end}a# note\r")
+  expect Fs.files["stock.txt"] == "{original}# note\n"
 }
