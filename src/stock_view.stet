@@ -1,4 +1,5 @@
 // The screen for editing the stock a line at a time, and its keys.
+import io
 import extra/term_ui as ui
 import extra/tui { Editor, Run }
 import ./inflection { Question, inflect }
@@ -126,6 +127,10 @@ fn StockScreen.commit(edit self) {
 }
 
 fn StockScreen.reload(edit self) {
+  // The stock in use is only ever given up for a text that was read from the file.
+  claim @file.text == old @file.text
+    or any io.read_text(_, _) returned contents { @file.text == contents }
+
   @file = StockFile.open(@file.location) catch e {
     @notice = :failed("Not reloaded: {e.message}")
     return
