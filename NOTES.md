@@ -45,4 +45,4 @@
 - A stock file that won't load stops the program at the start, with the line's number and exit code
   1. It's never replaced by the built-in stock.
 - If the file was changed elsewhere, an edit is refused until it's reloaded with r. If it was
-  deleted, the next edit writes it again.
+  deleted, r keeps the stock that's in use, and the next edit writes it again.

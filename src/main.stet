@@ -19,7 +19,7 @@ data Options {
 Options is cli.Cli { file as "FILE" }
 
 // Only a save can write a file, so its claims cover every edit.
-claim never uses files except [StockFile.open, StockFile.save]
+claim never uses files except [StockFile.open, StockFile.reload, StockFile.save]
 
 // How long the program has to finish after a signal such as SIGTERM.
 const time_to_stop = 5s

@@ -19,13 +19,31 @@ pub type StockFile {
 pub fn StockFile.open(location: Location) -> StockFile {
   claim never uses files except [io.read_text]
 
-  path = location.path
-  text = io.read_text(path) catch e {
-    if e.reason is not :missing { fail Failure { message: "can't read the stock: {e}" } }
-    built_in()
+  load(location, read_saved(location.path) else built_in())
+}
+
+// If the file is gone, the stock in use may be the only copy, so the built-in one doesn't stand in.
+pub fn StockFile.reload(edit self) {
+  claim never uses files except [io.read_text]
+
+  text = read_saved(@location.path)
+    else fail Failure { message: "there's no file, and your next edit will write it" }
+  self = load(@location, text)
+}
+
+// Returns none if there's no file.
+fn read_saved(path: Path) -> Text? {
+  io.read_text(path) catch e {
+    if e.reason is :missing { return none }
+    fail Failure { message: "can't read the stock: {e}" }
+  }
+}
+
+fn load(location: Location, text: Str) -> StockFile {
+  stock = parse(text) catch e {
+    fail Failure { message: "{location.path.display()}: {e.message()}" }
   }
 
-  stock = parse(text) catch e { fail Failure { message: "{path.display()}: {e.message()}" } }
   StockFile { location, text, stock: Frozen.of(stock) }
 }
 

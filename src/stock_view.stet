@@ -131,7 +131,7 @@ fn StockScreen.reload(edit self) {
   claim @file.text == old @file.text
     or any io.read_text(_, _) returned contents { @file.text == contents }
 
-  @file = StockFile.open(@file.location) catch e {
+  @file.reload() catch e {
     @notice = :failed("Not reloaded: {e.message}")
     return
   }
