@@ -60,3 +60,11 @@ test "a stock that won't load is reported by its line" {
   Env.arguments = ["mine.txt"]
   expect main() == 1 and Log.lines.any(line => line.contains("mine.txt: line 4: "))
 }
+
+test "a line that was saved as Latin-1 is reported by its number" {
+  run_as_written()
+  latin1_umlaut: List<u8> = [0xe4]
+  Fs.files["mine.txt"] = concat([own_stock, "noun k", latin1_umlaut, "si | hand"])
+  Env.arguments = ["mine.txt"]
+  expect main() == 1 and Log.lines.any(line => line.contains("mine.txt: line 4: "))
+}
