@@ -74,3 +74,20 @@ test "a file that was deleted elsewhere is written again" {
   file.save(with_noun("kala"))
   expect open().text == with_noun("kala")
 }
+
+test "a comment of any bytes loads if it's UTF-8, and is otherwise named by its line" (
+  junk: List<u8>,
+  place: u8,
+) {
+  var lines = built_in().lines().map(line => copy line.bytes)
+  at = Int(place) % lines.size
+  comment = concat(["#", junk.filter(byte => byte != '\n')])
+  lines.insert(at, comment)
+  Fs.files["config/stock.txt"] = lines.join(['\n'])
+  if comment.utf8() is none {
+    message = "config/stock.txt: line {at + 1}: it isn't UTF-8 text"
+    expect open() fails Failure { message: refusal } and refusal == message
+  } else {
+    expect open().stock == Frozen.of(parse(built_in()))
+  }
+}
