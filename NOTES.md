@@ -42,7 +42,7 @@
 - The score and the rules to practice last for one run. Only the stock is saved.
 - Changing the stock's nouns or rules replaces the current question, and drops any rule to practice
   that the stock no longer exercises.
-- A stock file that won't load stops the program at the start, with the line's number and exit code
-  1. It's never replaced by the built-in stock.
+- A stock file that won't load stops the program at the start, with exit code 1 and the number of any
+  line that's at fault. It's never replaced by the built-in stock.
 - If the file was changed elsewhere, an edit is refused until it's reloaded with r. If it was
   deleted, r keeps the stock that's in use, and the next edit writes it again.

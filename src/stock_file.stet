@@ -1,7 +1,7 @@
 // Keeps the stock in a file. Until that exists, the built-in stock stands in for it.
 import io
 import ./stock { Stock }
-import ./stock_text { built_in, parse }
+import ./stock_text { Invalid, built_in, decode, parse }
 
 pub data Failure { message: Text }
 
@@ -17,34 +17,36 @@ pub type StockFile {
   claim identical(parse(@text), @stock)
 
 pub fn StockFile.open(location: Location) -> StockFile {
-  claim never uses files except [io.read_text]
+  claim never uses files except [io.read]
 
-  load(location, read_saved(location.path) else built_in())
+  load(location, read_saved(location.path) else built_in().into_bytes())
 }
 
 // If the file is gone, the stock in use may be the only copy, so the built-in one doesn't stand in.
 pub fn StockFile.reload(edit self) {
-  claim never uses files except [io.read_text]
+  claim never uses files except [io.read]
 
-  text = read_saved(@location.path)
+  saved = read_saved(@location.path)
     else fail Failure { message: "there's no file, and your next edit will write it" }
-  self = load(@location, text)
+  self = load(@location, saved)
 }
 
 // Returns none if there's no file.
-fn read_saved(path: Path) -> Text? {
-  io.read_text(path) catch e {
+fn read_saved(path: Path) -> List<u8>? {
+  io.read(path) catch e {
     if e.reason is :missing { return none }
     fail Failure { message: "can't read the stock: {e}" }
   }
 }
 
-fn load(location: Location, text: Str) -> StockFile {
-  stock = parse(text) catch e {
-    fail Failure { message: "{location.path.display()}: {e.message()}" }
-  }
-
+fn load(location: Location, saved: [u8]) -> StockFile {
+  text = decode(saved) catch e { fail location.refusal(e) }
+  stock = parse(text) catch e { fail location.refusal(e) }
   StockFile { location, text, stock: Frozen.of(stock) }
+}
+
+fn Location.refusal(self, invalid: Invalid) -> Failure {
+  Failure { message: "{@path.display()}: {invalid.message()}" }
 }
 
 type ChangedElsewhere {}

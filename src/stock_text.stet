@@ -26,6 +26,15 @@ table Keyword | shape: Str {
 
 type Entry { line_number: Int, keyword: Keyword, fields: List<Text> }
 
+pub fn decode(saved: [u8]) -> Text {
+  claim if succeeds { result.bytes == saved }
+
+  saved.utf8() else fail Invalid {
+    line_number: saved.split('\n').list().find_where(line => line.utf8() is none).map(at => at + 1),
+    reason: "it isn't UTF-8 text",
+  }
+}
+
 pub fn parse(text: Str) -> Stock {
   var grammar = Grammar {}, nouns = Map<Text, Noun>()
   for entry in entries(text).sorted_by(entry => Int(entry.keyword)) {

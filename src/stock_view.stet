@@ -129,7 +129,7 @@ fn StockScreen.commit(edit self) {
 fn StockScreen.reload(edit self) {
   // The stock in use is only ever given up for a text that was read from the file.
   claim @file.text == old @file.text
-    or any io.read_text(_, _) returned contents { @file.text == contents }
+    or any io.read(_, _) returned contents { @file.text.bytes == contents }
 
   @file.reload() catch e {
     @notice = :failed("Not reloaded: {e.message}")
