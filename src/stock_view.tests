@@ -31,6 +31,11 @@ test "a noun is added, saved and previewed" {
   expect Fs.files["stock.txt"] == "{original}noun hätä | emergency\n"
 }
 
+test "a noun is previewed though its dots were saved as separate marks" {
+  var screen = open("{rules}noun ha\u{308}ta\u{308} | emergency\n")
+  expect press(edit screen, end).contains("hädässä")
+}
+
 test "changing a rule changes the words" {
   var screen = open(original)
   expect press(edit screen, "{down}{down}\r\x7fr\r{end}").contains("karussa")
