@@ -1,5 +1,7 @@
 import io
 import system { FakeDisk }
+import ./made_up { made_up_stock, written }
+import ./model
 import ./stock_file { Location }
 
 const down = "\x1b[B"
@@ -34,6 +36,22 @@ test "a noun is added, saved and previewed" {
 test "a noun is previewed though its dots were saved as separate marks" {
   var screen = open("{rules}noun ha\u{308}ta\u{308} | emergency\n")
   expect press(edit screen, end).contains("hädässä")
+}
+
+test "every noun that loads is previewed with every ending, however it's saved" (seed: Int) {
+  stock = made_up_stock(seed)
+  (from, to) = each(("ä", "a\u{308}"), (" ", "\u{a0}"), (" ", "\t"), ("\n", "\r\n"), (" | ", "|"))
+  var screen = open(written(stock).replace(from, to))
+  first_noun = screen.file.text.lines().size - stock.nouns.size
+  for at, noun in stock.nouns {
+    screen.selected = first_noun + at
+    forms = stock.grammar.endings.map(ending => model.right_word(stock.grammar, Question {
+      noun,
+      ending,
+    }))
+
+    expect press(edit screen, "").lines().any(row => row.trim() == forms.join("  "))
+  }
 }
 
 test "changing a rule changes the words" {
