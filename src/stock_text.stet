@@ -50,6 +50,12 @@ pub fn parse(text: Str) -> Stock {
   Stock { grammar, nouns: nouns.values() }
 }
 
+// Returns the noun that this line lists, spelled as `parse` has it.
+pub fn noun_on(line: Str) -> Text? {
+  [entry] = (entries(line) catch _ { return none }) else return none
+  if entry.keyword is :noun { entry.fields.first() } else { none }
+}
+
 fn entries(text: Str) -> List<Entry> {
   var found = List<Entry>()
   for index, raw_line in unicode.nfc(text.trim_prefix("\u{feff}")).lines() {

@@ -5,6 +5,7 @@ import extra/tui { Editor, Run }
 import ./inflection { Question, inflect }
 import ./palette { bad, good, muted, paint, run, strong }
 import ./stock_file { StockFile }
+import ./stock_text
 import ./word_input
 
 pub type Mode = browsing | changing | adding | confirming_removal
@@ -58,7 +59,7 @@ fn line_list(edit screen: StockScreen) {
 // Shows every form of the selected noun, so that an edit can be checked at a glance.
 fn preview(screen: StockScreen) {
   stock = screen.file.stock
-  ["noun", word, ..] = screen.selected_line().cut('|').0.words().list() else return
+  word = stock_text.noun_on(screen.selected_line()) else return
   noun = stock.nouns.first_where(each => each.word == word) else return
   var runs = List<Run>()
   for ending in stock.grammar.endings {
