@@ -52,6 +52,11 @@ test "a semicolon puts dots on the letter before the cursor, or takes them off" 
   expect screen.editor.text() == "pöya" and screen.editor.before_cursor == "pö"
 }
 
+test "an answer can be typed in capitals, dots and all" {
+  var screen = drill_of(["pöytä"], "inessive")
+  expect press(edit screen, "PO;YDA;SSA;\r").contains("Right! pöydässä")
+}
+
 test "a slip is blamed on its rule, which is then practiced" {
   var screen = drill_of(["katu"], "inessive")
   shown = press(edit screen, "katussa\r")
