@@ -4,7 +4,13 @@ import extra/tui { Editor }
 
 pub const dots_help = "a; o; type ä ö"
 
-const dot_toggles = [("a", "ä"), ("ä", "a"), ("o", "ö"), ("ö", "o")]
+// Each letter is plain, dotted, and dotted by a separate mark, as pasted text may be.
+const spellings = [
+  ("a", "ä", "a\u{308}"),
+  ("o", "ö", "o\u{308}"),
+  ("A", "Ä", "A\u{308}"),
+  ("O", "Ö", "O\u{308}"),
+]
 
 // Returns true when Enter is pressed.
 pub fn show(name: Str, edit editor: Editor) -> Bool {
@@ -14,11 +20,13 @@ pub fn show(name: Str, edit editor: Editor) -> Bool {
 
 // Returns false if the letter before the cursor can't have dots.
 fn toggle_dots(edit editor: Editor) -> Bool {
-  for (from, to) in dot_toggles {
-    if editor.before_cursor.ends_with(from) {
-      cursor = editor.before_cursor.size
-      _ = editor.replace(cursor - from.size, cursor, to)
-      return true
+  for (plain, dotted, marked) in spellings {
+    for (from, to) in [(plain, dotted), (dotted, plain), (marked, plain)] {
+      if editor.before_cursor.ends_with(from) {
+        cursor = editor.before_cursor.size
+        _ = editor.replace(cursor - from.size, cursor, to)
+        return true
+      }
     }
   }
 
