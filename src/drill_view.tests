@@ -1,4 +1,5 @@
 import random
+import extra/tui { Color, Frame }
 import ./made_up { made_up_stock, pick }
 import ./model
 import ./samples { sample }
@@ -82,6 +83,24 @@ test "the word is built one step after another" {
     for index, note in notes { expect shown.contains(note) == (index < beat) }
     session.advance(step_time)
   }
+}
+
+// Returns the letters that have this color, in the last row that starts with `start`.
+fn colored(frame: Frame, start: Str, color: Color) -> Text {
+  row = frame.runs().last_where(runs => runs.map(each => each.text).join("").starts_with(start))
+    else panic("no row starts with {start}")
+  row.filter(each => each.style.color == color).map(each => each.text).join("").trim()
+}
+
+test "the answer and the word that's built reach the screen in color" {
+  (typed, verdict_color) = each(("kadussa", Color.green), ("katussa", Color.red))
+  var screen = drill_of(["katu"], "inessive"), session = ui.Session.new((80, 24))
+  session.send_keys("{typed}\r")
+  _ = finished_rows(edit session, edit screen)
+  frame = session.render((edit provider) => with ui.View = edit provider { show(edit screen) })
+  expect colored(frame, "│ >", verdict_color) == typed
+  expect [Color.magenta, :cyan, :yellow].map(color => colored(frame, "│ vowels", color))
+    == ["d", "ss", "a"]
 }
 
 test "a question mark shows the rules, without disturbing the answer" {

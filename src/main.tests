@@ -54,6 +54,15 @@ test "the stock comes from the config folder, or from a file that's named" {
   expect main() == 0 and Stdout.out.contains("Right!")
 }
 
+test "the first edit makes the config folder" {
+  run_as_written()
+  Stdin.after(1s, "\ta# mine\r")
+  Stdin.after(2s, "\x03")
+  expect main() == 130
+  expect Fs.files.get("home/.config/finnish-endings/stock.txt") is some(saved)
+    and saved.contains("\n# mine\n")
+}
+
 test "a stock that won't load is reported by its line" {
   run_as_written()
   Fs.files["mine.txt"] = copy "{own_stock}noun Nalle | Teddy".bytes

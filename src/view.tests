@@ -27,6 +27,10 @@ test "an exception that's added takes over from the rules at once" {
   expect screen_after("\t{end}\r | inessive patas\r\tpadassa\r").contains("✗ exception")
 }
 
+test "a rule that's changed is used for the next answer" {
+  expect screen_after("\t\x1b[B\r\x7fr\r\tparassa\r").contains("Right! parassa")
+}
+
 test "looking at the stock doesn't disturb an answer" {
   expect screen_after("pada\t{each("\t", "\x1b")}ssa\r").contains("Right! padassa")
 }
