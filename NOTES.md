@@ -7,6 +7,19 @@
   stricter reading it would only get the difference.
 - **What if two different mistakes spell the same answer?** The one with fewer slips is blamed. On
   a tie, an overlooked exception comes first, and then the stem, ending, consonants and vowels.
+- **Is *huoneen* for "into the room" a wrong ending?** It's the genitive, so the ending is blamed
+  and the illative is practiced. A learner may well have put -Vn on *huone*, but that takes two
+  slips, the stem and the exception. The alternative is to prefer any explanation with an overlooked
+  exception.
+- **Are more slips worth knowing?** Leaving off the dots (*poydassa*), or getting only one of an
+  ending's two vowels wrong, gets just the difference and no practice.
+- **Is it enough that rule 7 has a gap of an instant?** Another editor's save is lost if it comes
+  just before the file is replaced. Runs of this program take turns, but other editors don't. The
+  alternative is never to write a file that people also edit by hand.
+- **Should a named file that doesn't exist be an error?** It starts as the built-in stock, which is
+  how a new one is made, but a mistyped name gets no warning.
+- **May the config folder's stock.txt be a link to somewhere else?** The program's limits refuse
+  that, and it stops at the start. Linking the whole folder works, and so does naming the file.
 
 ## Rules that always hold
 1. My answer is marked right exactly when it's the word that the stock builds.
@@ -32,6 +45,7 @@
   broken rule is still the one that's practiced.
 - A check that the answer gave nothing to judge isn't listed.
 - The stem's last back or front vowel decides the harmony. With only neutral vowels, it's front.
+- A difference that's wider than the screen is cut off, and so is a preview of more than three rows.
 - Each question has one right answer, so the built-in stock avoids nouns with two accepted forms.
 - Capitals and spaces around an answer are ignored. A blank answer isn't counted.
 - A question exercises a rule if breaking just that rule would give a wrong answer. Strong endings
@@ -44,5 +58,6 @@
   that the stock no longer exercises.
 - A stock file that won't load stops the program at the start, with exit code 1 and the number of any
   line that's at fault. It's never replaced by the built-in stock.
+- An edit saves the whole file with LF line endings and no byte-order mark.
 - If the file was changed elsewhere, an edit is refused until it's reloaded with r. If it was
   deleted, r keeps the stock that's in use, and the next edit writes it again.

@@ -64,20 +64,24 @@ For any stock, and any answer once it's trimmed and in lower case:
 - **Marking.** The question comes from the stock that's in use. An answer is marked right exactly
   when it's the right word, and the last colored step spells that same word.
 - **Blame.** The checks that are marked ✗ are slips that reproduce the answer letter for letter, and
-  without any one of them the rest wouldn't. None of those is left out or marked ✓. A right answer
-  has no ✗. An answer is left unexplained only if no combination of the known slips gives it, and
-  then it has no ✓ or ✗. What each slip does to a word is only tested.
+  without any one of them the rest wouldn't. None of those is left out or marked ✓. A wrong ending
+  that's blamed is one of the stock's. A right answer has no ✗. An answer is left unexplained only if
+  no combination of the known slips gives it, and then it has no ✓ or ✗. What each slip does to a
+  word is only tested.
 - **The rule behind a ✗** belongs to that check, and applies to the stem and ending that were typed.
   For a consonant change, it's the longest that fits. Which side it names for vowels is only tested.
+  An exception gets a ✓ only if the question or the typed ending has one.
 - **The advice behind a ✗** is true of the right word, and if that word is listed, it's the only
   advice. Putting it into a sentence is only tested.
-- **The next question,** after a wrong answer or an edit that follows one, has a different noun if
-  the stock has one. If any such question exercises a rule that was just missed, the next one does
-  too, unless it exercises a rule higher on the list that the other doesn't. So if one covers them
-  all, the next one does. The same goes for the older rules on the list to practice.
+- **The next question,** after any answer or a change of nouns or rules, has a different noun if the
+  stock has one. If any such question exercises a rule that was just missed, the next one does too,
+  unless it exercises a rule higher on the list that the other doesn't. So if one covers them all,
+  the next one does. The same goes for the older rules on the list to practice.
 - **Saving.** Only a save writes files, and only a text that loads. A save that succeeds puts that
-  text in use, and has found the file missing, unchanged, or already the same as that text. A failed
-  save leaves the stock in use as it was.
+  text in use, and has passed a check that refuses any contents but the text that was last read or
+  saved, or the new one. That the check is given the file's real contents, and that the text reaches
+  the file, is only tested. A failed save leaves the stock in use as it was.
+- **Reloading** either keeps the stock's text, or replaces it with one that was read from disk.
 
 The proofs stop at the values that are handed to the screen, and at the library call that replaces
 the file. They say nothing of a call that panics.
@@ -87,10 +91,12 @@ the file. They say nothing of a call that panics.
   and three nouns with all nine.
 - Against [a plain model](src/model.tests) of the rules, on generated stocks that needn't be Finnish:
   - reading a stock, and what each slip does to a word
+  - that any of a noun's stems with any of the stock's endings is explained
   - which of two explanations is blamed, and which checks get a ✓
   - the advice in each ✗ sentence, by following it literally
   - the steps before the last, and that the screen shows the marks and the word
   - how earlier misses are kept in order and cleared, and the score
-- The rest of the wording, the colors, the keys and the stock's editor.
+- The rest of the wording, the colors, the keys, the stock's editor, and that an edit reaches the
+  drill.
 - That two runs can't both save over the same text, and that a save survives a failing disk. A change
   that another editor makes in the instant before the file is replaced can still be lost.
