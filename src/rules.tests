@@ -31,6 +31,37 @@ test "each slip is put down to the rule that should have been followed" {
   expect blamed("aika", "inessive", each("aikassa", "aiassa")) == [:exception]
 }
 
+test "another ending on the consonants that were asked for is a slip of the ending alone" {
+  expect blamed("katu", "illative", each("katun", "kadun")) == [:ending("illative")]
+  expect blamed("katu", "inessive", "kaduna") == [:ending("inessive")]
+  expect blamed("aika", "illative", "aikan") == [:ending("illative")]
+  expect blamed("aika", "inessive", "ajana") == [:ending("inessive")]
+}
+
+test "with another ending on the right consonants, the vowels and the stem are still judged" {
+  expect blamed("pöytä", "illative", "pöytässa") == [:ending("illative"), :harmony(:front)]
+  expect blamed("lehti", "illative", "lehtin") == [:stem, :ending("illative")]
+}
+
+test "consonants are blamed if they suit neither ending, or the ending is left off" {
+  expect blamed("katu", "inessive", each("katulla", "katu"))
+    == [:ending("inessive"), change("t", "d")]
+  expect blamed("katu", "illative", "kaduna") == [:ending("illative"), :stays_strong]
+  expect blamed("aika", "inessive", "aiana") == [:ending("inessive"), :stays_strong]
+}
+
+test "a listed word overrides which consonants were asked for" {
+  edited =
+    stock_text.parse(stock_text.built_in() + "noun pata | pot | inessive patassa | essive padana")
+  expect blamed("pata", "inessive", "patalla", edited) == [:ending("inessive")]
+  expect blamed("pata", "essive", "padaan", edited) == [:ending("essive")]
+  expect blamed("pata", "inessive", "padaan", edited) == [:ending("inessive"), :stays_strong]
+}
+
+test "another ending's listed word can be overlooked too" {
+  expect blamed("tie", "inessive", "tieen") == [:exception, :ending("inessive")]
+}
+
 test "a shorter change before a strong ending is explained" {
   expect blamed("ranta", "essive", "randana") == [:stays_strong]
 }
