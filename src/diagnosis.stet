@@ -38,6 +38,16 @@ pub fn diagnose(grammar: Grammar, question: Question, answer: Str) -> Verdict {
 
   claim if result is :slipped(blamed) { all_matter(grammar, question, blamed) }
 
+  // With another ending, nobody is blamed for the consonants that the right word has, or that it
+  // would have if it were built on the word in place of its stem, as their answer was.
+  claim if result is :slipped(blamed)
+      and blamed.ending is not none | some(:left_off)
+      and blamed.has(:consonants)
+      and attempt(grammar, question, blamed) is :built(typed)
+      and attempt(grammar, question, Slips { skips_stem: blamed.skips_stem }) is :built(asked) {
+    typed.stem.text() != asked.stem.text()
+  }
+
   // It gives up only if no slips would do.
   claim if result is :unexplained {
     every slips: Slips {

@@ -137,3 +137,24 @@ test "any of a noun's stems with any ending is explained, on any stock" (seed: I
     }
   }
 }
+
+// This too builds its answers from their parts. Another single slip may spell the same word, and
+// only an exception or the stem comes before the ending.
+test "the right word's stem with another ending is one slip, on any stock" (seed: Int) {
+  stock = made_up_stock(seed)
+  grammar = stock.grammar
+  for question in all_questions(stock) {
+    stem = model.asked_stem(grammar, question)
+    for ending in grammar.endings.filter(ending => ending != question.ending) {
+      answer = model.with_ending(grammar.vowels, stem, ending.letters)
+      if answer == model.right_word(grammar, question) { continue }
+      blamed = diagnose(grammar, question, answer).slips()
+      if question.noun.listed_forms.has(ending.name) {
+        // The word that's listed for that ending was overlooked as well.
+        expect 1 <= blamed.count() <= 2 and not (blamed.has(:ending) and blamed.has(:consonants))
+      } else {
+        expect blamed.count() == 1 and not blamed.has(:consonants) and not blamed.has(:vowels)
+      }
+    }
+  }
+}

@@ -16,6 +16,23 @@ pub fn stem_before(grammar: Grammar, noun: Noun, ending: Ending) -> Text {
   noun.weak_stem else weakened(grammar, noun.stem)
 }
 
+// Returns the stem with the consonants that the question calls for.
+pub fn asked_stem(grammar: Grammar, question: Question) -> Text {
+  stem_before(grammar, question.noun, as_listed(grammar, question))
+}
+
+// Returns the asked ending, with the other grade if its listed word starts with only that stem.
+fn as_listed(grammar: Grammar, question: Question) -> Ending {
+  Question { noun, ending } = question
+  word = noun.listed_forms.get(ending.name) else return ending
+  for grade in [ending.grade, :weak, :strong] {
+    regraded = Ending { ..ending, grade }
+    if word.starts_with(stem_before(grammar, noun, regraded)) { return regraded }
+  }
+
+  ending
+}
+
 // The longest change that fits just before the stem's last vowel is made.
 pub fn weakened(grammar: Grammar, stem: Str) -> Text {
   longest = changes_for(grammar, stem).first() else return stem
