@@ -32,6 +32,8 @@
 6. The word that's built on the screen is the word that my answer was marked against.
 7. Editing never leaves me with a stock that won't load, or overwrites a change made elsewhere.
 8. The advice on a ✗ line leads to the right word, so an exception overrides the rules there too.
+9. When I use another ending, I'm never blamed for, or set to practice, consonants that are right for
+   what I was asked.
 
 ## Other rules
 - The known slips are: overlooking a listed word, a listed weak stem or both; building on the word
@@ -40,7 +42,13 @@
   a strong ending; and swapping back and front vowels.
 - A listed weak stem is an exception only before a weak ending. Weakening before a strong one is
   blamed on the consonants alone.
-- With a wrong ending, the vowels and consonants are judged against the ending that was typed.
+- With another ending, the vowels are judged against the one that was typed. The consonants get a ✗
+  only if they're wrong both for that ending and for the asked one, and the same goes for a listed
+  weak stem. With no ending, they're judged against the asked one.
+- If the right word is listed, it calls for the strong or the weak stem, whichever it starts with.
+  If that's both or neither, its ending decides.
+- A listed word overrides a wrong ending too, so *tieen* for "in the road" gets a ✗ for overlooking
+  *tiehen* as well as for the ending.
 - If the right word doesn't use the rule that was broken, the ✗ line says what it needs instead. The
   broken rule is still the one that's practiced.
 - A check that the answer gave nothing to judge isn't listed.

@@ -38,14 +38,9 @@ pub fn diagnose(grammar: Grammar, question: Question, answer: Str) -> Verdict {
 
   claim if result is :slipped(blamed) { all_matter(grammar, question, blamed) }
 
-  // With another ending, nobody is blamed for the consonants that the right word has, or that it
-  // would have if it were built on the word in place of its stem, as their answer was.
-  claim if result is :slipped(blamed)
-      and blamed.ending is not none | some(:left_off)
-      and blamed.has(:consonants)
-      and attempt(grammar, question, blamed) is :built(typed)
-      and attempt(grammar, question, Slips { skips_stem: blamed.skips_stem }) is :built(asked) {
-    typed.stem.text() != asked.stem.text()
+  // With another ending, nobody is blamed for consonants that are right for what they were asked.
+  claim if result is :slipped(blamed) and blamed.other_ending() is not none {
+    not blames_asked_consonants(grammar, question, blamed)
   }
 
   // It gives up only if no slips would do.
@@ -69,7 +64,36 @@ pub fn diagnose(grammar: Grammar, question: Question, answer: Str) -> Verdict {
     }
   }
 
+  prove every slips: Slips {
+    if is_possible(grammar, question, slips) and slips.count() < simplest.count() {
+      attempt(grammar, question, slips).word() != answer
+    }
+  }
+
+  proof asked_stem_is_simpler(grammar, question, simplest)
   :slipped(simplest)
+}
+
+// Says whether there's a slip in consonants that are just what the asked ending would have, on the
+// stem or on the word, whichever the answer was built on.
+spec fn blames_asked_consonants(grammar: Grammar, question: Question, slips: Slips) -> Bool {
+  opaque
+  slips.has(:consonants)
+    and attempt(grammar, question, slips) is :built(typed)
+    and attempt(grammar, question, Slips { skips_stem: slips.skips_stem }) is :built(asked)
+    and typed.stem.text() == asked.stem.text()
+}
+
+// Such slips are never the simplest, since fewer spell the same word.
+proof fn asked_stem_is_simpler(grammar: Grammar, question: Question, slips: Slips) {
+  require is_possible(grammar, question, slips)
+  claim if slips.other_ending() is some(ending)
+      and blames_asked_consonants(grammar, question, slips) {
+    fewer = Slips { ..slips, ending: :on_asked_stem(ending), consonants: none }
+    is_possible(grammar, question, fewer)
+      and fewer.count() < slips.count()
+      and attempt(grammar, question, fewer).word() == attempt(grammar, question, slips).word()
+  }
 }
 
 // Of two explanations that are as simple, the one that blames an earlier check sorts first.
@@ -83,7 +107,7 @@ spec fn is_possible(grammar: Grammar, question: Question, slips: Slips) -> Bool 
 }
 
 spec fn is_ending_slip(grammar: Grammar, question: Question, slip: EndingSlip?) -> Bool {
-  some(:other(ending)) = slip else return true
+  some(:other(ending) | :on_asked_stem(ending)) = slip else return true
   grammar.endings.has(ending) and ending != question.ending
 }
 
@@ -143,12 +167,15 @@ fn with_other_slips(ending: EndingSlip?, consonants: ConsonantSlip?) -> List<Sli
 fn ending_slips(grammar: Grammar, question: Question) -> List<EndingSlip?> {
   claim every slip: EndingSlip? { result.has(slip) == is_ending_slip(grammar, question, slip) }
 
-  var found: List<EndingSlip?> = [:left_off]
+  var found: List<EndingSlip?> = [:left_off], on_asked_stem = List<EndingSlip?>()
   for ending in grammar.endings {
-    if ending != question.ending { found.push(:other(ending)) }
+    if ending == question.ending { continue }
+    found.push(:other(ending))
+    on_asked_stem.push(:on_asked_stem(ending))
   }
 
-  found + [none]
+  // On a tie the earlier is blamed, so a real form of the noun is taken for that form.
+  found + on_asked_stem + [none]
 }
 
 fn consonant_slips(grammar: Grammar, noun: Noun) -> List<ConsonantSlip?> {

@@ -76,7 +76,8 @@ fn was_at_stake(grammar: Grammar, question: Question, slips: Slips, check: Check
   if inflect(grammar, question) is :listed(_) { return check is :exception and slips.count() == 0 }
   :built(built) = attempt(grammar, question, slips) else return false
   match check {
-    :exception => built.stem is :listed(_) and ending_used(question, slips).grade is :weak
+    :exception => built.stem is :listed(_)
+      and (ending_used(question, slips).grade is :weak or slips.ending is some(:on_asked_stem(_)))
     :stem => built.base != question.noun.word and built.stem is not :listed(_)
     :ending => true
     :consonants => built.stem is :graded(_, _, _) and slips.overlooks is none
@@ -131,7 +132,7 @@ fn describe_mistake(question: Question, slips: Slips, check: Check, rule: Rule) 
 
 // An answer with no ending is judged against the one that was asked for.
 fn judged_ending(question: Question, slips: Slips) -> Ending {
-  if slips.ending is some(:other(ending)) { ending } else { question.ending }
+  slips.other_ending() else question.ending
 }
 
 fn typed_parts(question: Question, slips: Slips) -> Text {

@@ -102,13 +102,19 @@ test "a listed weak stem overrides the stem and the changes in the advice too" {
       + "You used t → d, which is wrong for britti + n. This needs the listed weak stem, britti-."
 }
 
-test "a rule that was broken before a wrong ending isn't advised for the right one" {
+test "the consonants that were asked for pass before another ending" {
   expect report("katu", "illative", "katun")
-    == "You used -n, “of the street”. This needs -Vn. "
-      + "You kept t, which is wrong for katu + n. This needs no consonant change."
+    == "You used -n, “of the street”. This needs -Vn. consonants ok."
   expect report("katu", "genitive", "kaduna")
-    == "You used -nA, “as the street”. This needs -n. "
-      + "You weakened the stem, which is wrong for katu + nA. This needs t → d. vowels ok."
+    == "You used -nA, “as the street”. This needs -n. consonants ok. vowels ok."
+  expect report("aika", "inessive", "ajana")
+    == "exception ok. You used -nA, “as the time”. This needs -ssA. vowels ok."
+}
+
+test "a rule that was broken before a wrong ending isn't advised for the right one" {
+  expect report("pöytä", "illative", "pöytässa")
+    == "You used -ssA, “in the table”. This needs -Vn. consonants ok. "
+      + "You used back vowels, which is wrong for pöytä + ssA. This needs the last vowel repeated."
   expect report("talo", "allative", "talollä")
     == "You used -llA, “on the house”. This needs -lle. "
       + "You used front vowels, which is wrong for talo + llA."

@@ -1,7 +1,7 @@
 // Builds a word from a noun and an ending, and keeps each step so that it can be shown.
 import ./rulebook
 import ./slips { Check, Slips }
-import ./stock { Change, Ending, Grammar, Noun, Side, Vowels, echo_letter }
+import ./stock { Change, Ending, Grade, Grammar, Noun, Side, Vowels, echo_letter }
 
 pub data Question { noun: Noun, ending: Ending }
 
@@ -120,22 +120,31 @@ pub fn attempt(grammar: Grammar, question: Question, slips: Slips) -> Form {
   }
 
   base = if slips.skips_stem { noun.word } else { noun.stem }
-  is_weak = match slips.consonants {
+
+  // The asked stem has the consonants that the question calls for, whatever else went wrong.
+  (due, stem_slips) = if slips.ending is some(:on_asked_stem(_)) {
+    (asked_grade(grammar, question), Slips {})
+  } else {
+    (ending.grade, Slips { overlooks: slips.overlooks, consonants: slips.consonants })
+  }
+
+  is_weak = match stem_slips.consonants {
     some(:skipped) => false
     some(:unneeded | :other(_)) => true
-    none => ending.grade is :weak
+    none => due is :weak
   }
 
   // A listed weak stem is no exception to a strong ending, so there it can't be overlooked.
-  wants_weak_stem = match ending.grade {
-    :weak => is_weak and slips.overlooks != :exceptions
-    :strong => slips.consonants == :unneeded
+  wants_weak_stem = match due {
+    :weak => is_weak and stem_slips.overlooks != :exceptions
+    :strong => stem_slips.consonants == :unneeded
   }
 
   change = change_for(grammar, base)
   stem: Stem = if wants_weak_stem and noun.weak_stem is some(listed) {
     :listed(listed)
-  } else if slips.consonants is some(:other(wrong)) and fitting_changes(grammar, base).has(wrong) {
+  } else if stem_slips.consonants is some(:other(wrong))
+      and fitting_changes(grammar, base).has(wrong) {
     grade(base, wrong, is_weak)
   } else if change is some(fitting) {
     grade(base, fitting, is_weak)
@@ -154,6 +163,20 @@ pub fn attempt(grammar: Grammar, question: Question, slips: Slips) -> Form {
   :built(Built { base, change, stem, harmony, suffix })
 }
 
+// A listed word overrides its ending's grade, if it starts with only one of the noun's two stems.
+fn asked_grade(grammar: Grammar, question: Question) -> Grade {
+  Question { noun, ending } = question
+  listed = noun.listed_forms.get(ending.name) else return ending.grade
+  weak_stem = noun.weak_stem
+    else change_for(grammar, noun.stem).map(change => grade(noun.stem, change, true).text())
+    else noun.stem
+  match (listed.starts_with(noun.stem), listed.starts_with(weak_stem)) {
+    (true, false) => :strong
+    (false, true) => :weak
+    else => ending.grade
+  }
+}
+
 // Says whether there's a slip in this check, without which the word would be spelled differently.
 pub spec fn matters(grammar: Grammar, question: Question, slips: Slips, check: Check) -> Bool {
   slips.has(check)
@@ -169,7 +192,7 @@ pub spec fn all_matter(grammar: Grammar, question: Question, slips: Slips) -> Bo
 
 pub fn ending_used(question: Question, slips: Slips) -> Ending {
   match slips.ending {
-    some(:other(ending)) => ending
+    some(:other(ending) | :on_asked_stem(ending)) => ending
     some(:left_off) => Ending { ..question.ending, letters: "" }
     none => question.ending
   }

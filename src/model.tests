@@ -102,6 +102,13 @@ pub fn mistaken_word(grammar: Grammar, question: Question, slips: Slips) -> Text
   if slips.ending is some(:other(other)) { ending = other }
   if slips.ending is some(:left_off) { ending = Ending { ..ending, name: "", letters: "" } }
 
+  // The typed ending stands in for the asked one, whose consonants stay as they are.
+  if slips.ending is some(:on_asked_stem(other)) {
+    ending = Ending { ..other, grade: as_listed(grammar, question).grade }
+    vowel_slip = Slips { swaps_vowels: slips.swaps_vowels }
+    return mistaken_word(grammar, Question { noun, ending }, vowel_slip)
+  }
+
   // A listed weak stem is only an exception before a weak ending.
   if ending.grade is :weak and slips.overlooks == :exceptions { noun.weak_stem = none }
   if ending.grade is :strong and slips.consonants is some(:other(_)) { noun.weak_stem = none }
@@ -136,7 +143,7 @@ fn swapped(vowels: Vowels, vowel: Str) -> Text {
 pub fn known_slips(grammar: Grammar, question: Question) -> List<Slips> {
   var endings: List<EndingSlip?> = [none, :left_off]
   for ending in grammar.endings {
-    if ending.name != question.ending.name { endings.push(:other(ending)) }
+    if ending.name != question.ending.name { endings += [:other(ending), :on_asked_stem(ending)] }
   }
 
   var changes: List<ConsonantSlip?> = [none, :skipped, :unneeded]
@@ -148,6 +155,7 @@ pub fn known_slips(grammar: Grammar, question: Question) -> List<Slips> {
   var all = List<Slips>()
   for ending in endings {
     for consonants in changes {
+      if ending is some(:on_asked_stem(_)) and consonants is not none { continue }
       for overlooks in overlooked {
         for bits in 0..4 {
           all.push(Slips {
@@ -191,11 +199,16 @@ fn rank(slips: Slips) -> (Int, Text) {
   (made.size, made)
 }
 
+fn typed_ending(question: Question, slips: Slips) -> Ending {
+  if slips.ending is some(:other(ending) | :on_asked_stem(ending)) { return ending }
+  question.ending
+}
+
 // Returns the rules that these slips break, in the order that they're checked.
 pub fn broken_rules(grammar: Grammar, question: Question, slips: Slips) -> List<Rule> {
   noun = question.noun
   base = if slips.skips_stem { noun.word } else { noun.stem }
-  typed = if slips.ending is some(:other(ending)) { ending } else { question.ending }
+  typed = typed_ending(question, slips)
   var broken = List<Rule>()
   if slips.overlooks is not none { broken.push(:exception) }
   if slips.skips_stem { broken.push(:stem) }
@@ -209,8 +222,12 @@ pub fn broken_rules(grammar: Grammar, question: Question, slips: Slips) -> List<
 
   if slips.swaps_vowels {
     // The vowels are judged against the stem and the ending that were typed.
-    stem =
+    stem = if slips.ending is some(:on_asked_stem(_)) {
+      stem_before(grammar, Noun { ..noun, stem: base }, as_listed(grammar, question))
+    } else {
       mistaken_word(grammar, Question { noun, ending: typed }, Slips { ..slips, ending: :left_off })
+    }
+
     has_pair = grammar.vowels.pairs.any(pair => typed.letters.contains("{pair.letter}"))
     broken.push(if has_pair { :harmony(side_of(grammar.vowels, stem)) } else { :echo })
   }
@@ -231,13 +248,14 @@ pub fn exercised_rules(grammar: Grammar, question: Question) -> List<Rule> {
 // Returns the start of each ✓ and ✗ line. A check is left out if it had nothing to judge.
 pub fn marks(grammar: Grammar, question: Question, slips: Slips) -> List<Text> {
   noun = question.noun
-  typed = if slips.ending is some(:other(ending)) { ending } else { question.ending }
+  typed = typed_ending(question, slips)
   has_ending = slips.ending != :left_off
   is_listed = noun.listed_forms.has(question.ending.name)
   is_by_rule =
     not is_listed and (slips.overlooks is not none or not noun.listed_forms.has(typed.name))
+  grade = if slips.ending is some(:on_asked_stem(_)) { question.ending.grade } else { typed.grade }
   is_on_weak_stem = noun.weak_stem is not none
-    and if typed.grade is :weak {
+    and if grade is :weak {
       slips.consonants != :skipped and slips.overlooks != :exceptions
     } else {
       slips.consonants == :unneeded
@@ -248,7 +266,7 @@ pub fn marks(grammar: Grammar, question: Question, slips: Slips) -> List<Text> {
   if is_listed and slips == Slips {} { return ["✓ exception"] }
 
   checks = [
-    ("exception", slips.overlooks is not none, is_on_weak_stem and typed.grade is :weak),
+    ("exception", slips.overlooks is not none, is_on_weak_stem and grade is :weak),
     ("stem", slips.skips_stem, noun.stem != noun.word and not is_on_weak_stem),
     ("ending", slips.ending is not none, true),
     (

@@ -108,7 +108,7 @@ pub fn exercises(grammar: Grammar, question: Question, rule: Rule) -> Bool {
 spec fn is_one_slip(grammar: Grammar, question: Question, slips: Slips) -> Bool {
   noun = question.noun
   slips.count() == 1
-    and if slips.ending is some(:other(ending)) { grammar.endings.has(ending) }
+    and if slips.other_ending() is some(ending) { grammar.endings.has(ending) }
     and if slips.consonants is some(:other(change)) {
       rulebook.fits(grammar, change, noun.stem)
         and question.ending.grade is :weak
@@ -146,6 +146,7 @@ fn ways_to_break(grammar: Grammar, question: Question, rule: Rule) -> List<Slips
     // Leaving it off isn't enough, since a listed word may be the bare stem.
     :ending(_) => [Slips { ending: :left_off }]
       + grammar.endings.map(ending => Slips { ending: :other(ending) })
+      + grammar.endings.map(ending => Slips { ending: :on_asked_stem(ending) })
     :change(_) if question.noun.weak_stem is not none => []
     :change(_) if question.ending.grade is :strong => [Slips { consonants: :skipped }]
     :change(_) => fitting_changes(grammar, question.noun.stem)

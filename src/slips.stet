@@ -7,7 +7,9 @@ pub type Check = exception | stem | ending | consonants | vowels
 // A learner may overlook a noun's listed word, and still know its listed weak stem.
 pub type Overlooked = exceptions | listed_word
 
-pub type EndingSlip = left_off | other(Ending)
+// `other` uses another ending as its own rules say. `on_asked_stem` puts it on the consonants that
+// the asked ending calls for, so those can't be wrong.
+pub type EndingSlip = left_off | other(Ending) | on_asked_stem(Ending)
 
 // `unneeded` uses the weak stem before a strong ending. `other` makes a change that fits but isn't
 // due, because a longer one should beat it or the ending is strong.
@@ -30,6 +32,12 @@ pub fn Slips.has(self, check: Check) -> Bool {
     :consonants => @consonants is not none
     :vowels => @swaps_vowels
   }
+}
+
+// Returns the ending that was used in place of the asked one.
+pub fn Slips.other_ending(self) -> Ending? {
+  some(:other(ending) | :on_asked_stem(ending)) = @ending else return none
+  ending
 }
 
 pub fn Slips.count(self) -> Int { Check.all.count(check => @has(check)) }
