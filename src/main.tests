@@ -54,6 +54,17 @@ test "the stock comes from the config folder, or from a file that's named" {
   expect main() == 0 and Stdout.out.contains("Right!")
 }
 
+test "there's a notice only if the file was named and doesn't exist" {
+  run_as_written()
+  (is_named, exists) = (each(true, false), each(true, false))
+  path = if is_named { "wrods.txt" } else { "home/.config/finnish-endings/stock.txt" }
+  if is_named { Env.arguments = ["wrods.txt"] }
+  if exists { Fs.files[path] = copy own_stock.bytes }
+  Stdin.after(1s, "\x1b")
+  expect main() == 0
+  expect Stdout.out.contains("doesn't exist yet") == (is_named and not exists)
+}
+
 test "the first edit makes the config folder" {
   run_as_written()
   Stdin.after(1s, "\ta# mine\r")

@@ -80,3 +80,27 @@ test "whatever is pressed, the file holds the stock that's in use" (
 test "a very long answer is marked like any other" {
   expect screen_after("\x1b[200~{"a".repeat(5000)}\x1b[201~\r").contains("No rule explains that")
 }
+
+const missing_notice =
+  "wrods.txt doesn't exist yet, so this is the built-in stock. Your first edit creates it."
+
+// Returns the words on the screen after these keys, however they're wrapped.
+fn words_after(edit app: App, keys: Str) -> Text {
+  var session = ui.Session.new((80, 24))
+  session.send_keys(keys, uses_alt: false)
+  render(edit session, edit app).words().list().join(" ")
+}
+
+test "both screens say that a named file doesn't exist, until an edit is saved" {
+  location = Location { path: "wrods.txt" }
+  var app = App.new(StockFile.open(location), 1)
+  expect words_after(edit app, "").contains(missing_notice)
+  expect words_after(edit app, "\t").contains(missing_notice)
+  refused = words_after(edit app, "anoun kala\r")
+  expect refused.contains("Not saved") and refused.contains(missing_notice)
+
+  expect not words_after(edit app, " | fish\r").contains("exist") and Fs.files.has("wrods.txt")
+  expect not words_after(edit app, "\t").contains("exist") and not app.is_editing
+  app = App.new(StockFile.open(location), 1)
+  expect not words_after(edit app, "").contains("exist")
+}
