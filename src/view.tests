@@ -1,3 +1,4 @@
+import io
 import system { FakeDisk }
 import ./stock_file { Location }
 
@@ -103,4 +104,34 @@ test "both screens say that a named file doesn't exist, until an edit is saved" 
   expect not words_after(edit app, "\t").contains("exist") and not app.is_editing
   app = App.new(StockFile.open(location), 1)
   expect not words_after(edit app, "").contains("exist")
+}
+
+type Happening = answer | toggle_rules | good_edit | bad_edit | reload | written | garbled | deleted
+type Happenings = List<Happening> where it.size <= 12
+
+test "whatever happens, the notice stays until the file has been saved or found" (all: Happenings) {
+  var app = App.new(StockFile.open(Location { path: "wrods.txt" }), 1), is_due = true
+  for happening in all {
+    exists = Fs.files.has("wrods.txt")
+    match happening {
+      :answer => _ = words_after(edit app, "x\r")
+      :toggle_rules => _ = words_after(edit app, "?")
+      :good_edit => _ = words_after(edit app, "\ta# note\r")
+      :bad_edit => _ = words_after(edit app, "\tanonsense\r")
+      :reload => _ = words_after(edit app, "\tr")
+      :written => io.save("wrods.txt", "neutral e\nending genitive | n | weak | _'s\nnoun te | you")
+      :garbled => io.save("wrods.txt", "nonsense")
+      :deleted => io.remove("wrods.txt")
+    }
+
+    // An edit is refused if the file has appeared since the start.
+    if (happening is :good_edit and not exists) or (happening is :reload and exists) {
+      is_due = false
+    }
+
+    while app.is_editing { _ = words_after(edit app, "\x1b") }
+    for _screen in ["stock", "drill"] {
+      expect words_after(edit app, "\t").contains(missing_notice) == is_due
+    }
+  }
 }
