@@ -16,8 +16,6 @@
 - **Is it enough that rule 7 has a gap of an instant?** Another editor's save is lost if it comes
   just before the file is replaced. Runs of this program take turns, but other editors don't. The
   alternative is never to write a file that people also edit by hand.
-- **Should a named file that doesn't exist be an error?** It starts as the built-in stock, which is
-  how a new one is made, but a mistyped name gets no warning.
 - **May the config folder's stock.txt be a link to somewhere else?** The program's limits refuse
   that, and it stops at the start. Linking the whole folder works, and so does naming the file.
 
@@ -66,6 +64,8 @@
   that the stock no longer exercises.
 - A stock file that won't load stops the program at the start, with exit code 1 and the number of any
   line that's at fault. It's never replaced by the built-in stock.
+- If a named file doesn't exist at the start, both screens say so until a save succeeds or a reload
+  finds the file, even one that won't load. With no file named, there's no notice.
 - An edit saves the whole file with LF line endings and no byte-order mark.
 - If the file was changed elsewhere, an edit is refused until it's reloaded with r. If it was
   deleted, r keeps the stock that's in use, and the next edit writes it again.

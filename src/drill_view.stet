@@ -5,7 +5,7 @@ import ./crib
 import ./drill { Drill, Outcome }
 import ./feedback
 import ./lesson
-import ./palette { bad, good, muted, run, strong, style_of }
+import ./palette { bad, caution, good, muted, run, strong, style_of }
 import ./practice { answers_to_clear }
 import ./word_input
 
@@ -19,7 +19,7 @@ pub data DrillScreen {
   shows_rules: Bool = false,
 }
 
-pub fn show(edit screen: DrillScreen) {
+pub fn show(edit screen: DrillScreen, warning: Text? = none) {
   ui.row(() => {
     ui.label("Finnish Endings Workshop", style: strong)
     ui.spacer()
@@ -33,6 +33,8 @@ pub fn show(edit screen: DrillScreen) {
   })
 
   ui.scroll(screen.page_name(), takes_focus: false, () => {
+    // It scrolls with the page, so that it can't crowd the lesson off a small screen.
+    if warning is some(text) { ui.text(text, style: caution) }
     if screen.shows_rules {
       crib.show(screen.drill.stock.grammar)
     } else if screen.drill.outcome is some(outcome) {

@@ -8,6 +8,7 @@ pub const muted = Style { dim: true }
 pub const strong = Style { bold: true }
 pub const good = Style { color: :green, bold: true }
 pub const bad = Style { color: :red, bold: true }
+pub const caution = Style { color: :yellow }
 
 pub table style_of(check: Check) -> Style {
   :exception  => Style { color: :numbered(208), bold: true }

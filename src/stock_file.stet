@@ -5,13 +5,16 @@ import ./stock_text { Invalid, built_in, decode, parse }
 
 pub data Failure { message: Text }
 
-// `folder` is one that the program may have to make before it first saves.
+// `folder` is the config folder, which the program may have to make before it first saves. It's
+// none if the learner named the file.
 pub data Location { path: Path, folder: Path? = none }
 
 pub type StockFile {
   pub readonly location: Location,
   pub readonly text: Text,
   pub readonly stock: Frozen<Stock>,
+  // This is true until the file has been found or saved.
+  is_unseen: Bool = false,
 }
   // The stock that's in use is the one that the text loads as.
   claim identical(parse(@text), @stock)
@@ -19,7 +22,15 @@ pub type StockFile {
 pub fn StockFile.open(location: Location) -> StockFile {
   claim never uses files except [io.read]
 
-  load(location, read_saved(location.path) else built_in().into_bytes())
+  if read_saved(location.path) is some(saved) { return load(location, saved) }
+  StockFile { ..load(location, built_in()), is_unseen: true }
+}
+
+// A name that isn't a file's may have been mistyped, so the learner is told.
+pub fn StockFile.warning(self) -> Text? {
+  if not @is_unseen or @location.folder is not none { return none }
+  name = @location.path.display()
+  "{name} doesn't exist yet, so this is the built-in stock. Your first edit creates it."
 }
 
 // If the file is gone, the stock in use may be the only copy, so the built-in one doesn't stand in.
@@ -28,6 +39,7 @@ pub fn StockFile.reload(edit self) {
 
   saved = read_saved(@location.path)
     else fail Failure { message: "there's no file, and your next edit will write it" }
+  @is_unseen = false  // The file is there, even if it won't load.
   self = load(@location, saved)
 }
 
@@ -71,6 +83,7 @@ pub fn StockFile.save(edit self, text: Str) {
 
   @text = text
   @stock = Frozen.of(stock)
+  @is_unseen = false
 }
 
 fn replace_file(location: Location, expected: Str, text: Str) {

@@ -3,7 +3,7 @@ import io
 import extra/term_ui as ui
 import extra/tui { Editor, Run }
 import ./inflection { Question, inflect }
-import ./palette { bad, good, muted, paint, run, strong }
+import ./palette { bad, caution, good, muted, paint, run, strong }
 import ./stock_file { StockFile }
 import ./stock_text
 import ./word_input
@@ -23,6 +23,7 @@ pub data StockScreen {
 // Returns true when the user asks to go back to the drill.
 pub fn show(edit screen: StockScreen) -> Bool {
   ui.label("Stock: {screen.file.location.path.display()}", style: strong)
+  if screen.file.warning() is some(warning) { ui.text(warning, style: caution) }
   line_list(edit screen)
   preview(screen)
   match screen.notice {

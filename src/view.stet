@@ -28,7 +28,7 @@ pub fn show(edit app: App) {
 
   ui.column(height: :fill, padding: (1, 0), () => {
     if not app.is_editing {
-      drill_view.show(edit app.drill_screen)
+      drill_view.show(edit app.drill_screen, app.stock_screen.file.warning())
     } else if stock_view.show(edit app.stock_screen) {
       app.return_to_drill()
     }
