@@ -53,9 +53,9 @@ test "a semicolon puts dots on the letter before the cursor, or takes them off" 
   expect screen.editor.text() == "pöya" and screen.editor.before_cursor == "pö"
 }
 
-test "an answer can be typed in capitals, dots and all" {
+test "an answer can be typed in either case, dots and all" {
   var screen = drill_of(["pöytä"], "inessive")
-  expect press(edit screen, "PO;YDA;SSA;\r").contains("Right! pöydässä")
+  expect press(edit screen, each("po;yda;ssa;\r", "PO;YDA;SSA;\r")).contains("Right! pöydässä")
 }
 
 test "a slip is blamed on its rule, which is then practiced" {

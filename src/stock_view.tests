@@ -33,6 +33,13 @@ test "a noun is added, saved and previewed" {
   expect Fs.files["stock.txt"] == "{original}noun hätä | emergency\n"
 }
 
+test "a semicolon in a meaning is saved as it was typed" {
+  var screen = open("{original}ending illative | Vn | strong | into the _\n")
+  _ = press(edit screen, "{end}anoun ja;a; | ice; frozen sea; frost | illative ja;a;ha;n\r")
+  expect screen.selected_line() == "noun jää | ice; frozen sea; frost | illative jäähän"
+  expect Fs.files["stock.txt"].ends_with("\n{screen.selected_line()}\n")
+}
+
 test "a noun is previewed though its dots were saved as separate marks" {
   var screen = open("{rules}noun ha\u{308}ta\u{308} | emergency\n")
   expect press(edit screen, end).contains("hädässä")
