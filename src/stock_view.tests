@@ -5,6 +5,7 @@ import ./model
 import ./stock_file { Location }
 
 const down = "\x1b[B"
+const left = "\x1b[D"
 const end = "\x1b[F"
 const escape = "\x1b"
 const erase_line = "\x15"
@@ -38,6 +39,45 @@ test "a semicolon in a meaning is saved as it was typed" {
   _ = press(edit screen, "{end}anoun ja;a; | ice; frozen sea; frost | illative ja;a;ha;n\r")
   expect screen.selected_line() == "noun jää | ice; frozen sea; frost | illative jäähän"
   expect Fs.files["stock.txt"].ends_with("\n{screen.selected_line()}\n")
+}
+
+test "at any place in any kind of line, ; is plain in a meaning, and otherwise makes dots" {
+  // The middle part is the meaning.
+  (start, meaning, rest) = each(
+    ("noun pata |", " a pot; CAFÉ ö ", "| stem pata | inessive patassa"),
+    ("noun pata |", " potato", ""),
+    ("ending ablative | ltA | weak |", " away from a _ too", ""),
+    ("vowels A | a | ä", "", ""),
+    ("neutral o", "", ""),
+    ("change ak | aj", "", ""),
+    ("# noun pata | a pot | a | a", "", ""),
+    ("nouns pata | a pot", "", ""),
+  )
+  indent = each("", " ")
+  space = each(" ", "\u{a0}")
+  letters = "{indent}{start}{meaning}{rest}".replace(" ", space).chars.map(letter => "{letter}")
+  meaning_start = indent.size + start.char_count()
+  toggled = Map.of_pairs([("a", "ä"), ("ä", "a"), ("o", "ö"), ("ö", "o"), ("A", "Ä")])
+  for at, letter in letters {
+    is_english = meaning_start <= at < meaning_start + meaning.char_count()
+    var screen = open(original), expected = copy letters
+    expected[at] = if not is_english and toggled.get(letter) is some(other) {
+      other
+    } else {
+      "{letter};"
+    }
+
+    screen.begin(:adding, letters.join(""))
+    _ = press(edit screen, left.repeat(letters.size - 1 - at) + ";")
+    expect screen.editor.text() == expected.join("")
+  }
+}
+
+test "of several lines that were pasted, the cursor's decides what ; does" {
+  (line, typed) = each(("noun pata | sea", "noun pata | sea;"), ("# sea", "# seä"))
+  var screen = open(original)
+  _ = press(edit screen, "a\x1b[200~noun kala | fish\r{line}\x1b[201~;")
+  expect screen.editor.text() == "noun kala | fish\n{typed}"
 }
 
 test "a noun is previewed though its dots were saved as separate marks" {
