@@ -56,6 +56,12 @@ pub fn noun_on(line: Str) -> Text? {
   if entry.keyword is :noun { entry.fields.first() } else { none }
 }
 
+// Says whether `start`, the first part of a line, stops in the meaning of a noun or an ending.
+pub fn stops_in_meaning(start: Str) -> Bool {
+  [entry] = (entries(start) catch _ { return false }) else return false
+  (entry.keyword, entry.fields) is (:noun, [_, _]) | (:ending, [_, _, _, _])
+}
+
 fn entries(text: Str) -> List<Entry> {
   var found = List<Entry>()
   for index, raw_line in unicode.nfc(text.trim_prefix("\u{feff}")).lines() {

@@ -1,5 +1,6 @@
 // The screen for editing the stock a line at a time, and its keys.
 import io
+import unicode
 import extra/term_ui as ui
 import extra/tui { Editor, Run }
 import ./inflection { Question, inflect }
@@ -85,12 +86,20 @@ fn line_input(edit screen: StockScreen) {
   ui.row(() => {
     title = if screen.mode is :adding { "Add below" } else { "Change" }
     ui.label("{title} line {screen.selected + 1}> ", style: strong)
-    if word_input.show("line", edit screen.editor) { screen.commit() }
+    if word_input.show("line", edit screen.editor, is_english: screen.is_in_meaning()) {
+      screen.commit()
+    }
   })
 
   if not ui.has_focus("line") { ui.focus("line") }
   if ui.is_pressed(:escape) { screen.begin(:browsing, "") }
   ui.text("Enter save · {word_input.dots_help} · Esc cancel", style: muted)
+}
+
+// A paste may have put other lines before the cursor's.
+fn StockScreen.is_in_meaning(self) -> Bool {
+  (_, line) = unicode.split_suffix_where(@editor.before_cursor, letter => letter != '\n')
+  stock_text.stops_in_meaning(line)
 }
 
 fn removal_keys(edit screen: StockScreen) {

@@ -12,9 +12,11 @@ const spellings = [
   ("O", "Ö", "O\u{308}"),
 ]
 
-// Returns true when Enter is pressed.
-pub fn show(name: Str, edit editor: Editor) -> Bool {
-  ui.intercept_keys(event => event is :key(:char(';'), :plain) and toggle_dots(edit editor))
+// Returns true when Enter is pressed. While the cursor is in English, ; is just a semicolon.
+pub fn show(name: Str, edit editor: Editor, is_english: Bool = false) -> Bool {
+  ui.intercept_keys(
+    event => event is :key(:char(';'), :plain) and not is_english and toggle_dots(edit editor)
+  )
   ui.command_input(name, edit editor, max_rows: 1)
 }
 
