@@ -1,10 +1,12 @@
 import random
+import unicode
 import extra/tui { Color, Frame }
 import ./made_up { made_up_stock, pick }
 import ./model
 import ./samples { sample }
 import ./slips { Slips }
 import ./stock { Stock }
+import ./stock_text
 
 const left = "\x1b[D"
 
@@ -211,4 +213,60 @@ test "the screen agrees with a plain model, on any stock" (seed: Int) {
     _ = render(edit session, edit screen)
     expect (screen.drill.question.noun.word == question.noun.word) == (stock.nouns.size == 1)
   }
+}
+
+data Letter { text: Text, column: Int, is_marked: Bool }
+
+// Returns the letters after `label`, in each row that starts with it. Gaps are left out.
+fn letters_after(label: Str, edit screen: DrillScreen, size: (Size, Size)) -> List<List<Letter>> {
+  var session = ui.Session.new(size), rows = List<List<Letter>>()
+  frame = session.render((edit provider) => with ui.View = edit provider { show(edit screen) })
+  for runs in frame.runs() {
+    start = runs.find_where(each => each.style.dim and each.text.trim() == label) else continue
+    var letters = List<Letter>(), column = tui.row_width(runs[..start + 1])
+    for each in runs[start + 1..] {
+      for text in unicode.graphemes(each.text) {
+        is_marked = each.style.reverse
+        if is_marked or text is not " " | "┃" { letters.push(Letter { text, column, is_marked }) }
+        column += tui.display_width(text)
+      }
+    }
+
+    rows.push(letters)
+  }
+
+  rows
+}
+
+fn spelling(rows: [List<Letter>]) -> Text {
+  rows.flat_map(row => row.map(letter => letter.text)).join("")
+}
+
+// Returns a drill that only asks for "turning into" this noun.
+fn drill_for(word: Str, meaning: Str) -> DrillScreen {
+  var stock = stock_text.parse("{stock_text.built_in()}noun {word} | {meaning}")
+  stock.grammar.endings.retain(ending => ending.name == "translative")
+  stock.nouns.retain(noun => noun.word == word)
+  DrillScreen { drill: Drill.new(Frozen.of(stock), 1) }
+}
+
+test "a difference that's too wide carries on in further rows" {
+  var screen = drill_of(["kahvipöytä"], "translative")
+  _ = press(edit screen, "kahvipöydäksy\r")
+  columns = Size(each(24, 80))
+  typed = letters_after("You typed", edit screen, (columns, 40))
+  right = letters_after("It's", edit screen, (columns, 40))
+  expect spelling(typed) == "kahvipöydäksy" and spelling(right) == "kahvipöydäksi"
+  expect typed.size == right.size and (typed.size == 1) == (columns == 80)
+  expect typed.last()?.last() is some(above)
+    and above.is_marked
+    and right.last()?.last() == Letter { ..above, text: "i" }
+}
+
+test "the difference in a long word is shown whole at 40 columns" {
+  var screen = drill_for("elintarviketeollisuusliitto", "union")
+  _ = press(edit screen, "elintarviketeollisuusliitoksy\r")
+  (label, last) = each(("You typed", "y"), ("It's", "i"))
+  expect spelling(letters_after(label, edit screen, (40, 24)))
+    == "elintarviketeollisuusliitoks{last}"
 }
