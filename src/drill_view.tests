@@ -270,3 +270,25 @@ test "the difference in a long word is shown whole at 40 columns" {
   expect spelling(letters_after(label, edit screen, (40, 24)))
     == "elintarviketeollisuusliitoks{last}"
 }
+
+// One of these takes two columns, and one has a mark that takes none.
+const odd_letters = ["k", "a", "ö", "d", "si", "q q", "語", "x\u{308}"]
+
+type Choices = List<u8> where it.size <= 40
+
+test "every letter of a difference is shown and lined up, at any width" (
+  choices: Choices,
+  extra: u8,
+) {
+  answer = "z" + choices.map(choice => odd_letters[choice % odd_letters.size]).join("")
+  var screen = drill_of(["kahvipöytä"], "translative")
+  screen.drill.submit(answer)
+  size = (Size(22 + Int(extra) % 60), Size(100))
+  typed = letters_after("You typed", edit screen, size)
+  right = letters_after("It's", edit screen, size)
+  expect spelling(typed) == answer and spelling(right) == "kahvipöydäksi"
+
+  // Each letter that isn't marked has its twin in the same column of the other word's row.
+  expect typed.map(row => row.filter(letter => not letter.is_marked))
+    == right.map(row => row.filter(letter => not letter.is_marked))
+}

@@ -135,3 +135,46 @@ test "whatever happens, the notice stays until the file has been saved or found"
     }
   }
 }
+
+// Returns the rows below the question, without their spaces, borders and scroll bar.
+fn lesson_rows(edit session: ui.Session, edit app: App) -> List<Text> {
+  rows = render(edit session, edit app)
+    .lines()
+    .map(row => row.replace(" ", "").replace("│", "").replace("┃", ""))
+  bottom = rows.find_where(row => row.starts_with("╰")) else return []
+  rows[bottom + 1..].filter(row => row != "")
+}
+
+// Returns an app whose noun has this many more syllables, once it's answered, and the right word.
+fn answered(syllables: Size, answer_end: Str) -> (App, Text) {
+  start = "la".repeat(syllables)
+  var file = open().stock_screen.file
+  file.save(file.text.replace("pata | pot", "{start}pata | {"big ".repeat(syllables)}pot"))
+  var app = App.new(file, 1)
+  app.drill_screen.drill.submit(start + answer_end)
+  (app, "{start}padassa")
+}
+
+test "the right word can be read whole after any verdict, at 24 columns or more" (
+  syllables: u8,
+  extra_columns: u8,
+  extra_rows: u8,
+) {
+  var (app, right) = answered(syllables % 20, each("padassa", "patassa", "xadassa"))
+  columns = Size(24 + Int(extra_columns) % 40)
+  var tall = ui.Session.new((columns, 100))
+  all = lesson_rows(edit tall, edit app)
+  count = all.find_where(row => ["✓", "✗", "╭"].any(mark => row.starts_with(mark)))
+  verdict = all[..count else panic("nothing follows the verdict")]
+  said = verdict.filter(row => not row.starts_with("Youtyped")).map(row => row.trim_prefix("It's"))
+  expect said.join("").ends_with(right)
+
+  // On a short screen, scrolling brings each of those rows into view.
+  var short = ui.Session.new((columns, 10 + Int(extra_rows) % 15)), seen = Set<Text>()
+  for _ in 0..=verdict.size {
+    seen.extend(lesson_rows(edit short, edit app))
+    short.send_keys("\x1b[B")
+  }
+
+  expect verdict.filter(row => not seen.has(row)) == []
+}
