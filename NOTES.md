@@ -32,6 +32,7 @@
 8. The advice on a ✗ line leads to the right word, so an exception overrides the rules there too.
 9. When I use another ending, I'm never blamed for, or set to practice, consonants that are right for
    what I was asked.
+10. When no rule explains my answer, I can see every letter of the difference.
 
 ## Other rules
 - The known slips are: overlooking a listed word, a listed weak stem or both; building on the word
@@ -51,7 +52,9 @@
   broken rule is still the one that's practiced.
 - A check that the answer gave nothing to judge isn't listed.
 - The stem's last back or front vowel decides the harmony. With only neutral vowels, it's front.
-- A difference that's wider than the screen is cut off, and so is a preview of more than three rows.
+- A difference that's too wide carries on in further rows, with the two words lined up. The right
+  word can be read whole after any verdict, with scrolling if need be, at 24 columns or more.
+- A preview of more than three rows is cut off.
 - Each question has one right answer, so the built-in stock avoids nouns with two accepted forms.
 - Capitals and spaces around an answer are ignored. A blank answer isn't counted.
 - A question exercises a rule if breaking just that rule would give a wrong answer. Strong endings

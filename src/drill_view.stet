@@ -104,9 +104,17 @@ fn marking(drill: Drill, outcome: Outcome) {
         run("Not quite. ", bad),
         run("No rule explains that, so here's the difference."),
       ])
-      (typed, expected) = feedback.difference(outcome.answer, word.map(each => each.text).join(""))
-      ui.styled_text([run("You typed  ", muted)] + typed, wraps: false)
-      ui.styled_text([run("It's       ", muted)] + expected, wraps: false)
+      difference(outcome.answer, word.map(each => each.text).join(""))
+    }
+  })
+}
+
+fn difference(answer: Str, word: Str) {
+  label = "You typed  "
+  ui.with_size(height: :fit, (columns, _) => {
+    for (typed, expected) in feedback.difference_rows(answer, word, columns - label.size) {
+      ui.styled_text([run(label, muted)] + typed, wraps: false)
+      ui.styled_text([run("It's".pad_end(label.size), muted)] + expected, wraps: false)
     }
   })
 }

@@ -271,8 +271,8 @@ test "the difference in a long word is shown whole at 40 columns" {
     == "elintarviketeollisuusliitoks{last}"
 }
 
-// One of these takes two columns, and one has a mark that takes none.
-const odd_letters = ["k", "a", "ö", "d", "si", "q q", "語", "x\u{308}"]
+// The last three have a letter that takes two columns, a mark that takes none, and a tab.
+const odd_letters = ["k", "a", "ö", "d", "si", "q q", "語", "q\u{308}", "q\tq"]
 
 type Choices = List<u8> where it.size <= 40
 
@@ -286,7 +286,7 @@ test "every letter of a difference is shown and lined up, at any width" (
   size = (Size(22 + Int(extra) % 60), Size(100))
   typed = letters_after("You typed", edit screen, size)
   right = letters_after("It's", edit screen, size)
-  expect spelling(typed) == answer and spelling(right) == "kahvipöydäksi"
+  expect spelling(typed) == answer.replace("\t", " ") and spelling(right) == "kahvipöydäksi"
 
   // Each letter that isn't marked has its twin in the same column of the other word's row.
   expect typed.map(row => row.filter(letter => not letter.is_marked))
