@@ -178,3 +178,10 @@ test "the right word can be read whole after any verdict, at 24 columns or more"
 
   expect verdict.filter(row => not seen.has(row)) == []
 }
+
+test "the word that's built is shown whole, at 24 columns or more" (syllables: u8, extra: u8) {
+  var (app, right) = answered(syllables % 20, "patassa")
+  app.drill_screen.steps_shown = 4
+  var session = ui.Session.new((24 + Int(extra) % 60, 300))
+  expect lesson_rows(edit session, edit app).join("").contains("vowels{right}")
+}
