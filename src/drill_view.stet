@@ -7,6 +7,7 @@ import ./feedback
 import ./lesson
 import ./palette { bad, caution, good, muted, run, strong, style_of }
 import ./practice { answers_to_clear }
+import ./walkthrough { Step }
 import ./word_input
 
 const step_time = 350ms
@@ -137,23 +138,34 @@ fn workbench(edit screen: DrillScreen) {
   if screen.steps_shown < steps.size and ui.every("build", step_time) { screen.steps_shown += 1 }
 
   word_width = steps.map(step => step.word.sum(each => each.text.char_count())).max() else 0
-  ui.panel(
-    "How it's built",
-    height: :fit,
-    padding: (1, 0),
-    () => for index, step in steps {
-      if index >= screen.steps_shown {
-        ui.label(step.title, style: muted)
-        continue
+  ui.panel("How it's built", height: :fit, padding: (1, 0), () => {
+    ui.with_size(height: :fit, (columns, _) => {
+      for index, step in steps {
+        if index < screen.steps_shown {
+          show_step(step, word_width, columns)
+        } else {
+          ui.label(step.title, style: muted)
+        }
       }
+    })
+  })
+}
 
-      ui.row(gap: 3, () => {
-        ui.label(step.title, width: :fixed(11))
-        ui.styled_text(step.word, wraps: false, width: :fixed(word_width))
-        ui.text(step.note, style: muted, width: :fill)
-      })
-    },
-  )
+// The title, the word and the note are stacked if there's no room to put them side by side.
+fn show_step(step: Step, word_width: Size, columns: Size) {
+  (title_width, gap) = (11, 3)
+  if title_width + gap + word_width + gap >= columns {
+    ui.label(step.title)
+    ui.styled_text(step.word)
+    ui.text(step.note, style: muted)
+    return
+  }
+
+  ui.row(gap: gap, () => {
+    ui.label(step.title, width: :fixed(title_width))
+    ui.styled_text(step.word, wraps: false, width: :fixed(word_width))
+    ui.text(step.note, style: muted, width: :fill)
+  })
 }
 
 fn weaknesses(drill: Drill) {
