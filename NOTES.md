@@ -1,24 +1,5 @@
 # Notes
 
-## Open questions about the spec
-- **May two rules be blamed for one answer?** The spec blames "a particular rule", but also checks
-  the ending, vowels and consonants separately. So *pöytässa* is blamed on both the consonant change
-  and the vowels: together they reproduce it letter for letter, and neither does alone. On the
-  stricter reading it would only get the difference.
-- **What if two different mistakes spell the same answer?** The one with fewer slips is blamed. On
-  a tie, an overlooked exception comes first, and then the stem, ending, consonants and vowels.
-- **Is *huoneen* for "into the room" a wrong ending?** It's the genitive, so the ending is blamed
-  and the illative is practiced. A learner may well have put -Vn on *huone*, but that takes two
-  slips, the stem and the exception. The alternative is to prefer any explanation with an overlooked
-  exception.
-- **Are more slips worth knowing?** Leaving off the dots (*poydassa*), or getting only one of an
-  ending's two vowels wrong, gets just the difference and no practice.
-- **Is it enough that rule 7 has a gap of an instant?** Another editor's save is lost if it comes
-  just before the file is replaced. Runs of this program take turns, but other editors don't. The
-  alternative is never to write a file that people also edit by hand.
-- **May the config folder's stock.txt be a link to somewhere else?** The program's limits refuse
-  that, and it stops at the start. Linking the whole folder works, and so does naming the file.
-
 ## Rules that always hold
 1. My answer is marked right exactly when it's the word that the stock builds.
 2. A listed exception always overrides the general rules.
@@ -28,7 +9,9 @@
 5. After I miss a rule, I get a different noun that exercises it, if the stock has one. If I've
    missed several and no question covers them all, the latest goes first.
 6. The word that's built on the screen is the word that my answer was marked against.
-7. Editing never leaves me with a stock that won't load, or overwrites a change made elsewhere.
+7. Editing never leaves me with a stock that won't load, or overwrites a change made elsewhere,
+   unless another editor saves it in the instant between this program's last look at the file and
+   its replacing it. Runs of this program take turns, so they have no such gap.
 8. The advice on a ✗ line leads to the right word, so an exception overrides the rules there too.
 9. When I use another ending, I'm never blamed for, or set to practice, consonants that are right for
    what I was asked.
@@ -36,11 +19,18 @@
 
 ## Other rules
 - The known slips are: overlooking a listed word, a listed weak stem or both; building on the word
-  in place of its stem; leaving the ending off, or using another of the stock's; skipping a consonant
-  change, making a shorter one that also fits, or using the weak stem or any change that fits before
-  a strong ending; and swapping back and front vowels.
-- A listed weak stem is an exception only before a weak ending. Weakening before a strong one is
-  blamed on the consonants alone.
+  in place of its stem; leaving the ending off, or using another of the stock's, on the consonants
+  that either ending calls for; skipping a consonant change, making a shorter one that also fits, or
+  using the weak stem or any change that fits before a strong ending; and swapping back and front
+  vowels.
+- Missing dots (*poydassa*), and one wrong vowel of an ending's two, get just the difference.
+- Several rules may be blamed together, as the consonants and the vowels are for *pöytässa* when
+  "in the table" was asked.
+- If two mistakes spell the same answer, the one with fewer slips is blamed. So *huoneen* for "into
+  the room" is a wrong ending. On a tie, an overlooked exception comes first, and then the stem,
+  ending, consonants and vowels.
+- A listed weak stem is an exception only before a weak ending. Weakening that's wrong before a
+  strong one is blamed on the consonants alone.
 - With another ending, the vowels are judged against the one that was typed. The consonants get a ✗
   only if they're wrong both for that ending and for the asked one, and the same goes for a listed
   weak stem. With no ending, they're judged against the asked one.

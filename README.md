@@ -23,7 +23,7 @@ answer left out. Then it picks new nouns that exercise that rule.
 
     stet build
     tmp/main              # uses your own stock, which starts as the built-in one
-    tmp/main words.txt    # uses the stock in that file
+    tmp/main words.txt    # uses the stock in that file, or says that your first edit will create it
 
 | Key | What it does |
 |-|-|
@@ -55,6 +55,10 @@ that, any text editor will do as well.
 - Before a `weak` ending, the longest `change` that fits just before the stem's last vowel is made.
 - The last two nouns have exceptions: a stem for every weak ending, and a whole word for one ending.
 
+The program may only touch its config folder and a file that you name. So it refuses to start if the
+stock.txt in that folder is a link to somewhere else. To keep your stock elsewhere, either make the
+whole `finnish-endings` folder a link, or name the file when you start.
+
 ## What's proved
 For any stock, and any answer once it's trimmed and in lower case:
 - **The right word.** A listed word is always the right word. Failing that, the right word is the
@@ -68,7 +72,10 @@ For any stock, and any answer once it's trimmed and in lower case:
   that's blamed is one of the stock's. A right answer has no ✗. An answer is left unexplained only if
   no combination of the known slips gives it, and then it has no ✓ or ✗. What each slip does to a
   word is only tested.
-- **The rule behind a ✗** belongs to that check, and applies to the stem and ending that were typed.
+- **With another ending,** the consonants don't get a ✗ if they're the ones that the asked ending
+  calls for, whether the answer was built on the stem or on the word. If the right word is a listed
+  one, that's only tested.
+ belongs to that check, and applies to the stem and ending that were typed.
   For a consonant change, it's the longest that fits. Which side it names for vowels is only tested.
   An exception gets a ✓ only if the question or the typed ending has one.
 - **The advice behind a ✗** is true of the right word, and if that word is listed, it's the only
@@ -92,10 +99,13 @@ the file. They say nothing of a call that panics.
 - Against [a plain model](src/model.tests) of the rules, on generated stocks that needn't be Finnish:
   - reading a stock, and what each slip does to a word
   - that any of a noun's stems with any of the stock's endings is explained
+  - that the right word's stem with another ending is one slip
   - which of two explanations is blamed, and which checks get a ✓
   - the advice in each ✗ sentence, by following it literally
   - the steps before the last, and that the screen shows the marks and the word
   - how earlier misses are kept in order and cleared, and the score
+- That the difference and the right word can be read whole, on screens of 24 columns or more.
+- When the notice of a missing file comes and goes.
 - The rest of the wording, the colors, the keys, the stock's editor, and that an edit reaches the
   drill.
 - That two runs can't both save over the same text, and that a save survives a failing disk. A change
