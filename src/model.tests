@@ -253,10 +253,11 @@ pub fn marks(grammar: Grammar, question: Question, slips: Slips) -> List<Text> {
   is_listed = noun.listed_forms.has(question.ending.name)
   is_by_rule =
     not is_listed and (slips.overlooks is not none or not noun.listed_forms.has(typed.name))
-  grade = if slips.ending is some(:on_asked_stem(_)) { question.ending.grade } else { typed.grade }
+  is_on_asked_stem = slips.ending is some(:on_asked_stem(_))
+  grade = if is_on_asked_stem { question.ending.grade } else { typed.grade }
   is_on_weak_stem = noun.weak_stem is not none
     and if grade is :weak {
-      slips.consonants != :skipped and slips.overlooks != :exceptions
+      is_on_asked_stem or (slips.consonants != :skipped and slips.overlooks != :exceptions)
     } else {
       slips.consonants == :unneeded
     }
