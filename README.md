@@ -75,7 +75,7 @@ For any stock, and any answer once it's trimmed and in lower case:
 - **With another ending,** the consonants don't get a ✗ if they're the ones that the asked ending
   calls for, whether the answer was built on the stem or on the word. If the right word is a listed
   one, that's only tested.
- belongs to that check, and applies to the stem and ending that were typed.
+- **The rule behind a ✗** belongs to that check, and applies to the stem and ending that were typed.
   For a consonant change, it's the longest that fits. Which side it names for vowels is only tested.
   An exception gets a ✓ only if the question or the typed ending has one.
 - **The advice behind a ✗** is true of the right word, and if that word is listed, it's the only
