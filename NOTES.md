@@ -1,5 +1,9 @@
 # Notes
 
+## Open questions
+- Should a missed shape go ahead of the other rules that the same answer missed? For now it waits its
+  turn, as rule 5 says. So *kätetä* for "some of the hand" brings exceptions first, and then -A.
+
 ## Rules that always hold
 1. My answer is marked right exactly when it's the word that the stock builds.
 2. A listed exception always overrides the general rules.
@@ -16,19 +20,31 @@
 9. When I use another ending, I'm never blamed for, or set to practice, consonants that are right for
    what I was asked.
 10. When no rule explains my answer, I can see every letter of the difference.
+11. A listed word overrides every shape. Any other word has the first shape that fits its stem, and
+    that's the one the screen explains.
+12. I'm blamed for a shape only if another shape of the asked ending, with my other slips, reproduces
+    my answer letter for letter.
+13. After I miss a shape, I get a different noun that takes it, if the stock has one. Among several
+    misses, it takes its turn by rule 5.
 
 ## Other rules
 - The known slips are: overlooking a listed word, a listed weak stem or both; building on the word
-  in place of its stem; leaving the ending off, or using another of the stock's, on the consonants
-  that either ending calls for; skipping a consonant change, making a shorter one that also fits, or
-  using the weak stem or any change that fits before a strong ending; and swapping back and front
-  vowels.
+  in place of its stem; leaving the ending off, or using another of the stock's, in any of its
+  shapes, on the consonants that either ending calls for; using another shape of the asked ending;
+  skipping a consonant change, making a shorter one that also fits, or using the weak stem or any
+  change that fits before a strong ending; and swapping back and front vowels.
 - Missing dots (*poydassa*), and one wrong vowel of an ending's two, get just the difference.
 - Several rules may be blamed together, as the consonants and the vowels are for *pöytässa* when
   "in the table" was asked.
 - If two mistakes spell the same answer, the one with fewer slips is blamed. So *huoneen* for "into
   the room" is a wrong ending. On a tie, an overlooked exception comes first, and then the stem,
-  ending, consonants and vowels.
+  ending, shape, consonants and vowels. Of two other endings, one in its right shape comes first.
+- The stem decides the right shape even if the answer was built on the word. The vowels are judged
+  against the shape that was typed.
+- The shape's check is listed only if the asked ending was used, and has shape lines. Its ✗ gives the
+  shape that was used, the one that's needed and why, or else the listed word.
+- A sentence that names an ending's letters names the shape that was typed, or the one that's needed.
+  Another ending's listed word has no shape, so if that ending has shape lines, it's called by name.
 - A listed weak stem is an exception only before a weak ending. Weakening that's wrong before a
   strong one is blamed on the consonants alone.
 - With another ending, the vowels are judged against the one that was typed. The consonants get a ✗
@@ -36,8 +52,8 @@
   weak stem. With no ending, they're judged against the asked one.
 - If the right word is listed, it calls for the strong or the weak stem, whichever it starts with.
   If that's both or neither, its ending decides.
-- A listed word overrides a wrong ending too, so *tieen* for "in the road" gets a ✗ for overlooking
-  *tiehen* as well as for the ending.
+- A listed word overrides a wrong ending too, so *käteä* for "in the hand" gets a ✗ for overlooking
+  *kättä* as well as for the ending.
 - If the right word doesn't use the rule that was broken, the ✗ line says what it needs instead. The
   broken rule is still the one that's practiced.
 - A check that the answer gave nothing to judge isn't listed.
@@ -49,6 +65,9 @@
 - Capitals and spaces around an answer are ignored. A blank answer isn't counted.
 - A question exercises a rule if breaking just that rule would give a wrong answer. Strong endings
   are only practiced on nouns whose weak stem would be wrong there, so not on *posti* or *auto*.
+- A missed shape is the line that should have won, or the ending's own letters, so two lines with the
+  same letters are two rules. Any question that takes it exercises it, and a listed word takes none.
+- A shape line that can never win, such as one that's repeated, is allowed.
 - A missed rule is cleared by two right answers that exercise it, and another miss restarts the
   count. An unexplained answer counts as wrong, and doesn't change what's practiced.
 - Among the questions that suit, the nouns that have been asked least come first.
