@@ -2,7 +2,7 @@
 // don't have to be Finnish: a stem can be unlike its noun, and a change can bring in a vowel.
 import random { Rng }
 import ./inflection { Question }
-import ./stock { Change, Ending, Grade, Grammar, Noun, Stock, VowelPair, Vowels }
+import ./stock { Change, Condition, Ending, Grade, Grammar, Noun, Shape, Stock, VowelPair, Vowels }
 
 const pairs = [
   VowelPair { letter: 'A', back: 'a', front: 'ä' },
@@ -13,6 +13,7 @@ const clusters = ["t", "tt", "nt", "ntt", "st", "k", "nk", "ik", "ak", "s"]
 const weak_clusters = ["", "d", "t", "nn", "j", "ö", "'"]
 const ending_names = ["first", "second", "third", "fourth"]
 const ending_letters = ["ssA", "Vn", "n", "lle", "nA", "en", "hVn", "V", "A", "VllA", "ssAkO"]
+const stem_ends = ["e", "i", "a", "ä", "ie", "ai", "te", "ki"]
 
 pub fn made_up_stock(seed: Int) -> Stock {
   var rng = random.new(seed)
@@ -32,8 +33,17 @@ pub fn all_questions(stock: Stock) -> List<Question> {
 
 // Returns the stock as its learner would type it.
 pub fn written(stock: Stock) -> Text {
-  Grammar { vowels, changes, endings } = stock.grammar
+  Grammar { vowels, changes, endings, shapes } = stock.grammar
   var text = ""
+  for shape in shapes {
+    condition: Text = match shape.condition {
+      :ends(groups) => "ends {groups.join(" ")}"
+      else => "{shape.condition}".replace(":", "").replace("_", " ")
+    }
+
+    text.add("shape {shape.ending} | {shape.letters} | {condition}\n")
+  }
+
   for pair in vowels.pairs {
     text.add("vowels {pair.letter} | {pair.back} | {pair.front}\n")
   }
@@ -86,7 +96,23 @@ fn made_up_grammar(edit rng: Rng) -> Grammar {
     })
   }
 
+  for _ in 0..rng.below(5) {
+    grammar.shapes.push(Shape {
+      ending: pick(edit rng, grammar.endings).name,
+      letters: pick(edit rng, usable),
+      condition: made_up_condition(edit rng),
+    })
+  }
+
   grammar
+}
+
+fn made_up_condition(edit rng: Rng) -> Condition {
+  if rng.below(3) != 0 {
+    return pick(edit rng, [Condition.one_syllable, :long_vowel, :two_vowels])
+  }
+
+  :ends(List.filled_by(1 + rng.below(3), _ => Text(pick(edit rng, stem_ends))))
 }
 
 fn made_up_noun(edit rng: Rng, grammar: Grammar) -> Noun {
@@ -115,5 +141,11 @@ fn made_up_stem(edit rng: Rng, vowels: Vowels) -> Text {
   letters =
     vowels.neutral + vowels.pairs.map(pair => pair.back) + vowels.pairs.map(pair => pair.front)
   start = if rng.below(5) == 0 { "" } else { "l{pick(edit rng, letters)}" }
-  "{start}{pick(edit rng, clusters)}{pick(edit rng, letters)}"
+  stem = "{start}{pick(edit rng, clusters)}"
+  vowel = pick(edit rng, letters)
+  match rng.below(8) {
+    0 => "{stem}{vowel}{vowel}"
+    1 => "{stem}{vowel}{pick(edit rng, letters)}"
+    else => "{stem}{vowel}"
+  }
 }

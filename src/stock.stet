@@ -19,6 +19,12 @@ pub type Grade = weak | strong
 // `meaning` has an underscore where the noun goes, as in "in the _".
 pub data Ending { name: Text, letters: Text, grade: Grade, meaning: Text }
 
+// What a stem has to be like to take a shape. `otherwise` is for an ending's own letters.
+pub type Condition = one_syllable | long_vowel | two_vowels | ends(List<Text>) | otherwise
+
+// One way to spell the ending that's named `ending`.
+pub data Shape { ending: Text, letters: Text, condition: Condition }
+
 pub data Noun {
   word: Text,
   meaning: Text,
@@ -33,6 +39,8 @@ pub data Grammar {
   vowels: Vowels = Vowels {},
   changes: List<Change> = [],
   endings: List<Ending> = [],
+  // The shape lines of every ending, in the order that they're tried.
+  shapes: List<Shape> = [],
 }
 
 pub data Stock { grammar: Grammar, nouns: List<Noun> }

@@ -1,6 +1,8 @@
 // Reads a stock from the text that people edit. stock.txt explains the format as it goes.
 import unicode
-import ./stock { Change, Ending, Grade, Grammar, Noun, Stock, VowelPair, Vowels, echo_letter }
+import ./stock {
+  Change, Condition, Ending, Grade, Grammar, Noun, Shape, Stock, VowelPair, Vowels, echo_letter,
+}
 
 const built_in_bytes: [u8] = embed "stock.txt"
 
@@ -16,11 +18,12 @@ pub fn Invalid.message(self) -> Text {
 type InvalidLine { reason: Text }
 
 // Each kind of line can refer to the kinds above it here, wherever they are in the text.
-table Keyword | shape: Str {
+table Keyword | example: Str {
   vowels      | "vowels A | a | ä"
   neutral     | "neutral e"
   change      | "change kk | k"
   ending      | "ending inessive | ssA | weak | in the _"
+  shape       | "shape illative | hVn | one syllable"
   noun        | "noun käsi | hand | stem käte"
 }
 
@@ -72,7 +75,7 @@ fn entries(text: Str) -> List<Entry> {
     (first_word, rest) = unicode.split_prefix_where(line, c => not c.is_space())
     keyword = Keyword.from_name(first_word) else fail Invalid {
       line_number,
-      reason: "a line starts with vowels, neutral, change, ending, noun or #",
+      reason: "a line starts with vowels, neutral, change, ending, shape, noun or #",
     }
 
     found.push(Entry {
@@ -93,6 +96,7 @@ fn add_entry(entry: Entry, edit grammar: Grammar, edit nouns: Map<Text, Noun>) {
     (:change, [strong, weak]) => add_change(edit grammar, strong, weak)
     (:ending, [name, letters, grade, meaning]) =>
       add_ending(edit grammar, name, letters, grade, meaning)
+    (:shape, [ending, letters, condition]) => add_shape(edit grammar, ending, letters, condition)
     (:noun, [word, meaning, ..]) => {
       if nouns.has(word) { fail repeated(word) }
       nouns[word] = read_noun(grammar, word, meaning, entry.fields[2..])
@@ -102,7 +106,7 @@ fn add_entry(entry: Entry, edit grammar: Grammar, edit nouns: Map<Text, Noun>) {
 }
 
 fn misshapen(keyword: Keyword) -> InvalidLine {
-  InvalidLine { reason: "write it like this: {keyword.shape}" }
+  InvalidLine { reason: "write it like this: {keyword.example}" }
 }
 
 fn repeated(what: Str) -> InvalidLine { InvalidLine { reason: "{what} is listed twice" } }
@@ -155,16 +159,7 @@ fn add_ending(edit grammar: Grammar, name: Str, letters: Str, grade_name: Str, m
   }
 
   if grammar.endings.any(ending => ending.name == name) { fail repeated(name) }
-  for letter in letters.chars {
-    if not unicode.is_lower(letter)
-        and letter != echo_letter
-        and grammar.vowels.pair_for(letter) is none {
-      fail InvalidLine {
-        reason: "\"{letter}\" isn't a lower-case letter, {echo_letter} or a pair of vowels",
-      }
-    }
-  }
-
+  check_letters(grammar.vowels, letters)
   grade = Grade.from_name(grade_name)
     else fail InvalidLine { reason: "an ending is weak or strong" }
   if not meaning.has('_') {
@@ -174,6 +169,44 @@ fn add_ending(edit grammar: Grammar, name: Str, letters: Str, grade_name: Str, m
   // The meaning is all that the learner is told, so it has to say which ending is wanted.
   if grammar.endings.any(ending => ending.meaning == meaning) { fail repeated(meaning) }
   grammar.endings.push(Ending { name: checked_word(name), letters, grade, meaning })
+}
+
+fn check_letters(vowels: Vowels, letters: Str) {
+  for letter in letters.chars {
+    if not unicode.is_lower(letter) and letter != echo_letter and vowels.pair_for(letter) is none {
+      fail InvalidLine {
+        reason: "\"{letter}\" isn't a lower-case letter, {echo_letter} or a pair of vowels",
+      }
+    }
+  }
+}
+
+fn add_shape(edit grammar: Grammar, ending: Str, letters: Str, condition: Str) {
+  if not grammar.endings.any(each => each.name == ending) {
+    fail InvalidLine { reason: "{ending} isn't the name of an ending" }
+  }
+
+  check_letters(grammar.vowels, letters)
+  grammar.shapes.push(Shape { ending, letters, condition: read_condition(condition) })
+}
+
+fn read_condition(field: Str) -> Condition {
+  words = unicode.words(field)
+  match words {
+    ["one", "syllable"] => :one_syllable
+    ["long", "vowel"] => :long_vowel
+    ["two", "vowels"] => :two_vowels
+    ["ends"] => fail InvalidLine { reason: "ends needs some letters after it, as in ends ai ie" }
+    ["ends", ..] => :ends(words[1..].map(group => checked_group(group)))
+    else => fail InvalidLine {
+      reason: "{field} isn't one syllable, long vowel, two vowels or ends",
+    }
+  }
+}
+
+fn checked_group(group: Str) -> Text {
+  if group.chars.all(letter => unicode.is_lower(letter)) { return group }
+  fail InvalidLine { reason: "\"{group}\" isn't a group of lower-case letters" }
 }
 
 fn read_noun(grammar: Grammar, word: Str, meaning: Str, extras: [Text]) -> Noun {

@@ -39,6 +39,17 @@ test "each kind of line is read, in any order" {
   ]
 }
 
+test "shape lines keep their order, wherever they stand" {
+  above = "shape inessive | hVn | ends  ai yö\nshape inessive | tA | two vowels"
+  below = "shape inessive | seen | long vowel\nshape inessive | hVn | one\tsyllable"
+  expect parse("{above}\n{tiny}\n{below}").grammar.shapes == [
+    Shape { ending: "inessive", letters: "hVn", condition: :ends(["ai", "yö"]) },
+    Shape { ending: "inessive", letters: "tA", condition: :two_vowels },
+    Shape { ending: "inessive", letters: "seen", condition: :long_vowel },
+    Shape { ending: "inessive", letters: "hVn", condition: :one_syllable },
+  ]
+}
+
 test "it doesn't matter how an editor saves the text" {
   saved = "\u{feff}" + tiny.replace("\n", "\r\n").replace("ä", "a\u{308}").replace(" | ", "\t|")
   expect parse(saved) == parse(tiny)
@@ -46,7 +57,7 @@ test "it doesn't matter how an editor saves the text" {
 
 test "a bad line is refused with its number and the reason" {
   (line, reason) = each(
-    ("verb olla | be", "a line starts with vowels, neutral, change, ending, noun or #"),
+    ("verb olla | be", "a line starts with vowels, neutral, change, ending, shape, noun or #"),
     ("change kk", "write it like this: change kk | k"),
     ("change kk |", "write it like this: change kk | k"),
     ("change k | v", "k is listed twice"),
@@ -65,6 +76,21 @@ test "a bad line is refused with its number and the reason" {
     ),
     ("ending genitive | n | soft | of _", "an ending is weak or strong"),
     ("ending genitive | n | weak | of", "the meaning needs a _ where the noun goes"),
+    ("shape inessive | hVn", "write it like this: shape illative | hVn | one syllable"),
+    (
+      "shape inessive | hVn | long vowel | two vowels",
+      "write it like this: shape illative | hVn | one syllable",
+    ),
+    ("shape dative | lle | two vowels", "dative isn't the name of an ending"),
+    ("shape inessive | hVn | short", "short isn't one syllable, long vowel, two vowels or ends"),
+    (
+      "shape inessive | hVn | otherwise",
+      "otherwise isn't one syllable, long vowel, two vowels or ends",
+    ),
+    ("shape inessive | hVn | ends", "ends needs some letters after it, as in ends ai ie"),
+    ("shape inessive | hVn | ends ai Ie", "\"Ie\" isn't a group of lower-case letters"),
+    ("shape inessive | hVn | ends -ai", "\"-ai\" isn't a group of lower-case letters"),
+    ("shape inessive | hXn | long vowel", "\"X\" isn't a lower-case letter, V or a pair of vowels"),
     ("noun kala | fish", "kala is listed twice"),
     ("noun Kana | hen", "\"Kana\" isn't one word in lower-case letters"),
     ("noun kirves | axe", "kirves needs a stem that ends in a vowel"),

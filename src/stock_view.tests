@@ -50,6 +50,7 @@ test "at any place in any kind of line, ; is plain in a meaning, and otherwise m
     ("vowels A | a | ä", "", ""),
     ("neutral o", "", ""),
     ("change ak | aj", "", ""),
+    ("shape inessive | tA | ends ai yö", "", ""),
     ("# noun pata | a pot | a | a", "", ""),
     ("nouns pata | a pot", "", ""),
   )
