@@ -3,13 +3,13 @@
 import ./inflection { Question, has_exception, inflect }
 import ./rulebook { changed, has_vowel_to_match, with_ending, with_vowels }
 import ./slips { Check }
-import ./stock { Change, Ending, Grammar, Side, Vowels, echo_letter }
+import ./stock { Change, Grammar, Shape, Side, Vowels, echo_letter }
 
 pub type Advice =
   | listed_word(Text)
   | listed_stem(Text)
   | stem(Text)
-  | ending(Ending)
+  | ending(Shape)
   | change(Change)
   | no_change
   | side(Side)
@@ -27,12 +27,14 @@ pub fn advice_for(grammar: Grammar, question: Question, check: Check) -> Advice?
       and form is :built(right)
       and right.stem.text() returns stem
       and result is some(advice) {
-    leads_to(word, stem, grammar.vowels, question, advice)
+    leads_to(word, stem, right.shape, grammar.vowels, question, advice)
   }
 
   claim if result is none {
     (check is :exception and not has_exception(question))
-      or (check is :vowels and not has_vowel_to_match(grammar.vowels, question.ending))
+      or (check is :vowels
+        and inflect(grammar, question) is :built(right)
+        and not has_vowel_to_match(grammar.vowels, right.shape))
   }
 
   Question { noun, ending } = question
@@ -42,28 +44,35 @@ pub fn advice_for(grammar: Grammar, question: Question, check: Check) -> Advice?
     :exception | :stem | :consonants if built.stem is :listed(stem) => :listed_stem(stem)
     :exception => none
     :stem => :stem(noun.stem)
-    :ending => :ending(ending)
+    :ending => :ending(built.shape)
     :consonants if ending.grade is :weak and built.change is some(change) => :change(change)
     :consonants => :no_change
-    :vowels if grammar.vowels.has_pair_in(ending) => :side(built.harmony.side)
-    :vowels if ending.letters.chars.has(echo_letter) => :echo
+    :vowels if grammar.vowels.has_pair_in(built.shape) => :side(built.harmony.side)
+    :vowels if built.shape.letters.chars.has(echo_letter) => :echo
     :vowels => none
   }
 }
 
 // Says whether a learner who follows this advice, and gets the rest right, types `word`. Its stem,
-// after any consonant change, is `stem`.
-spec fn leads_to(word: Str, stem: Str, vowels: Vowels, question: Question, advice: Advice) -> Bool {
-  Question { noun, ending } = question
+// after any consonant change, is `stem`, and its ending has `shape`.
+spec fn leads_to(
+  word: Str,
+  stem: Str,
+  shape: Shape,
+  vowels: Vowels,
+  question: Question,
+  advice: Advice,
+) -> Bool {
+  noun = question.noun
   match advice {
     :listed_word(listed) => word == listed
-    :listed_stem(listed) => word == with_ending(vowels, listed, ending.letters)
+    :listed_stem(listed) => word == with_ending(vowels, listed, shape.letters)
     :stem(base) => base == noun.stem and not has_exception(question)
-    :ending(advised) => advised == ending and word == with_ending(vowels, stem, advised.letters)
+    :ending(advised) => advised == shape and word == with_ending(vowels, stem, advised.letters)
     :change(change) =>
-      stem == changed(noun.stem, change) and word == with_ending(vowels, stem, ending.letters)
-    :no_change => word == with_ending(vowels, noun.stem, ending.letters)
-    :side(side) => word == with_vowels(vowels, stem, ending.letters, side)
-    :echo => ending.letters.char_list().has(echo_letter)
+      stem == changed(noun.stem, change) and word == with_ending(vowels, stem, shape.letters)
+    :no_change => word == with_ending(vowels, noun.stem, shape.letters)
+    :side(side) => word == with_vowels(vowels, stem, shape.letters, side)
+    :echo => shape.letters.char_list().has(echo_letter)
   }
 }

@@ -9,7 +9,7 @@ pub fn show(grammar: Grammar) {
   ui.panel("Rules", height: :fit, padding: (1, 0), () => {
     for ending in grammar.endings {
       ui.row(gap: 2, () => {
-        ui.styled_text([run("-", muted)] + paint_letters(ending), width: :fixed(10))
+        ui.styled_text([run("-", muted)] + paint_letters(ending.own_shape()), width: :fixed(10))
         ui.text(ending.meaning.replace("_", "…"), width: :fill)
         ui.text("{ending.name}, {ending.grade.name}", style: muted, width: :fill)
       })

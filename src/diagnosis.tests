@@ -129,8 +129,10 @@ test "any of a noun's stems with any ending is explained, on any stock" (seed: I
   stock = made_up_stock(seed)
   grammar = stock.grammar
   for question in all_questions(stock) {
+    all_letters =
+      grammar.endings.map(ending => model.right_shape(grammar, question.noun, ending).letters)
     for stem in stems_of(grammar, question.noun) {
-      for letters in grammar.endings.map(ending => ending.letters) + [""] {
+      for letters in all_letters + [""] {
         answer = model.with_ending(grammar.vowels, stem, letters)
         expect diagnose(grammar, question, answer) != :unexplained
       }
@@ -146,7 +148,8 @@ test "the right word's stem with another ending is one slip, on any stock" (seed
   for question in all_questions(stock) {
     stem = model.asked_stem(grammar, question)
     for ending in grammar.endings.filter(ending => ending != question.ending) {
-      answer = model.with_ending(grammar.vowels, stem, ending.letters)
+      shape = model.right_shape(grammar, question.noun, ending)
+      answer = model.with_ending(grammar.vowels, stem, shape.letters)
       if answer == model.right_word(grammar, question) { continue }
       blamed = diagnose(grammar, question, answer).slips()
       if question.noun.listed_forms.has(ending.name) {

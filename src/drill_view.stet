@@ -127,7 +127,9 @@ fn checks(drill: Drill, outcome: Outcome) {
       mark = if finding.fault is none { run("✓ ", good) } else { run("✗ ", bad) }
       ui.styled_text([mark, run(finding.check.name, style_of(finding.check))], width: :fixed(14))
       if finding.fault is some(fault) {
-        ui.text(feedback.describe(drill.question, slips, finding.check, fault), width: :fill)
+        sentence =
+          feedback.describe(drill.stock.grammar, drill.question, slips, finding.check, fault)
+        ui.text(sentence, width: :fill)
       }
     })
   }

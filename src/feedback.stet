@@ -3,11 +3,13 @@ import diff
 import unicode
 import extra/tui { Run, Style }
 import ./advice { Advice, advice_for }
-import ./inflection { Question, all_matter, attempt, ending_used, has_exception, inflect, matters }
+import ./inflection {
+  Question, all_matter, attempt, ending_used, has_exception, inflect, matters, shape_used,
+}
 import ./palette { bad, good, run }
 import ./rules { Rule }
 import ./slips { Check, Slips }
-import ./stock { Change, Ending, Grammar, Side }
+import ./stock { Change, Grammar, Shape, Side }
 
 // `fault` is none if the check passed.
 pub data Finding { check: Check, fault: Fault? }
@@ -88,57 +90,61 @@ fn was_at_stake(grammar: Grammar, question: Question, slips: Slips, check: Check
 
 // Restates the broken rule if the right word needs it. Otherwise that would mislead, so this says
 // what was wrong and what's needed separately.
-pub fn describe(question: Question, slips: Slips, check: Check, fault: Fault) -> Text {
+pub fn describe(
+  grammar: Grammar,
+  question: Question,
+  slips: Slips,
+  check: Check,
+  fault: Fault,
+) -> Text {
   word = question.noun.word
-  mistake = describe_mistake(question, slips, check, fault.rule)
-  advice = fault.advice else return "{mistake}, which is wrong for {typed_parts(question, slips)}."
+  typed = shape_used(grammar, question, slips)
+  parts = "{if slips.skips_stem { word } else { question.noun.stem }} + {typed.letters}"
+  mistake = describe_mistake(grammar, question, slips, check, fault.rule)
+  advice = fault.advice else return "{mistake}, which is wrong for {parts}."
   match (fault.rule, advice) {
     (:exception, :listed_word(_) | :listed_stem(_)) if check is :exception =>
       "{mistake}, but {word} is a listed exception."
     (:exception, :listed_stem(_)) => "{mistake}, but {word} has a listed weak stem."
     (:stem, :stem(stem)) => "{mistake}, but endings go on its stem, {stem}-."
-    (:ending(_), :ending(ending)) if slips.ending == :left_off => "You left off {label(ending)}."
+    (:ending(_), :ending(shape)) if slips.ending == :left_off => "You left off {label(shape)}."
     (:change(broken), :change(due)) if broken == due => if slips.consonants is some(:other(_)) {
       "{mistake}, but the longer rule wins: {change_title(due)}."
     } else {
       "{mistake}, but a weak ending needs {change_title(due)}."
     }
-    (:stays_strong, :no_change) =>
-      "{mistake}, but {label(judged_ending(question, slips))} leaves it strong."
+    (:stays_strong, :no_change) => "{mistake}, but {label(typed)} leaves it strong."
     (:harmony(broken), :side(side)) if broken == side =>
       "{mistake}, but this word takes {side.name} ones."
     (:echo, :echo) => "{mistake}."
     (:stem | :ending(_), _) | (_, :listed_word(_)) =>
       "{mistake}. This needs {advice_title(advice)}."
-    else => "{mistake}, which is wrong for {typed_parts(question, slips)}. This needs {advice_title(advice)}."
+    else => "{mistake}, which is wrong for {parts}. This needs {advice_title(advice)}."
   }
 }
 
-fn describe_mistake(question: Question, slips: Slips, check: Check, rule: Rule) -> Text {
+fn describe_mistake(
+  grammar: Grammar,
+  question: Question,
+  slips: Slips,
+  check: Check,
+  rule: Rule,
+) -> Text {
   noun = question.noun
-  ending = judged_ending(question, slips)
+  ending = ending_used(question, slips)
+  typed = shape_used(grammar, question, slips)
   match rule {
     :exception if check is :consonants => "You kept the consonants"
     :exception => "You followed the general rules"
     :stem => "You built on {noun.word}"
     :ending(_) if slips.ending == :left_off => "You left off the ending"
-    :ending(_) => "You used {label(ending)}, “{Question { noun, ending }.meaning()}”"
+    :ending(_) => "You used {label(typed)}, “{Question { noun, ending }.meaning()}”"
     :change(_) if slips.consonants is some(:other(made)) => "You used {change_title(made)}"
     :change(broken) => "You kept {broken.strong}"
     :stays_strong => "You weakened the stem"
     :harmony(side) => "You used {other_side(side).name} vowels"
-    :echo => "You changed the vowel that {label(ending)} should repeat"
+    :echo => "You changed the vowel that {label(typed)} should repeat"
   }
-}
-
-// An answer with no ending is judged against the one that was asked for.
-fn judged_ending(question: Question, slips: Slips) -> Ending {
-  slips.other_ending() else question.ending
-}
-
-fn typed_parts(question: Question, slips: Slips) -> Text {
-  base = if slips.skips_stem { question.noun.word } else { question.noun.stem }
-  "{base} + {judged_ending(question, slips).letters}"
 }
 
 fn advice_title(advice: Advice) -> Text {
@@ -146,7 +152,7 @@ fn advice_title(advice: Advice) -> Text {
     :listed_word(word) => "the listed word, {word}"
     :listed_stem(stem) => "the listed weak stem, {stem}-"
     :stem(stem) => "its stem, {stem}-"
-    :ending(ending) => label(ending)
+    :ending(shape) => label(shape)
     :change(change) if change.weak != change.strong => change_title(change)
     :change(_) | :no_change => "no consonant change"
     :side(side) => "{side.name} vowels"
@@ -158,7 +164,7 @@ fn other_side(side: Side) -> Side {
   if side is :back { :front } else { :back }
 }
 
-pub fn label(ending: Ending) -> Text { "-{ending.letters}" }
+pub fn label(shape: Shape) -> Text { "-{shape.letters}" }
 
 pub fn change_title(change: Change) -> Text {
   if change.weak == change.strong { return "{change.strong} stays" }

@@ -5,8 +5,8 @@ import ./samples { ask, sample }
 import ./stock { Noun, Stock }
 import ./stock_text
 
-fn Finding.line(self, question: Question, slips: Slips) -> Text? {
-  describe(question, slips, @check, try @fault)
+fn Finding.line(self, grammar: Grammar, question: Question, slips: Slips) -> Text? {
+  describe(grammar, question, slips, @check, try @fault)
 }
 
 fn report(word: Str, ending_name: Str, typed: Str, from: Stock = sample) -> Text {
@@ -18,7 +18,7 @@ fn report(word: Str, ending_name: Str, typed: Str, from: Stock = sample) -> Text
   }
 
   findings(from.grammar, question, slips)
-    .map(finding => finding.line(question, slips) else "{finding.check.name} ok.")
+    .map(finding => finding.line(from.grammar, question, slips) else "{finding.check.name} ok.")
     .join(" ")
 }
 
@@ -146,14 +146,15 @@ fn follow(line: Str, grammar: Grammar, question: Question) -> Text {
   Question { noun, ending } = question
   vowels = grammar.vowels
   stem = model.stem_before(grammar, noun, ending)
-  on_weak_stem = model.with_ending(vowels, noun.weak_stem else "no such stem", ending.letters)
+  right_letters = model.right_shape(grammar, noun, ending).letters
+  on_weak_stem = model.with_ending(vowels, noun.weak_stem else "no such stem", right_letters)
   repeated = model.last_vowel(vowels, stem)
   match line.trim_suffix(".").words().list().reversed() {
     [word, "word,", "listed", ..] => word
     ["exception", "listed", ..] => noun.listed_forms.get(ending.name) else on_weak_stem
     ["stem", "weak", "listed", ..] => on_weak_stem
     [listed, "stem,", "weak", ..] =>
-      model.with_ending(vowels, listed.trim_suffix("-"), ending.letters)
+      model.with_ending(vowels, listed.trim_suffix("-"), right_letters)
     [base, "stem,", "its", ..] => model.right_word(grammar, Question {
       noun: Noun { word: noun.word, meaning: "", stem: base.trim_suffix("-") },
       ending,
@@ -162,15 +163,15 @@ fn follow(line: Str, grammar: Grammar, question: Question) -> Text {
     [weak, "→", strong, ..] => {
       change = Change { strong, weak: if weak == "nothing" { "" } else { weak } }
       if not model.changes_for(grammar, noun.stem).has(change) { return "no such change" }
-      model.with_ending(vowels, model.changed(noun.stem, change), ending.letters)
+      model.with_ending(vowels, model.changed(noun.stem, change), right_letters)
     }
     ["stays" | "strong", ..] | ["change", "consonant", "no", ..] =>
-      model.with_ending(vowels, noun.stem, ending.letters)
+      model.with_ending(vowels, noun.stem, right_letters)
     ["ones" | "vowels", "back", ..] =>
-      model.with_vowels(vowels, stem, ending.letters, :back, repeated)
+      model.with_vowels(vowels, stem, right_letters, :back, repeated)
     ["ones" | "vowels", "front", ..] =>
-      model.with_vowels(vowels, stem, ending.letters, :front, repeated)
-    ["repeat" | "repeated", ..] => model.with_ending(vowels, stem, ending.letters)
+      model.with_vowels(vowels, stem, right_letters, :front, repeated)
+    ["repeat" | "repeated", ..] => model.with_ending(vowels, stem, right_letters)
     // This only says what was wrong with the ending that was typed.
     [_, "+", _, "for", "wrong", ..] => model.right_word(grammar, question)
     else => "no such advice"
@@ -181,7 +182,7 @@ fn expect_sound_advice(grammar: Grammar, question: Question) {
   right = model.right_word(grammar, question)
   for slips in model.known_slips(grammar, question) {
     for finding in findings(grammar, question, slips) {
-      line = finding.line(question, slips) else continue
+      line = finding.line(grammar, question, slips) else continue
       expect (line, follow(line, grammar, question)) == (line, right)
     }
   }

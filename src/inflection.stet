@@ -1,7 +1,8 @@
 // Builds a word from a noun and an ending, and keeps each step so that it can be shown.
 import ./rulebook
+import ./shapes { shape_for }
 import ./slips { Check, Slips }
-import ./stock { Change, Ending, Grade, Grammar, Noun, Side, Vowels, echo_letter }
+import ./stock { Change, Ending, Grade, Grammar, Noun, Shape, Side, Vowels, echo_letter }
 
 pub data Question { noun: Noun, ending: Ending }
 
@@ -15,6 +16,7 @@ pub data Built {
   base: Text,
   change: Change?,
   stem: Stem,
+  shape: Shape,
   harmony: Harmony,
   suffix: List<SuffixLetter>,
 }
@@ -80,8 +82,8 @@ pub fn inflect(grammar: Grammar, question: Question) -> Form {
   claim if question.noun.listed_forms.get(question.ending.name) is some(listed) {
     result.word() == listed
   } else if question.ending.grade is :weak and question.noun.weak_stem is some(listed) {
-    result.word() == rulebook.with_ending(grammar.vowels, listed, question.ending.letters)
-      and result is :built(built)
+    result is :built(built)
+      and result.word() == rulebook.with_ending(grammar.vowels, listed, built.shape.letters)
       and built.stem.text() == listed
   }
 
@@ -89,7 +91,7 @@ pub fn inflect(grammar: Grammar, question: Question) -> Form {
   claim if not has_exception(question) {
     result is :built(built)
       and result.word()
-        == rulebook.with_ending(grammar.vowels, built.stem.text(), question.ending.letters)
+        == rulebook.with_ending(grammar.vowels, built.stem.text(), built.shape.letters)
       and if question.ending.grade is :strong
           or rulebook.nothing_fits(grammar, question.noun.stem) {
             built.stem.text() == question.noun.stem
@@ -98,6 +100,11 @@ pub fn inflect(grammar: Grammar, question: Question) -> Form {
               and rulebook.is_longest_fit(grammar, change, question.noun.stem)
               and built.stem.text() == rulebook.changed(question.noun.stem, change)
           }
+  }
+
+  // The noun's stem decides the shape, whatever happens to its consonants.
+  claim if result is :built(built) {
+    rulebook.is_first_fit(grammar, built.shape, question.ending, question.noun.stem)
   }
 
   // The steps that are kept are the ones that made the word.
@@ -153,14 +160,16 @@ pub fn attempt(grammar: Grammar, question: Question, slips: Slips) -> Form {
   }
 
   harmony = harmony_of(grammar.vowels, stem.text())
-  var suffix = spell(grammar.vowels, ending.letters, stem.text(), harmony.side)
+  shape = shape_used(grammar, question, slips)
+  letters = if slips.ending == :left_off { "" } else { shape.letters }
+  var suffix = spell(grammar.vowels, letters, stem.text(), harmony.side)
   if slips.swaps_vowels {
     for edit each in suffix {
       if each.is_matched { each.letter = grammar.vowels.opposite(each.letter) }
     }
   }
 
-  :built(Built { base, change, stem, harmony, suffix })
+  :built(Built { base, change, stem, shape, harmony, suffix })
 }
 
 // A listed word overrides its ending's grade, if it starts with only one of the noun's two stems.
@@ -190,12 +199,14 @@ pub spec fn all_matter(grammar: Grammar, question: Question, slips: Slips) -> Bo
   }
 }
 
+// An answer with no ending is judged against the one that was asked for.
 pub fn ending_used(question: Question, slips: Slips) -> Ending {
-  match slips.ending {
-    some(:other(ending) | :on_asked_stem(ending)) => ending
-    some(:left_off) => Ending { ..question.ending, letters: "" }
-    none => question.ending
-  }
+  slips.other_ending() else question.ending
+}
+
+// The stem decides the shape, even for a learner who builds on the word.
+pub fn shape_used(grammar: Grammar, question: Question, slips: Slips) -> Shape {
+  shape_for(grammar, ending_used(question, slips), question.noun.stem)
 }
 
 // Returns the changes whose strong consonants come just before the stem's last vowel.

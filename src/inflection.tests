@@ -61,6 +61,24 @@ test "an ending can have several matching vowels" {
   expect inflect(edited.grammar, ask("kylä", "asking", edited)).word() == "kylässäkö"
 }
 
+test "a shape is as weak as its ending, and goes by the stem before any change" {
+  edited = stock_text.parse(
+    stock_text.built_in() + """
+      shape genitive | den | two vowels
+      shape genitive | nA | ends tu ika
+      """
+  )
+  (word, expected) = each(
+    ("maa", "maaden"),
+    ("huone", "huoneeden"),
+    ("mäki", "mäen"),
+    ("reikä", "reiän"),
+    ("katu", "kaduna"),
+    ("aika", "ajana"),
+  )
+  expect inflect(edited.grammar, ask(word, "genitive", edited)).word() == expected
+}
+
 expect ask("katu", "adessive").meaning() == "on the street"
 
 fn expect_as_modeled(grammar: Grammar, question: Question) {

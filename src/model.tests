@@ -3,12 +3,38 @@
 import ./inflection { Question }
 import ./rules { Rule }
 import ./slips { ConsonantSlip, EndingSlip, Overlooked, Slips }
-import ./stock { Change, Ending, Grammar, Noun, Side, Vowels }
+import ./stock { Change, Condition, Ending, Grammar, Noun, Shape, Side, Vowels }
 
 pub fn right_word(grammar: Grammar, question: Question) -> Text {
   Question { noun, ending } = question
   if noun.listed_forms.get(ending.name) is some(word) { return word }
-  with_ending(grammar.vowels, stem_before(grammar, noun, ending), ending.letters)
+  letters = right_shape(grammar, noun, ending).letters
+  with_ending(grammar.vowels, stem_before(grammar, noun, ending), letters)
+}
+
+// Returns the ending's shape lines, and then its own letters.
+pub fn shapes_of(grammar: Grammar, ending: Ending) -> List<Shape> {
+  grammar.shapes.filter(shape => shape.ending == ending.name)
+    + [Shape { ending: ending.name, letters: ending.letters, condition: :otherwise }]
+}
+
+pub fn right_shape(grammar: Grammar, noun: Noun, ending: Ending) -> Shape {
+  shapes_of(grammar, ending).filter(shape => holds(grammar.vowels, shape.condition, noun.stem))[0]
+}
+
+fn holds(vowels: Vowels, condition: Condition, stem: Str) -> Bool {
+  letters = stem.char_list()
+
+  // With its consonants blanked out, each run of vowels is a word.
+  runs = text_of(letters.map(letter => if is_vowel(vowels, letter) { letter } else { ' ' }))
+  last = last_vowel(vowels, stem)
+  match condition {
+    :one_syllable => runs.words().count() == 1
+    :long_vowel => stem.ends_with(last + last)
+    :two_vowels => runs.split(' ').last()?.char_count() is some(count) and count >= 2
+    :ends(groups) => groups.any(group => text_of(letters.last_items(group.char_count())) == group)
+    :otherwise => true
+  }
 }
 
 pub fn stem_before(grammar: Grammar, noun: Noun, ending: Ending) -> Text {
@@ -95,18 +121,29 @@ fn text_of(letters: [Char]) -> Text { letters.map(letter => "{letter}").join("")
 
 // Returns what a learner types who makes these slips.
 pub fn mistaken_word(grammar: Grammar, question: Question, slips: Slips) -> Text {
+  letters = if slips.ending == :left_off {
+    ""
+  } else {
+    typed_shape(grammar, question, slips).letters
+  }
+
+  with_slips(grammar, question, slips, letters)
+}
+
+// `letters` are those of the shape that was typed.
+fn with_slips(grammar: Grammar, question: Question, slips: Slips, letters: Str) -> Text {
   // Each of these slips is the right way to answer some other question.
   var noun = copy question.noun, ending = copy question.ending
   if slips.overlooks is not none { noun.listed_forms = Map() }
   if slips.skips_stem { noun.stem = noun.word }
   if slips.ending is some(:other(other)) { ending = other }
-  if slips.ending is some(:left_off) { ending = Ending { ..ending, name: "", letters: "" } }
+  if slips.ending is some(:left_off) { ending.name = "" }
 
   // The typed ending stands in for the asked one, whose consonants stay as they are.
   if slips.ending is some(:on_asked_stem(other)) {
     ending = Ending { ..other, grade: as_listed(grammar, question).grade }
     vowel_slip = Slips { swaps_vowels: slips.swaps_vowels }
-    return mistaken_word(grammar, Question { noun, ending }, vowel_slip)
+    return with_slips(grammar, Question { noun, ending }, vowel_slip, letters)
   }
 
   // A listed weak stem is only an exception before a weak ending.
@@ -120,14 +157,12 @@ pub fn mistaken_word(grammar: Grammar, question: Question, slips: Slips) -> Text
     noun.weak_stem = changed(noun.stem, change)
   }
 
-  if not slips.swaps_vowels or noun.listed_forms.has(ending.name) {
-    return right_word(grammar, Question { noun, ending })
-  }
-
+  if noun.listed_forms.get(ending.name) is some(word) { return word }
   vowels = grammar.vowels
   stem = stem_before(grammar, noun, ending)
+  if not slips.swaps_vowels { return with_ending(vowels, stem, letters) }
   side: Side = if side_of(vowels, stem) is :back { :front } else { :back }
-  with_vowels(vowels, stem, ending.letters, side, swapped(vowels, last_vowel(vowels, stem)))
+  with_vowels(vowels, stem, letters, side, swapped(vowels, last_vowel(vowels, stem)))
 }
 
 fn swapped(vowels: Vowels, vowel: Str) -> Text {
@@ -204,6 +239,10 @@ fn typed_ending(question: Question, slips: Slips) -> Ending {
   question.ending
 }
 
+fn typed_shape(grammar: Grammar, question: Question, slips: Slips) -> Shape {
+  right_shape(grammar, question.noun, typed_ending(question, slips))
+}
+
 // Returns the rules that these slips break, in the order that they're checked.
 pub fn broken_rules(grammar: Grammar, question: Question, slips: Slips) -> List<Rule> {
   noun = question.noun
@@ -221,14 +260,15 @@ pub fn broken_rules(grammar: Grammar, question: Question, slips: Slips) -> List<
   }
 
   if slips.swaps_vowels {
-    // The vowels are judged against the stem and the ending that were typed.
+    // The vowels are judged against the stem and the shape that were typed.
     stem = if slips.ending is some(:on_asked_stem(_)) {
       stem_before(grammar, Noun { ..noun, stem: base }, as_listed(grammar, question))
     } else {
       mistaken_word(grammar, Question { noun, ending: typed }, Slips { ..slips, ending: :left_off })
     }
 
-    has_pair = grammar.vowels.pairs.any(pair => typed.letters.contains("{pair.letter}"))
+    letters = typed_shape(grammar, question, slips).letters
+    has_pair = grammar.vowels.pairs.any(pair => letters.contains("{pair.letter}"))
     broken.push(if has_pair { :harmony(side_of(grammar.vowels, stem)) } else { :echo })
   }
 
@@ -263,7 +303,8 @@ pub fn marks(grammar: Grammar, question: Question, slips: Slips) -> List<Text> {
     }
 
   can_change = changes_for(grammar, if slips.skips_stem { noun.word } else { noun.stem }) != []
-  has_capital = typed.letters != typed.letters.lower_ascii()
+  letters = typed_shape(grammar, question, slips).letters
+  has_capital = letters != letters.lower_ascii()
   if is_listed and slips == Slips {} { return ["✓ exception"] }
 
   checks = [

@@ -1,6 +1,6 @@
 // The general rules, as README.md words them. Claims are stated in these terms, and the program
 // never runs them.
-import ./stock { Change, Ending, Grammar, Side, Vowels, echo_letter }
+import ./stock { Change, Condition, Ending, Grammar, Shape, Side, Vowels, echo_letter }
 
 pub spec fn with_ending(vowels: Vowels, stem: Str, letters: Str) -> [u8] {
   with_vowels(vowels, stem, letters, side_for(vowels, stem))
@@ -26,8 +26,8 @@ pub spec fn letter_for(vowels: Vowels, stem: Str, letter: Char, side: Side) -> C
   if side is :back { pair.back } else { pair.front }
 }
 
-pub spec fn has_vowel_to_match(vowels: Vowels, ending: Ending) -> Bool {
-  any letter in ending.letters.char_list() {
+pub spec fn has_vowel_to_match(vowels: Vowels, shape: Shape) -> Bool {
+  any letter in shape.letters.char_list() {
     letter == echo_letter or vowels.pair_for(letter) is not none
   }
 }
@@ -57,4 +57,43 @@ pub spec fn changed(stem: Str, change: Change) -> [u8] {
   tail = "{change.strong}{last}"
   if not stem.ends_with(tail) { return stem.bytes }
   stem.bytes[..stem.size - tail.size] + "{change.weak}{last}".bytes
+}
+
+// The ending's first shape line that fits wins, and if none does, its own letters are the shape.
+pub spec fn is_first_fit(grammar: Grammar, shape: Shape, ending: Ending, stem: Str) -> Bool {
+  at = grammar.shapes.find_where(line => line_fits(grammar.vowels, line, ending, stem))
+    else return is_own_shape(shape, ending)
+  shape == grammar.shapes[at]
+}
+
+pub spec fn is_own_shape(shape: Shape, ending: Ending) -> Bool {
+  shape.ending == ending.name and shape.letters == ending.letters and shape.condition is :otherwise
+}
+
+pub spec fn line_fits(vowels: Vowels, line: Shape, ending: Ending, stem: Str) -> Bool {
+  line.ending == ending.name and meets(vowels, stem, line.condition)
+}
+
+pub spec fn meets(vowels: Vowels, stem: Str, condition: Condition) -> Bool {
+  letters = stem.char_list()
+  last = letters.size - 1
+  ends_in_two_vowels = last >= 1 and vowels.has(letters[last - 1]) and vowels.has(letters[last])
+  match condition {
+    :one_syllable => vowels_stand_together(vowels, letters)
+    :long_vowel => ends_in_two_vowels and letters[last - 1] == letters[last]
+    :two_vowels => ends_in_two_vowels
+    :ends(groups) => any group in groups { stem.ends_with(group) }
+    :otherwise => true
+  }
+}
+
+// Whatever is between two vowels is a vowel too.
+pub spec fn vowels_stand_together(vowels: Vowels, letters: [Char]) -> Bool {
+  every from in 0..letters.size {
+    every to in from..letters.size {
+      if vowels.has(letters[from]) and vowels.has(letters[to]) {
+        every at in from..to { vowels.has(letters[at]) }
+      }
+    }
+  }
 }

@@ -65,9 +65,10 @@ pub spec fn is_broken(
       and (noun.weak_stem is none or slips.overlooks == :exceptions)
       and rulebook.is_longest_fit(grammar, change, base)
     (:consonants, :stays_strong) => typed.grade is :strong
-    (:vowels, :harmony(side)) =>
-      grammar.vowels.has_pair_in(typed) and answer is :built(built) and side == built.harmony.side
-    (:vowels, :echo) => typed.letters.char_list().has(echo_letter)
+    (:vowels, :harmony(side)) => answer is :built(built)
+      and grammar.vowels.has_pair_in(built.shape)
+      and side == built.harmony.side
+    (:vowels, :echo) => answer is :built(built) and built.shape.letters.char_list().has(echo_letter)
     else => false
   }
 }
@@ -85,8 +86,7 @@ fn consonant_rule(grammar: Grammar, question: Question, slips: Slips) -> Rule? {
 
 fn vowel_rule(grammar: Grammar, question: Question, slips: Slips) -> Rule? {
   :built(built) = attempt(grammar, question, slips) else return none
-  has_pair = grammar.vowels.has_pair_in(ending_used(question, slips))
-  if has_pair { :harmony(built.harmony.side) } else { :echo }
+  if grammar.vowels.has_pair_in(built.shape) { :harmony(built.harmony.side) } else { :echo }
 }
 
 // A question exercises a rule if breaking just that rule would give a wrong answer.

@@ -46,6 +46,10 @@ pub data Grammar {
 pub data Stock { grammar: Grammar, nouns: List<Noun> }
   where nouns.size > 0 and grammar.endings.size > 0
 
+pub fn Ending.own_shape(self) -> Shape {
+  Shape { ending: @name, letters: @letters, condition: :otherwise }
+}
+
 pub fn VowelPair.on(self, side: Side) -> Char {
   if side is :back { @back } else { @front }
 }
@@ -65,8 +69,8 @@ pub fn Vowels.pair_for(self, capital: Char) -> VowelPair? {
   @pairs.first_where(pair => pair.letter == capital)
 }
 
-pub fn Vowels.has_pair_in(self, ending: Ending) -> Bool {
-  ending.letters.chars.any(letter => @pair_for(letter) is not none)
+pub fn Vowels.has_pair_in(self, shape: Shape) -> Bool {
+  shape.letters.chars.any(letter => @pair_for(letter) is not none)
 }
 
 // Returns the other vowel of a pair. A neutral vowel is its own opposite.

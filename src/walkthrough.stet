@@ -4,7 +4,7 @@ import extra/tui { Run }
 import ./feedback { label }
 import ./inflection { Built, Question, inflect }
 import ./palette { muted, paint, paint_stem, run, spelled, style_of }
-import ./stock { Ending, Grammar, echo_letter }
+import ./stock { Ending, Grammar, Shape, echo_letter }
 
 // `word` is the word as it stands after this step.
 pub data Step { title: Text, word: List<Run>, note: Text }
@@ -43,16 +43,16 @@ pub fn steps(grammar: Grammar, question: Question) -> List<Step> {
     },
     Step {
       title: "ending",
-      word: paint_stem(built.stem) + [run(" + ", muted)] + paint_letters(ending),
+      word: paint_stem(built.stem) + [run(" + ", muted)] + paint_letters(built.shape),
       note: "the {ending.name}: {ending.meaning.replace("_", "…")}",
     },
-    Step { title: "vowels", word: paint(form), note: vowel_note(grammar, built, ending) },
+    Step { title: "vowels", word: paint(form), note: vowel_note(grammar, built) },
   ]
 }
 
 // Capitals stand for vowels that haven't been chosen yet.
-pub fn paint_letters(ending: Ending) -> List<Run> {
-  ending.letters.chars.map(
+pub fn paint_letters(shape: Shape) -> List<Run> {
+  shape.letters.chars.map(
     letter => run("{letter}", style_of(if unicode.is_upper(letter) { :vowels } else { :ending }))
   )
 }
@@ -61,14 +61,20 @@ fn consonant_note(built: Built, ending: Ending) -> Text {
   if built.stem is :listed(_) { return "a listed weak stem overrides the changes" }
   change = built.change else return "nothing here changes"
   if change.weak == change.strong { return "{change.strong} never changes" }
-  if ending.grade is :strong { return "{change.strong} stays strong before {label(ending)}" }
-  if change.weak.is_empty() { return "{change.strong} drops out before {label(ending)}" }
-  "{change.strong} weakens to {change.weak} before {label(ending)}"
+  if ending.grade is :strong {
+    return "{change.strong} stays strong before {label(built.shape)}"
+  }
+
+  if change.weak.is_empty() {
+    return "{change.strong} drops out before {label(built.shape)}"
+  }
+
+  "{change.strong} weakens to {change.weak} before {label(built.shape)}"
 }
 
-fn vowel_note(grammar: Grammar, built: Built, ending: Ending) -> Text {
+fn vowel_note(grammar: Grammar, built: Built) -> Text {
   side = built.harmony.side
-  choices = ending.letters.chars
+  choices = built.shape.letters.chars
     .filter_map(letter => grammar.vowels.pair_for(letter))
     .map(pair => "{pair.letter} is {pair.on(side)}")
 
@@ -83,6 +89,9 @@ fn vowel_note(grammar: Grammar, built: Built, ending: Ending) -> Text {
     notes.push("{reason}, so {choices.join(" and ")}")
   }
 
-  if ending.letters.chars.has(echo_letter) { notes.push("{echo_letter} repeats the last vowel") }
-  if notes.is_empty() { "{label(ending)} has no vowel to match" } else { notes.join(", and ") }
+  if built.shape.letters.chars.has(echo_letter) {
+    notes.push("{echo_letter} repeats the last vowel")
+  }
+
+  if notes.is_empty() { "{label(built.shape)} has no vowel to match" } else { notes.join(", and ") }
 }

@@ -56,7 +56,8 @@ test "each step shows the word as a plain model has it, on any stock" (seed: Int
     if not noun.listed_forms.has(ending.name) {
       if noun.stem != noun.word { expected.push(noun.stem) }
       stem = model.stem_before(stock.grammar, noun, ending)
-      expected += [stem, "{stem} + {ending.letters}"]
+      shape = model.right_shape(stock.grammar, noun, ending)
+      expected += [stem, "{stem} + {shape.letters}"]
     }
 
     expected.push(model.right_word(stock.grammar, question))
