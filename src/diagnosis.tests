@@ -2,11 +2,11 @@ import random
 import ./made_up { all_questions, made_up_stock, pick }
 import ./model
 import ./rules
-import ./samples { ask, sample }
-import ./stock { Change, Ending }
+import ./samples { ask, older, sample }
+import ./stock { Change, Ending, Stock }
 
-fn verdict(word: Str, ending_name: Str, typed: Str) -> Verdict {
-  diagnose(sample.grammar, ask(word, ending_name), normalize(typed))
+fn verdict(word: Str, ending_name: Str, typed: Str, from: Stock = sample) -> Verdict {
+  diagnose(from.grammar, ask(word, ending_name, from), normalize(typed))
 }
 
 fn ending_of(name: Str) -> EndingSlip { :other(ask("talo", name).ending) }
@@ -32,7 +32,12 @@ test "one slip is named" {
     ("maa", "illative", "maa", Slips { ending: :left_off }),
     ("käsi", "inessive", "käsissä", Slips { skips_stem: true }),
     ("auto", "inessive", "audossa", Slips { overlooks: :exceptions }),
-    ("tie", "illative", "tieen", Slips { overlooks: :exceptions }),
+    ("käsi", "partitive", "käteä", Slips { overlooks: :exceptions }),
+    ("maa", "illative", "maahän", Slips { swaps_vowels: true }),
+    ("tie", "partitive", "tieta", Slips { swaps_vowels: true }),
+    ("katu", "partitive", "kadua", Slips { consonants: :unneeded }),
+    ("huone", "illative", "huoneseen", Slips { skips_stem: true }),
+    ("huone", "illative", "huoneen", Slips { ending: ending_of("genitive") }),
     ("aika", "inessive", "aikassa", Slips { consonants: :skipped }),
     ("aika", "inessive", "ajassä", Slips { swaps_vowels: true }),
   )
@@ -49,14 +54,16 @@ test "the ending, vowels and consonants are each checked by themselves" {
 test "an answer that's one letter away from a slip blames nothing" {
   expect verdict("pöytä", "inessive", each("poydassa", "pöytäsä", "pöydässää", "böydässa", ""))
     == :unexplained
-  expect verdict("maa", "illative", "maahän") == :unexplained
+  expect verdict("maa", "illative", "maahin") == :unexplained
+  expect verdict("maa", "illative", "maahän", older) == :unexplained
 }
 
 test "of two slips that spell the same word, the exception is blamed before the ending" {
   // With no exception, tie + Vn is also what this ending gives.
-  var grammar = sample.grammar
+  expect verdict("tie", "illative", "tieen", older) == :slipped(Slips { overlooks: :exceptions })
+  var grammar = older.grammar
   grammar.endings.push(Ending { name: "made-up", letters: "en", grade: :weak, meaning: "_" })
-  expect diagnose(grammar, ask("tie", "illative"), "tieen")
+  expect diagnose(grammar, ask("tie", "illative", older), "tieen")
     == :slipped(Slips { overlooks: :exceptions })
 }
 

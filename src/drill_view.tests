@@ -164,10 +164,10 @@ test "whatever comes into view starts at its top" (moves: Moves, rows: u8) {
 }
 
 test "a listed word is the advice, as well as the word that's built" {
-  var screen = drill_of(["huone"], "illative")
+  var screen = drill_of(["huone"], "partitive")
   shown = press(edit screen, "huonee\r")
   expect shown.contains("✗ ending      You left off the ending. This needs the listed word,")
-  expect not shown.contains("-Vn")
+  expect not shown.contains("-tA") and not shown.contains("-A")
 }
 
 // Returns the words of each row, once the word has been built all the way.

@@ -1,7 +1,7 @@
 import ./diagnosis { diagnose }
 import ./made_up { all_questions, made_up_stock }
 import ./model
-import ./samples { ask, sample }
+import ./samples { ask, older, sample }
 import ./stock { Noun, Stock }
 import ./stock_text
 
@@ -32,7 +32,8 @@ test "a right answer passes the checks that were at stake" {
   expect report("talo", "allative", "talolle") == "ending ok."
   expect report("ovi", "genitive", "oven") == "stem ok. ending ok."
   expect report("aika", "genitive", "ajan") == "exception ok. ending ok."
-  expect report("maa", "illative", "maahan") == "exception ok."
+  expect report("maa", "illative", "maahan", older) == "exception ok."
+  expect report("käsi", "partitive", "kättä") == "exception ok."
 }
 
 test "each slip is described, beside the checks that passed" {
@@ -78,17 +79,32 @@ test "each slip is described, beside the checks that passed" {
       "audon",
       "You followed the general rules, but auto is a listed exception. ending ok.",
     ),
-    ("yö", "illative", "yöön", "You followed the general rules, but yö is a listed exception."),
+    (
+      "käsi",
+      "partitive",
+      "käteä",
+      "You followed the general rules, but käsi is a listed exception.",
+    ),
   )
   expect report(word, ending, typed) == expected
 }
 
 test "a listed word overrides the general rules in the advice too" {
   needs = "This needs the listed word, huoneeseen."
-  expect report("huone", "illative", "huoneen") == "You used -n, “of the room”. {needs}"
-  expect report("huone", "illative", "huonee") == "You left off the ending. {needs}"
-  expect report("huone", "illative", "huone")
+  expect report("huone", "illative", "huoneen", older) == "You used -n, “of the room”. {needs}"
+  expect report("huone", "illative", "huonee", older) == "You left off the ending. {needs}"
+  expect report("huone", "illative", "huone", older)
     == "You built on huone. {needs} You left off the ending. {needs}"
+  expect report("yö", "illative", "yöön", older)
+    == "You followed the general rules, but yö is a listed exception."
+}
+
+test "a sentence names the shape in question" {
+  expect report("huone", "illative", "huoneen")
+    == "stem ok. You used -n, “of the room”. This needs -seen."
+  expect report("maa", "illative", "maa") == "You left off -hVn."
+  expect report("tie", "inessive", "tiehen")
+    == "You used -hVn, “into the road”. This needs -ssA. vowels ok."
 }
 
 test "a listed weak stem overrides the stem and the changes in the advice too" {
@@ -189,6 +205,7 @@ fn expect_sound_advice(grammar: Grammar, question: Question) {
 }
 
 test "the advice on every ✗ line leads to the right word, on the built-in stock" {
+  set_time_limit(120s)
   ending = sample.grammar.endings[each(0..sample.grammar.endings.size)]
   for noun in sample.nouns {
     expect_sound_advice(sample.grammar, Question { noun, ending })

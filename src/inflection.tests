@@ -1,6 +1,6 @@
 import ./made_up { all_questions, made_up_stock }
 import ./model
-import ./samples { ask, sample }
+import ./samples { ask, older, sample }
 import ./stock_text
 
 fn form_of(word: Str, ending_name: Str) -> Text {
@@ -25,23 +25,59 @@ const real_finnish = """
   tuvassa tupaan, kylvyssä kylpyyn, kadussa katuun, pöydässä pöytään, kodissa kotiin,
   kahvipöydässä kahvipöytään, taskussa taskuun, laskussa laskuun, tiskissä tiskiin,
   postissa postiin, puistossa puistoon, kirjastossa kirjastoon, matkassa matkaan, mutkassa mutkaan,
-  järvessä järveen, ovessa oveen, saaressa saareen, hevosessa hevoseen, lammessa lampeen,
-  varressa varteen, mäessä mäkeen, joessa jokeen, lehdessä lehteen, kädessä käteen,
-  vedessä veteen, putkessa putkeen, autossa autoon, mukissa mukiin, ajassa aikaan,
-  pojassa poikaan, puvussa pukuun, jäljessä jälkeen, maassa maahan, puussa puuhun,
-  tiessä tiehen, yössä yöhön, huoneessa huoneeseen, veneessä veneeseen
+  maassa maahan, puussa puuhun, tiessä tiehen, yössä yöhön, kesäyössä kesäyöhön,
+  kotityössä kotityöhön, järvessä järveen, ovessa oveen, lammessa lampeen, mäessä mäkeen,
+  joessa jokeen, lehdessä lehteen, putkessa putkeen, autossa autoon, mukissa mukiin, ajassa aikaan,
+  pojassa poikaan, puvussa pukuun, jäljessä jälkeen, saaressa saareen, hevosessa hevoseen,
+  varressa varteen, kädessä käteen, vedessä veteen, huoneessa huoneeseen, veneessä veneeseen
+  """
+
+// So are these: "some of" for each noun.
+const real_partitives = """
+  taloa koulua kylää metsää kirjaa laivaa junaa hyllyä tuolia seinää peiliä keittiötä kukkaa laukkua
+  mökkiä kirkkoa kauppaa kuppia keppiä kaappia mattoa hattua telttaa kenttää kenkää kaupunkia sänkyä
+  kampaa rumpua siltaa peltoa kultaa rantaa lintua häntää partaa virtaa jalkaa reikää leipää tupaa
+  kylpyä katua pöytää kotia kahvipöytää taskua laskua tiskiä postia puistoa kirjastoa matkaa mutkaa
+  maata puuta tietä yötä kesäyötä kotityötä järveä ovea lampea mäkeä jokea lehteä putkea autoa mukia
+  aikaa poikaa pukua jälkeä saarta hevosta vartta kättä vettä huonetta venettä
   """
 
 test "every built-in noun comes out as real Finnish" {
   built =
     sample.nouns.map(noun => "{form_of(noun.word, "inessive")} {form_of(noun.word, "illative")}")
   expect built.join(", ") == real_finnish.replace("\n", " ")
+  expect sample.nouns.map(noun => form_of(noun.word, "partitive")).join(" ")
+    == real_partitives.replace("\n", " ")
+}
+
+test "the built-in stock lists seven partitives, and no illative" {
+  expect sample.nouns.flat_map(noun => noun.listed_forms.values()).join(" ")
+    == "saarta hevosta vartta kättä vettä huonetta venettä"
+}
+
+test "every form of the older stock is spelled as it was" {
+  for question in all_questions(older) {
+    expect form_of(question.noun.word, question.ending.name)
+      == inflect(older.grammar, question).word()
+  }
+}
+
+test "the order of the shape lines decides, and a listed word overrides them all" {
+  line = "shape illative | hVn | one syllable\n"
+  moved = stock_text.built_in().replace(line, "") + line
+  listed = moved.replace("noun maa | land", "noun maa | land | illative maahan")
+  (text, word, expected) =
+    each((moved, "maa", "maaseen"), (moved, "tie", "tiehen"), (listed, "maa", "maahan"))
+  edited = stock_text.parse(text)
+  expect inflect(edited.grammar, ask(word, "illative", edited)).word() == expected
 }
 
 test "every built-in ending comes out as real Finnish" {
-  expect all_forms("katu") == "kadussa kadusta katuun kadulla kadulta kadulle kadun katuna kaduksi"
-  expect all_forms("käsi") == "kädessä kädestä käteen kädellä kädeltä kädelle käden kätenä kädeksi"
-  expect all_forms("aika") == "ajassa ajasta aikaan ajalla ajalta ajalle ajan aikana ajaksi"
+  expect all_forms("katu")
+    == "kadussa kadusta katuun kadulla kadulta kadulle kadun katuna kaduksi katua"
+  expect all_forms("käsi")
+    == "kädessä kädestä käteen kädellä kädeltä kädelle käden kätenä kädeksi kättä"
+  expect all_forms("aika") == "ajassa ajasta aikaan ajalla ajalta ajalle ajan aikana ajaksi aikaa"
 }
 
 test "a listed word beats a listed weak stem, which beats a change" {
@@ -89,7 +125,9 @@ fn expect_as_modeled(grammar: Grammar, question: Question) {
 }
 
 test "the right word and every slip agree with a plain model, on the built-in stock" {
-  for question in all_questions(sample) { expect_as_modeled(sample.grammar, question) }
+  set_time_limit(120s)
+  ending = sample.grammar.endings[each(0..sample.grammar.endings.size)]
+  for noun in sample.nouns { expect_as_modeled(sample.grammar, Question { noun, ending }) }
 }
 
 test "the right word and every slip agree with a plain model, on any stock" (seed: Int) {

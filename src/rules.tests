@@ -1,7 +1,7 @@
 import ./diagnosis { diagnose }
 import ./made_up { all_questions, made_up_stock }
 import ./model
-import ./samples { ask, sample }
+import ./samples { ask, older, sample }
 import ./stock { Stock }
 import ./stock_text
 
@@ -13,9 +13,9 @@ fn blamed(word: Str, ending_name: Str, typed: Str, from: Stock = sample) -> List
   missed(from.grammar, question, slips)
 }
 
-fn nouns_for(rule: Rule, ending_name: Str) -> Text {
-  sample.nouns
-    .filter(noun => exercises(sample.grammar, ask(noun.word, ending_name), rule))
+fn nouns_for(rule: Rule, ending_name: Str, from: Stock = sample) -> Text {
+  from.nouns
+    .filter(noun => exercises(from.grammar, ask(noun.word, ending_name, from), rule))
     .map(noun => noun.word)
     .join(" ")
 }
@@ -59,7 +59,8 @@ test "a listed word overrides which consonants were asked for" {
 }
 
 test "another ending's listed word can be overlooked too" {
-  expect blamed("tie", "inessive", "tieen") == [:exception, :ending("inessive")]
+  expect blamed("tie", "inessive", "tieen", older) == [:exception, :ending("inessive")]
+  expect blamed("käsi", "inessive", "käteä") == [:exception, :ending("inessive")]
 }
 
 test "a shorter change before a strong ending is explained" {
@@ -85,7 +86,9 @@ test "a change is exercised only where it's really made" {
 
 test "the other rules are exercised only where they matter" {
   expect nouns_for(:exception, "inessive") == "auto muki aika poika puku jälki"
-  expect nouns_for(:exception, "illative") == "maa puu tie yö huone vene"
+  expect nouns_for(:exception, "illative", older) == "maa puu tie yö huone vene"
+  expect nouns_for(:exception, "illative") == ""
+  expect nouns_for(:exception, "partitive") == "saari hevonen varsi käsi vesi huone vene"
   expect nouns_for(:harmony(each(Side.all)), "allative") == ""
   expect nouns_for(each(Rule.stays_strong, Rule.echo, Rule.ending("elative")), "inessive") == ""
   expect not exercises(sample.grammar, ask(each("talo", "auto", "posti"), "essive"), :stays_strong)

@@ -5,6 +5,12 @@ import ./stock_text
 
 pub const sample: Stock = stock_text.parse(stock_text.built_in()) catch _ { panic("it loads") }
 
+const older_bytes: [u8] = embed "../test/older_stock.txt"
+
+// The built-in stock as it was before shapes, which is what a learner may have saved.
+pub const older_text: Text = older_bytes.utf8() else panic("it's UTF-8")
+pub const older: Stock = stock_text.parse(older_text) catch _ { panic("it loads") }
+
 pub fn ask(word: Str, ending_name: Str, from: Stock = sample) -> Question {
   Question {
     noun: from.nouns.first_where(noun => noun.word == word) else panic("no noun {word}"),

@@ -35,6 +35,16 @@ ending allative | lle | weak | onto the _
 ending genitive | n | weak | of the _
 ending essive | nA | strong | as the _
 ending translative | ksi | weak | turning into the _
+ending partitive | A | strong | some of the _
+
+# shape ending | letters | condition
+# The first that fits the stem wins, or else the ending's own letters.
+# A condition is one syllable, long vowel, two vowels, or ends and
+# some groups of letters.
+shape partitive | tA | two vowels
+shape illative | hVn | one syllable
+shape illative | hVn | ends ai ie uo yö
+shape illative | seen | long vowel
 
 # noun word | meaning
 noun talo | house
@@ -91,19 +101,20 @@ noun puisto | park
 noun kirjasto | library
 noun matka | trip
 noun mutka | bend
+noun maa | land
+noun puu | tree
+noun tie | road
+noun yö | night
+noun kesäyö | summer night
+noun kotityö | chore
 
 # Add "stem" if endings don't attach to the word itself.
 noun järvi | lake | stem järve
 noun ovi | door | stem ove
-noun saari | island | stem saare
-noun hevonen | horse | stem hevose
 noun lampi | pond | stem lampe
-noun varsi | handle | stem varte
 noun mäki | hill | stem mäke
 noun joki | river | stem joke
 noun lehti | leaf | stem lehte
-noun käsi | hand | stem käte
-noun vesi | water | stem vete
 noun putki | pipe | stem putke
 
 # Exceptions. "weak" lists the stem to use before every weak ending.
@@ -115,9 +126,10 @@ noun puku | suit | weak puvu
 noun jälki | footprint | stem jälke | weak jälje
 
 # An ending's name lists the whole word for that ending.
-noun maa | land | illative maahan
-noun puu | tree | illative puuhun
-noun tie | road | illative tiehen
-noun yö | night | illative yöhön
-noun huone | room | stem huonee | illative huoneeseen
-noun vene | boat | stem venee | illative veneeseen
+noun saari | island | stem saare | partitive saarta
+noun hevonen | horse | stem hevose | partitive hevosta
+noun varsi | handle | stem varte | partitive vartta
+noun käsi | hand | stem käte | partitive kättä
+noun vesi | water | stem vete | partitive vettä
+noun huone | room | stem huonee | partitive huonetta
+noun vene | boat | stem venee | partitive venettä

@@ -16,7 +16,7 @@ fn refusal_of(line: Str) -> Text {
 
 test "the built-in stock loads" {
   loaded = parse(built_in())
-  expect loaded.grammar.endings.size == 9 and loaded.nouns.size == 78
+  expect loaded.grammar.endings.size == 10 and loaded.nouns.size == 80
 }
 
 test "each kind of line is read, in any order" {

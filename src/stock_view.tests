@@ -34,6 +34,30 @@ test "a noun is added, saved and previewed" {
   expect Fs.files["stock.txt"] == "{original}noun hätä | emergency\n"
 }
 
+test "a new noun is previewed in the shapes that it takes" {
+  (line, illative, partitive) = each(
+    ("noun työ | work", "työhön", "työtä"),
+    ("noun tiistai | Tuesday", "tiistaihin", "tiistaita"),
+    ("noun vapaa | day off", "vapaaseen", "vapaata"),
+    ("noun radio | radio", "radioon", "radiota"),
+  )
+  var screen = open(stock_text.built_in())
+  shown = press(edit screen, "{end}a{line}\r")
+  expect shown.words().has(illative) and shown.words().has(partitive)
+}
+
+test "a bad shape line is refused with its number and a reason" {
+  (line, reason) = each(
+    ("shape dative | lle | two vowels", "dative isn't the name of an ending"),
+    ("shape illative | hVn | short", "short isn't one syllable"),
+    ("shape illative | hVn | ends", "ends needs some letters"),
+    ("shape illative | hXn | long vowel", "\"X\" isn't a lower-case letter"),
+  )
+  var screen = open(stock_text.built_in())
+  expect press(edit screen, "a{line}\r").contains("Not saved: line 2: {reason}")
+  expect Fs.files["stock.txt"] == stock_text.built_in()
+}
+
 test "a semicolon in a meaning is saved as it was typed" {
   var screen = open("{original}ending illative | Vn | strong | into the _\n")
   _ = press(edit screen, "{end}anoun ja;a; | ice; frozen sea; frost | illative ja;a;ha;n\r")

@@ -85,11 +85,11 @@ test "a very long answer is marked like any other" {
 const missing_notice =
   "wrods.txt doesn't exist yet, so this is the built-in stock. Your first edit creates it."
 
-// Returns the words on the screen after these keys, however they're wrapped.
+// Returns the words on the screen after these keys, however they're wrapped around a scroll bar.
 fn words_after(edit app: App, keys: Str) -> Text {
   var session = ui.Session.new((80, 24))
   session.send_keys(keys, uses_alt: false)
-  render(edit session, edit app).words().list().join(" ")
+  render(edit session, edit app).replace("┃", "").words().list().join(" ")
 }
 
 test "both screens say that a named file doesn't exist, until an edit is saved" {

@@ -28,8 +28,8 @@ test "each step says why it did what it did" {
   expect told("talo", "allative")[3] == "vowels: talolle, -lle has no vowel to match"
   expect told("talo", "illative")[3] == "vowels: taloon, V repeats the last vowel"
   expect told("peili", "essive")[3] == "vowels: peilinä, the vowels are all neutral, so A is ä"
-  expect told("maa", "illative")[1..]
-    == ["exception: maahan, listed for the illative, so no rule applies"]
+  expect told("käsi", "partitive")[1..]
+    == ["exception: kättä, listed for the partitive, so no rule applies"]
 }
 
 test "each part of the finished word has its own color" {
