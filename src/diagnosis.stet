@@ -1,10 +1,11 @@
 // Marks an answer. A wrong one is explained by building the word again with every combination of
 // slips, and seeing which of those come out exactly as it was typed.
 import unicode
-import ./inflection { Question, all_matter, attempt, fitting_changes, inflect }
+import ./inflection { Question, all_matter, attempt, ending_used, fitting_changes, inflect }
 import ./rulebook
+import ./shapes { is_wrong_shape, wrong_shapes }
 import ./slips { Check, ConsonantSlip, EndingSlip, Overlooked, Slips }
-import ./stock { Grammar, Noun }
+import ./stock { Grammar, Noun, Shape }
 
 pub type Verdict = right | slipped(Slips) | unexplained
 
@@ -24,7 +25,7 @@ pub fn diagnose(grammar: Grammar, question: Question, answer: Str) -> Verdict {
     blamed.count() > 0 and attempt(grammar, question, blamed).word() == answer
   }
 
-  // Nobody is blamed for an ending or a change that was made up to suit their answer.
+  // Nobody is blamed for an ending, a shape or a change that was made up to suit their answer.
   claim if result is :slipped(blamed) { is_possible(grammar, question, blamed) }
 
   // Nobody is blamed for a slip that their answer can be explained without.
@@ -99,16 +100,28 @@ proof fn asked_stem_is_simpler(grammar: Grammar, question: Question, slips: Slip
 // Of two explanations that are as simple, the one that blames an earlier check sorts first.
 fn tie_break(slips: Slips) -> List<Bool> { Check.all.map(check => not slips.has(check)) }
 
-// Any slips are possible, so long as a wrong ending is another of the stock's, and a wrong change
-// fits the word or its stem.
+// Any slips are possible, so long as a wrong ending is another of the stock's, a wrong shape is
+// another of the ending that was used, and a wrong change fits the word or its stem.
 spec fn is_possible(grammar: Grammar, question: Question, slips: Slips) -> Bool {
   is_ending_slip(grammar, question, slips.ending)
+    and is_shape_slip(grammar, question, slips.ending, slips.shape)
     and is_consonant_slip(grammar, question.noun, slips.consonants)
 }
 
 spec fn is_ending_slip(grammar: Grammar, question: Question, slip: EndingSlip?) -> Bool {
   some(:other(ending) | :on_asked_stem(ending)) = slip else return true
   grammar.endings.has(ending) and ending != question.ending
+}
+
+spec fn is_shape_slip(
+  grammar: Grammar,
+  question: Question,
+  ending: EndingSlip?,
+  slip: Shape?,
+) -> Bool {
+  shape = slip else return true
+  ending is some(:other(_) | :on_asked_stem(_))
+    and is_wrong_shape(grammar, shape, ending_used(question, Slips { ending }), question.noun.stem)
 }
 
 spec fn is_consonant_slip(grammar: Grammar, noun: Noun, slip: ConsonantSlip?) -> Bool {
@@ -119,34 +132,41 @@ spec fn is_consonant_slip(grammar: Grammar, noun: Noun, slip: ConsonantSlip?) ->
 fn possible_slips(grammar: Grammar, question: Question) -> List<Slips> {
   claim every slips: Slips { result.has(slips) == is_possible(grammar, question, slips) }
 
-  combinations(ending_slips(grammar, question), consonant_slips(grammar, question.noun))
+  combinations(suffix_slips(grammar, question), consonant_slips(grammar, question.noun))
 }
 
-fn combinations(endings: [EndingSlip?], changes: [ConsonantSlip?]) -> List<Slips> {
+// What can be wrong with the ending that was typed, apart from its vowels.
+type SuffixSlip = (EndingSlip?, Shape?)
+
+fn combinations(suffixes: [SuffixSlip], changes: [ConsonantSlip?]) -> List<Slips> {
   claim every slips: Slips {
-    result.has(slips) == (endings.has(slips.ending) and changes.has(slips.consonants))
+    result.has(slips)
+      == (suffixes.has((slips.ending, slips.shape)) and changes.has(slips.consonants))
   }
 
   var all = List<Slips>()
-  for ending in endings {
+  for (ending, shape) in suffixes {
     spec earlier = all
     for column, consonants in changes {
       invariant every slips: Slips {
         all.has(slips)
           == (earlier.has(slips)
-            or (slips.ending == ending and changes[..column].has(slips.consonants)))
+            or (slips.ending == ending
+              and slips.shape == shape
+              and changes[..column].has(slips.consonants)))
       }
 
-      all += with_other_slips(ending, consonants)
+      all += with_other_slips(ending, shape, consonants)
     }
   }
 
   all
 }
 
-fn with_other_slips(ending: EndingSlip?, consonants: ConsonantSlip?) -> List<Slips> {
+fn with_other_slips(ending: EndingSlip?, shape: Shape?, consonants: ConsonantSlip?) -> List<Slips> {
   claim every slips: Slips {
-    result.has(slips) == (slips.ending == ending and slips.consonants == consonants)
+    result.has(slips)
+      == (slips.ending == ending and slips.shape == shape and slips.consonants == consonants)
   }
 
   var all = List<Slips>()
@@ -156,12 +176,32 @@ fn with_other_slips(ending: EndingSlip?, consonants: ConsonantSlip?) -> List<Sli
   for overlooks in choices {
     for skips_stem in [true, false] {
       for swaps_vowels in [true, false] {
-        all.push(Slips { overlooks, skips_stem, ending, consonants, swaps_vowels })
+        all.push(Slips { overlooks, skips_stem, ending, shape, consonants, swaps_vowels })
       }
     }
   }
 
   all
+}
+
+fn suffix_slips(grammar: Grammar, question: Question) -> List<SuffixSlip> {
+  claim every slip: SuffixSlip {
+    result.has(slip)
+      == (is_ending_slip(grammar, question, slip.0)
+        and is_shape_slip(grammar, question, slip.0, slip.1))
+  }
+
+  // On a tie the earlier is blamed, so an ending in its right shape comes before one in a wrong
+  // one.
+  endings = ending_slips(grammar, question)
+  var found: List<SuffixSlip> = endings.map(ending => (ending, none))
+  for ending in endings {
+    if ending is none or ending == :left_off { continue }
+    used = ending_used(question, Slips { ending })
+    for shape in wrong_shapes(grammar, used, question.noun.stem) { found.push((ending, shape)) }
+  }
+
+  found
 }
 
 fn ending_slips(grammar: Grammar, question: Question) -> List<EndingSlip?> {

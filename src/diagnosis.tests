@@ -136,8 +136,10 @@ test "any of a noun's stems with any ending is explained, on any stock" (seed: I
   stock = made_up_stock(seed)
   grammar = stock.grammar
   for question in all_questions(stock) {
-    all_letters =
-      grammar.endings.map(ending => model.right_shape(grammar, question.noun, ending).letters)
+    all_letters = grammar.endings
+        .filter(ending => ending != question.ending)
+        .flat_map(ending => model.shapes_of(grammar, ending).map(shape => shape.letters))
+      + [model.right_shape(grammar, question.noun, question.ending).letters]
     for stem in stems_of(grammar, question.noun) {
       for letters in all_letters + [""] {
         answer = model.with_ending(grammar.vowels, stem, letters)
@@ -149,17 +151,19 @@ test "any of a noun's stems with any ending is explained, on any stock" (seed: I
 
 // This too builds its answers from their parts. Another single slip may spell the same word, and
 // only an exception or the stem comes before the ending.
-test "the right word's stem with another ending is one slip, on any stock" (seed: Int) {
+test "the right word's stem with any shape of another ending is one slip, on any stock" (
+  seed: Int,
+) {
   stock = made_up_stock(seed)
   grammar = stock.grammar
   for question in all_questions(stock) {
     stem = model.asked_stem(grammar, question)
-    for ending in grammar.endings.filter(ending => ending != question.ending) {
-      shape = model.right_shape(grammar, question.noun, ending)
+    others = grammar.endings.filter(ending => ending != question.ending)
+    for shape in others.flat_map(ending => model.shapes_of(grammar, ending)) {
       answer = model.with_ending(grammar.vowels, stem, shape.letters)
       if answer == model.right_word(grammar, question) { continue }
       blamed = diagnose(grammar, question, answer).slips()
-      if question.noun.listed_forms.has(ending.name) {
+      if question.noun.listed_forms.has(shape.ending) {
         // The word that's listed for that ending was overlooked as well.
         expect 1 <= blamed.count() <= 2 and not (blamed.has(:ending) and blamed.has(:consonants))
       } else {

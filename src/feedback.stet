@@ -138,7 +138,13 @@ fn describe_mistake(
     :exception => "You followed the general rules"
     :stem => "You built on {noun.word}"
     :ending(_) if slips.ending == :left_off => "You left off the ending"
-    :ending(_) => "You used {label(typed)}, “{Question { noun, ending }.meaning()}”"
+    :ending(_) => {
+      // A listed word overrides every shape, so there's no telling which to name.
+      is_shapeless =
+        grammar.has_shape_lines(ending) and attempt(grammar, question, slips) is :listed(_)
+      used = if is_shapeless { "the {ending.name}" } else { label(typed) }
+      "You used {used}, “{Question { noun, ending }.meaning()}”"
+    }
     :change(_) if slips.consonants is some(:other(made)) => "You used {change_title(made)}"
     :change(broken) => "You kept {broken.strong}"
     :stays_strong => "You weakened the stem"

@@ -105,6 +105,21 @@ test "a sentence names the shape in question" {
   expect report("maa", "illative", "maa") == "You left off -hVn."
   expect report("tie", "inessive", "tiehen")
     == "You used -hVn, “into the road”. This needs -ssA. vowels ok."
+  expect report("tie", "inessive", "tieen")
+    == "You used -Vn, “into the road”. This needs -ssA. vowels ok."
+}
+
+test "another ending's listed word isn't said to have a shape" {
+  expect report("huone", "genitive", "huonetta")
+    == "You used the partitive, “some of the room”. This needs -n."
+  expect report("maa", "genitive", "maahan", older)
+    == "You used -Vn, “into the land”. This needs -n."
+}
+
+test "of two endings that spell the answer, the one in its right shape is named" {
+  edited = stock_text.parse(stock_text.built_in() + "shape inessive | n | long vowel")
+  expect report("talo", "allative", "talon", edited)
+    == "You used -n, “of the house”. This needs -lle."
 }
 
 test "a listed weak stem overrides the stem and the changes in the advice too" {

@@ -206,7 +206,7 @@ pub fn ending_used(question: Question, slips: Slips) -> Ending {
 
 // The stem decides the shape, even for a learner who builds on the word.
 pub fn shape_used(grammar: Grammar, question: Question, slips: Slips) -> Shape {
-  shape_for(grammar, ending_used(question, slips), question.noun.stem)
+  slips.shape else shape_for(grammar, ending_used(question, slips), question.noun.stem)
 }
 
 // Returns the changes whose strong consonants come just before the stem's last vowel.

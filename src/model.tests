@@ -188,7 +188,7 @@ pub fn known_slips(grammar: Grammar, question: Question) -> List<Slips> {
 
   overlooked: List<Overlooked?> = [none, :exceptions, :listed_word]
   var all = List<Slips>()
-  for ending in endings {
+  for (ending, shape) in endings.flat_map(ending => with_shapes(grammar, question, ending)) {
     for consonants in changes {
       if ending is some(:on_asked_stem(_)) and consonants is not none { continue }
       for overlooks in overlooked {
@@ -197,6 +197,7 @@ pub fn known_slips(grammar: Grammar, question: Question) -> List<Slips> {
             overlooks,
             skips_stem: (bits & 1) != 0,
             ending,
+            shape,
             consonants,
             swaps_vowels: (bits & 2) != 0,
           })
@@ -206,6 +207,23 @@ pub fn known_slips(grammar: Grammar, question: Question) -> List<Slips> {
   }
 
   all
+}
+
+// Pairs the slip with no wrong shape, and with each that the typed ending has.
+fn with_shapes(
+  grammar: Grammar,
+  question: Question,
+  slip: EndingSlip?,
+) -> List<(EndingSlip?, Shape?)> {
+  var pairs: List<(EndingSlip?, Shape?)> = [(slip, none)]
+  if slip is none or slip == :left_off { return pairs }
+  ending = typed_ending(question, Slips { ending: slip })
+  right = right_shape(grammar, question.noun, ending)
+  for shape in shapes_of(grammar, ending) {
+    if shape.letters != right.letters { pairs.push((slip, shape)) }
+  }
+
+  pairs
 }
 
 // Returns each wrong answer that the known slips can give.
@@ -221,7 +239,11 @@ pub fn explanations(grammar: Grammar, question: Question, answer: Str) -> List<S
   matching = known_slips(grammar, question)
     .filter(slips => mistaken_word(grammar, question, slips) == answer)
   best = matching.map(slips => rank(slips)).min()
-  matching.filter(slips => rank(slips) == best)
+  simplest = matching.filter(slips => rank(slips) == best)
+
+  // Of two other endings, one in its right shape comes first.
+  in_right_shape = simplest.filter(slips => slips.shape is none)
+  if in_right_shape.is_empty() { simplest } else { in_right_shape }
 }
 
 fn rank(slips: Slips) -> (Int, Text) {
@@ -240,7 +262,7 @@ fn typed_ending(question: Question, slips: Slips) -> Ending {
 }
 
 fn typed_shape(grammar: Grammar, question: Question, slips: Slips) -> Shape {
-  right_shape(grammar, question.noun, typed_ending(question, slips))
+  slips.shape else right_shape(grammar, question.noun, typed_ending(question, slips))
 }
 
 // Returns the rules that these slips break, in the order that they're checked.

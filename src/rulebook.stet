@@ -66,6 +66,10 @@ pub spec fn is_first_fit(grammar: Grammar, shape: Shape, ending: Ending, stem: S
   shape == grammar.shapes[at]
 }
 
+pub spec fn is_shape_of(grammar: Grammar, shape: Shape, ending: Ending) -> Bool {
+  is_own_shape(shape, ending) or (grammar.shapes.has(shape) and shape.ending == ending.name)
+}
+
 pub spec fn is_own_shape(shape: Shape, ending: Ending) -> Bool {
   shape.ending == ending.name and shape.letters == ending.letters and shape.condition is :otherwise
 }

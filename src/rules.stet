@@ -108,6 +108,7 @@ pub fn exercises(grammar: Grammar, question: Question, rule: Rule) -> Bool {
 spec fn is_one_slip(grammar: Grammar, question: Question, slips: Slips) -> Bool {
   noun = question.noun
   slips.count() == 1
+    and slips.shape is none
     and if slips.other_ending() is some(ending) { grammar.endings.has(ending) }
     and if slips.consonants is some(:other(change)) {
       rulebook.fits(grammar, change, noun.stem)

@@ -58,6 +58,12 @@ test "a listed word overrides which consonants were asked for" {
   expect blamed("pata", "inessive", "padaan", edited) == [:ending("inessive"), :stays_strong]
 }
 
+test "another ending is one slip in any of its shapes" {
+  expect blamed("tie", "inessive", each("tiehen", "tieen", "tieseen")) == [:ending("inessive")]
+  expect blamed("katu", "inessive", each("katuta", "kaduta")) == [:ending("inessive")]
+  expect blamed("käsi", "inessive", "kätetä") == [:exception, :ending("inessive")]
+}
+
 test "another ending's listed word can be overlooked too" {
   expect blamed("tie", "inessive", "tieen", older) == [:exception, :ending("inessive")]
   expect blamed("käsi", "inessive", "käteä") == [:exception, :ending("inessive")]

@@ -11,6 +11,21 @@ pub fn shape_for(grammar: Grammar, ending: Ending, stem: Str) -> Shape {
   ) else ending.own_shape()
 }
 
+// Returns the ending's shapes whose letters aren't the ones that this stem takes.
+pub fn wrong_shapes(grammar: Grammar, ending: Ending, stem: Str) -> List<Shape> {
+  claim every shape: Shape {
+    result.has(shape) == is_wrong_shape(grammar, shape, ending, stem)
+  }
+
+  right = shape_for(grammar, ending, stem)
+  grammar.shapes_of(ending).filter(shape => shape.letters != right.letters)
+}
+
+pub spec fn is_wrong_shape(grammar: Grammar, shape: Shape, ending: Ending, stem: Str) -> Bool {
+  rulebook.is_shape_of(grammar, shape, ending)
+    and shape.letters != shape_for(grammar, ending, stem).letters
+}
+
 fn meets(vowels: Vowels, stem: Str, condition: Condition) -> Bool {
   claim result == rulebook.meets(vowels, stem, condition)
 

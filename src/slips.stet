@@ -1,5 +1,5 @@
 // The ways in which a learner can skip or misapply the rules.
-import ./stock { Change, Ending }
+import ./stock { Change, Ending, Shape }
 
 // The parts of an answer that are checked separately.
 pub type Check = exception | stem | ending | consonants | vowels
@@ -20,6 +20,8 @@ pub data Slips {
   overlooks: Overlooked? = none,
   skips_stem: Bool = false,
   ending: EndingSlip? = none,
+  // A shape that the stem doesn't take. If it's another ending's, it's part of that one slip.
+  shape: Shape? = none,
   consonants: ConsonantSlip? = none,
   swaps_vowels: Bool = false,
 }
@@ -46,7 +48,7 @@ pub spec fn Slips.without(self, check: Check) -> Slips {
   match check {
     :exception => Slips { ..self, overlooks: none }
     :stem => Slips { ..self, skips_stem: false }
-    :ending => Slips { ..self, ending: none }
+    :ending => if @ending is none { self } else { Slips { ..self, ending: none, shape: none } }
     :consonants => Slips { ..self, consonants: none }
     :vowels => Slips { ..self, swaps_vowels: false }
   }

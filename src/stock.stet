@@ -50,6 +50,15 @@ pub fn Ending.own_shape(self) -> Shape {
   Shape { ending: @name, letters: @letters, condition: :otherwise }
 }
 
+// Returns the ending's shapes in the order that they're tried, so its own letters come last.
+pub fn Grammar.shapes_of(self, ending: Ending) -> List<Shape> {
+  @shapes.filter(shape => shape.ending == ending.name) + [ending.own_shape()]
+}
+
+pub fn Grammar.has_shape_lines(self, ending: Ending) -> Bool {
+  @shapes.any(shape => shape.ending == ending.name)
+}
+
 pub fn VowelPair.on(self, side: Side) -> Char {
   if side is :back { @back } else { @front }
 }
