@@ -10,6 +10,7 @@ pub type Advice =
   | listed_stem(Text)
   | stem(Text)
   | ending(Shape)
+  | shape(Shape)
   | change(Change)
   | no_change
   | side(Side)
@@ -45,6 +46,7 @@ pub fn advice_for(grammar: Grammar, question: Question, check: Check) -> Advice?
     :exception => none
     :stem => :stem(noun.stem)
     :ending => :ending(built.shape)
+    :shape => :shape(built.shape)
     :consonants if ending.grade is :weak and built.change is some(change) => :change(change)
     :consonants => :no_change
     :vowels if grammar.vowels.has_pair_in(built.shape) => :side(built.harmony.side)
@@ -68,7 +70,8 @@ spec fn leads_to(
     :listed_word(listed) => word == listed
     :listed_stem(listed) => word == with_ending(vowels, listed, shape.letters)
     :stem(base) => base == noun.stem and not has_exception(question)
-    :ending(advised) => advised == shape and word == with_ending(vowels, stem, advised.letters)
+    :ending(advised) | :shape(advised) =>
+      advised == shape and word == with_ending(vowels, stem, advised.letters)
     :change(change) =>
       stem == changed(noun.stem, change) and word == with_ending(vowels, stem, shape.letters)
     :no_change => word == with_ending(vowels, noun.stem, shape.letters)

@@ -28,6 +28,13 @@ pub fn diagnose(grammar: Grammar, question: Question, answer: Str) -> Verdict {
   // Nobody is blamed for an ending, a shape or a change that was made up to suit their answer.
   claim if result is :slipped(blamed) { is_possible(grammar, question, blamed) }
 
+  // A shape is only blamed if the answer has another of the asked ending's shapes.
+  claim if result is :slipped(blamed) and blamed.has(:shape) {
+    attempt(grammar, question, blamed) is :built(typed)
+      and typed.word() == answer
+      and is_wrong_shape(grammar, typed.shape, question.ending, question.noun.stem)
+  }
+
   // Nobody is blamed for a slip that their answer can be explained without.
   claim if result is :slipped(blamed) {
     every check: Check {
@@ -120,7 +127,7 @@ spec fn is_shape_slip(
   slip: Shape?,
 ) -> Bool {
   shape = slip else return true
-  ending is some(:other(_) | :on_asked_stem(_))
+  ending != :left_off
     and is_wrong_shape(grammar, shape, ending_used(question, Slips { ending }), question.noun.stem)
 }
 
@@ -196,7 +203,7 @@ fn suffix_slips(grammar: Grammar, question: Question) -> List<SuffixSlip> {
   endings = ending_slips(grammar, question)
   var found: List<SuffixSlip> = endings.map(ending => (ending, none))
   for ending in endings {
-    if ending is none or ending == :left_off { continue }
+    if ending == :left_off { continue }
     used = ending_used(question, Slips { ending })
     for shape in wrong_shapes(grammar, used, question.noun.stem) { found.push((ending, shape)) }
   }

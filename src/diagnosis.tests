@@ -67,6 +67,20 @@ test "of two slips that spell the same word, the exception is blamed before the 
     == :slipped(Slips { overlooks: :exceptions })
 }
 
+test "of two slips that spell the same word, the ending is blamed before the shape" {
+  var grammar = sample.grammar
+  grammar.shapes.push(Shape { ending: "inessive", letters: "llA", condition: :long_vowel })
+  expect diagnose(grammar, ask("talo", "inessive"), "talolla")
+    == :slipped(Slips { ending: ending_of("adessive") })
+}
+
+test "of two slips that spell the same word, the shape is blamed before the vowels" {
+  var grammar = sample.grammar
+  shape = Shape { ending: "inessive", letters: "ssä", condition: :long_vowel }
+  grammar.shapes.push(shape)
+  expect diagnose(grammar, ask("talo", "inessive"), "talossä") == :slipped(Slips { shape })
+}
+
 test "any slips are explained by no more than were made" (noun: u8, ending: u8, choice: u16) {
   question = Question {
     noun: sample.nouns[noun % sample.nouns.size],
@@ -132,14 +146,12 @@ fn stems_of(grammar: Grammar, noun: Noun) -> List<Text> {
 }
 
 // This puts words together without listing slips, so it can't share a gap in the program's list.
-test "any of a noun's stems with any ending is explained, on any stock" (seed: Int) {
+test "any of a noun's stems with any shape of any ending is explained, on any stock" (seed: Int) {
   stock = made_up_stock(seed)
   grammar = stock.grammar
+  all_letters =
+    grammar.endings.map(ending => ending.letters) + grammar.shapes.map(shape => shape.letters)
   for question in all_questions(stock) {
-    all_letters = grammar.endings
-        .filter(ending => ending != question.ending)
-        .flat_map(ending => model.shapes_of(grammar, ending).map(shape => shape.letters))
-      + [model.right_shape(grammar, question.noun, question.ending).letters]
     for stem in stems_of(grammar, question.noun) {
       for letters in all_letters + [""] {
         answer = model.with_ending(grammar.vowels, stem, letters)

@@ -69,6 +69,18 @@ test "a slip is blamed on its rule, which is then practiced" {
   expect not press(edit screen, "\rkadussa\r").contains("Practicing")
 }
 
+test "a missed shape is named, practiced and cleared" {
+  var screen = drill_of(["maa"], "illative")
+  shown = press(edit screen, "maaan\r")
+  expect shown.contains("✗ shape       You used -Vn. This needs -hVn, because")
+  expect shown.contains("Practicing  illative -hVn (one syllable) ○○")
+  again = press(edit screen, "\rmaahan\r")
+  expect again.contains("✓ shape")
+    and again.contains("(one syllable) ●○")
+    and not again.contains("exception")
+  expect not press(edit screen, "\rmaahan\r").contains("Practicing")
+}
+
 test "any other mistake shows just the difference" {
   var screen = drill_of(["katu"], "inessive")
   shown = press(edit screen, "katusa\r")

@@ -9,7 +9,7 @@ import ./inflection {
 import ./palette { bad, good, run }
 import ./rules { Rule }
 import ./slips { Check, Slips }
-import ./stock { Change, Grammar, Shape, Side }
+import ./stock { Change, Condition, Grammar, Shape, Side }
 
 // `fault` is none if the check passed.
 pub data Finding { check: Check, fault: Fault? }
@@ -38,6 +38,11 @@ pub fn findings(grammar: Grammar, question: Question, slips: Slips) -> List<Find
   // Nobody is praised for an exception that neither the question nor their own ending has.
   claim every line in result {
     if line.check is :exception and line.fault is none { meets_exception(question, slips) }
+  }
+
+  // The shape is only judged for someone who used the asked ending.
+  claim every line in result {
+    if line.check is :shape { slips.ending is none }
   }
 
   // Each ✗ names the rule that its slip breaks, and gives the advice for the right word.
@@ -83,6 +88,7 @@ fn was_at_stake(grammar: Grammar, question: Question, slips: Slips, check: Check
       and (ending_used(question, slips).grade is :weak or slips.ending is some(:on_asked_stem(_)))
     :stem => built.base != question.noun.word and built.stem is not :listed(_)
     :ending => true
+    :shape => slips.ending is none and grammar.has_shape_lines(question.ending)
     :consonants => built.stem is :graded(_, _, _) and slips.overlooks is none
     :vowels => built.suffix.any(each => each.is_matched)
   }
@@ -108,6 +114,8 @@ pub fn describe(
     (:exception, :listed_stem(_)) => "{mistake}, but {word} has a listed weak stem."
     (:stem, :stem(stem)) => "{mistake}, but endings go on its stem, {stem}-."
     (:ending(_), :ending(shape)) if slips.ending == :left_off => "You left off {label(shape)}."
+    (:shape(_), :shape(shape)) =>
+      "{mistake}. This needs {label(shape)}, because {shape_reason(shape, question.noun.stem)}."
     (:change(broken), :change(due)) if broken == due => if slips.consonants is some(:other(_)) {
       "{mistake}, but the longer rule wins: {change_title(due)}."
     } else {
@@ -145,6 +153,7 @@ fn describe_mistake(
       used = if is_shapeless { "the {ending.name}" } else { label(typed) }
       "You used {used}, “{Question { noun, ending }.meaning()}”"
     }
+    :shape(_) => "You used {label(typed)}"
     :change(_) if slips.consonants is some(:other(made)) => "You used {change_title(made)}"
     :change(broken) => "You kept {broken.strong}"
     :stays_strong => "You weakened the stem"
@@ -158,7 +167,7 @@ fn advice_title(advice: Advice) -> Text {
     :listed_word(word) => "the listed word, {word}"
     :listed_stem(stem) => "the listed weak stem, {stem}-"
     :stem(stem) => "its stem, {stem}-"
-    :ending(shape) => label(shape)
+    :ending(shape) | :shape(shape) => label(shape)
     :change(change) if change.weak != change.strong => change_title(change)
     :change(_) | :no_change => "no consonant change"
     :side(side) => "{side.name} vowels"
@@ -172,6 +181,35 @@ fn other_side(side: Side) -> Side {
 
 pub fn label(shape: Shape) -> Text { "-{shape.letters}" }
 
+// Says why this stem takes this shape.
+pub fn shape_reason(shape: Shape, stem: Str) -> Text {
+  condition_in_words(match shape.condition {
+    :ends(groups) => :ends(groups.filter(group => stem.ends_with(group)))
+    else => shape.condition
+  })
+}
+
+pub fn condition_in_words(condition: Condition) -> Text {
+  match condition {
+    :one_syllable => "the stem has one syllable"
+    :long_vowel => "the stem ends in a long vowel"
+    :two_vowels => "the stem ends in two vowels"
+    :ends(groups) => "the stem ends in {groups.join(" or ")}"
+    :otherwise => "no other shape fits the stem"
+  }
+}
+
+// The list of rules to practice has one row, so this is as short as the stock's own line.
+fn condition_title(condition: Condition) -> Text {
+  match condition {
+    :one_syllable => "one syllable"
+    :long_vowel => "long vowel"
+    :two_vowels => "two vowels"
+    :ends(groups) => "ends {groups.join(" ")}"
+    :otherwise => "otherwise"
+  }
+}
+
 pub fn change_title(change: Change) -> Text {
   if change.weak == change.strong { return "{change.strong} stays" }
   "{change.strong} → {if change.weak.is_empty() { "nothing" } else { change.weak }}"
@@ -182,6 +220,7 @@ pub fn rule_title(rule: Rule) -> Text {
     :exception => "exceptions"
     :stem => "stems"
     :ending(name) => "the {name}"
+    :shape(shape) => "{shape.ending} {label(shape)} ({condition_title(shape.condition)})"
     :change(change) => change_title(change)
     :stays_strong => "strong endings"
     :harmony(side) => "{side.name} vowels"

@@ -63,7 +63,12 @@ test "each slip is described, beside the checks that passed" {
       "kylästa",
       "ending ok. You used back vowels, but this word takes front ones.",
     ),
-    ("kylä", "illative", "kyläan", "ending ok. You changed the vowel that -Vn should repeat."),
+    (
+      "kylä",
+      "illative",
+      "kyläan",
+      "ending ok. shape ok. You changed the vowel that -Vn should repeat.",
+    ),
     ("talo", "inessive", "talolla", "You used -llA, “on the house”. This needs -ssA. vowels ok."),
     ("talo", "inessive", "talo", "You left off -ssA."),
     ("ovi", "genitive", "ovin", "You built on ovi, but endings go on its stem, ove-. ending ok."),
@@ -97,6 +102,44 @@ test "a listed word overrides the general rules in the advice too" {
     == "You built on huone. {needs} You left off the ending. {needs}"
   expect report("yö", "illative", "yöön", older)
     == "You followed the general rules, but yö is a listed exception."
+}
+
+test "a wrong shape is told from the right one, with the reason" {
+  (word, ending, typed, used, needed) = each(
+    ("maa", "illative", "maaan", "-Vn", "-hVn, because the stem has one syllable"),
+    ("talo", "illative", "talohon", "-hVn", "-Vn, because no other shape fits the stem"),
+    ("keittiö", "partitive", "keittiöä", "-A", "-tA, because the stem ends in two vowels"),
+    ("kesäyö", "illative", "kesäyöön", "-Vn", "-hVn, because the stem ends in yö"),
+  )
+  expect report(word, ending, typed)
+    == "ending ok. You used {used}. This needs {needed}. vowels ok."
+}
+
+test "the vowels are judged against the shape that was typed" {
+  needs = "This needs -hVn, because the stem has one syllable."
+  expect report("maa", "illative", "maahan") == "ending ok. shape ok. vowels ok."
+  expect report("maa", "illative", "maaseen") == "ending ok. You used -seen. {needs}"
+  expect report("maa", "illative", "maaän")
+    == "ending ok. You used -Vn. {needs} You changed the vowel that -Vn should repeat."
+  expect report("tie", "partitive", "tieta")
+    == "ending ok. shape ok. You used back vowels, but this word takes front ones."
+}
+
+test "the stem decides the shape, even if the answer was built on the word" {
+  wrong_stem = "You built on huone, but endings go on its stem, huonee-. ending ok."
+  wrong_shape = "You used -hVn. This needs -seen, because the stem ends in a long vowel. vowels ok."
+  expect report("huone", "illative", "huoneseen") == "{wrong_stem} shape ok."
+  expect report("huone", "illative", "huoneehen") == "stem ok. ending ok. {wrong_shape}"
+  expect report("huone", "illative", "huonehen") == "{wrong_stem} {wrong_shape}"
+}
+
+test "a shape is blamed together with other slips" {
+  expect report("pöytä", "partitive", "pöydätä")
+    == "ending ok. You used -tA. This needs -A, because no other shape fits the stem. "
+      + "You weakened the stem, but -tA leaves it strong. vowels ok."
+  expect report("käsi", "partitive", "kätetä")
+    == "You followed the general rules, but käsi is a listed exception. "
+      + "You used -tA. This needs the listed word, kättä."
 }
 
 test "a sentence names the shape in question" {
@@ -180,7 +223,8 @@ fn follow(line: Str, grammar: Grammar, question: Question) -> Text {
   right_letters = model.right_shape(grammar, noun, ending).letters
   on_weak_stem = model.with_ending(vowels, noun.weak_stem else "no such stem", right_letters)
   repeated = model.last_vowel(vowels, stem)
-  match line.trim_suffix(".").words().list().reversed() {
+  (advice, _reason) = line.cut_text(", because ")
+  match advice.trim_suffix(".").words().list().reversed() {
     [word, "word,", "listed", ..] => word
     ["exception", "listed", ..] => noun.listed_forms.get(ending.name) else on_weak_stem
     ["stem", "weak", "listed", ..] => on_weak_stem

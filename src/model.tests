@@ -216,7 +216,7 @@ fn with_shapes(
   slip: EndingSlip?,
 ) -> List<(EndingSlip?, Shape?)> {
   var pairs: List<(EndingSlip?, Shape?)> = [(slip, none)]
-  if slip is none or slip == :left_off { return pairs }
+  if slip == :left_off { return pairs }
   ending = typed_ending(question, Slips { ending: slip })
   right = right_shape(grammar, question.noun, ending)
   for shape in shapes_of(grammar, ending) {
@@ -233,8 +233,8 @@ pub fn mistaken_words(grammar: Grammar, question: Question) -> List<Text> {
 }
 
 // Returns the slips that may be blamed for an answer, which are none if no slips give it. The
-// fewest slips win. On a tie the exception comes first, and then the stem, ending, consonants and
-// vowels.
+// fewest slips win. On a tie the exception comes first, and then the stem, ending, shape,
+// consonants and vowels.
 pub fn explanations(grammar: Grammar, question: Question, answer: Str) -> List<Slips> {
   matching = known_slips(grammar, question)
     .filter(slips => mistaken_word(grammar, question, slips) == answer)
@@ -251,10 +251,14 @@ fn rank(slips: Slips) -> (Int, Text) {
   if slips.overlooks is not none { made.add("1") }
   if slips.skips_stem { made.add("2") }
   if slips.ending is not none { made.add("3") }
-  if slips.consonants is not none { made.add("4") }
-  if slips.swaps_vowels { made.add("5") }
+  if has_wrong_shape(slips) { made.add("4") }
+  if slips.consonants is not none { made.add("5") }
+  if slips.swaps_vowels { made.add("6") }
   (made.size, made)
 }
+
+// Another ending is one slip, in any of its shapes.
+fn has_wrong_shape(slips: Slips) -> Bool { slips.ending is none and slips.shape is not none }
 
 fn typed_ending(question: Question, slips: Slips) -> Ending {
   if slips.ending is some(:other(ending) | :on_asked_stem(ending)) { return ending }
@@ -274,6 +278,10 @@ pub fn broken_rules(grammar: Grammar, question: Question, slips: Slips) -> List<
   if slips.overlooks is not none { broken.push(:exception) }
   if slips.skips_stem { broken.push(:stem) }
   if slips.ending is not none { broken.push(:ending(question.ending.name)) }
+  if has_wrong_shape(slips) {
+    broken.push(:shape(right_shape(grammar, noun, question.ending)))
+  }
+
   if slips.consonants is not none and typed.grade is :strong {
     broken.push(:stays_strong)
   } else if slips.consonants is not none {
@@ -298,13 +306,20 @@ pub fn broken_rules(grammar: Grammar, question: Question, slips: Slips) -> List<
 }
 
 // A question exercises a rule if one slip can break that rule and give a wrong answer. A strong
-// ending only counts if the noun's weak stem would be wrong before it.
+// ending only counts if the noun's weak stem would be wrong before it. A word that isn't listed
+// also exercises the shape that it takes.
 pub fn exercised_rules(grammar: Grammar, question: Question) -> List<Rule> {
+  Question { noun, ending } = question
   right = right_word(grammar, question)
-  known_slips(grammar, question)
+  var rules = known_slips(grammar, question)
     .filter(slips => rank(slips).0 == 1 and mistaken_word(grammar, question, slips) != right)
     .filter(slips => question.ending.grade is :weak or slips.consonants is not some(:other(_)))
     .flat_map(slips => broken_rules(grammar, question, slips))
+  if shapes_of(grammar, ending).size > 1 and not noun.listed_forms.has(ending.name) {
+    rules.push(:shape(right_shape(grammar, noun, ending)))
+  }
+
+  rules
 }
 
 // Returns the start of each ✓ and ✗ line. A check is left out if it had nothing to judge.
@@ -333,6 +348,7 @@ pub fn marks(grammar: Grammar, question: Question, slips: Slips) -> List<Text> {
     ("exception", slips.overlooks is not none, is_on_weak_stem and grade is :weak),
     ("stem", slips.skips_stem, noun.stem != noun.word and not is_on_weak_stem),
     ("ending", slips.ending is not none, true),
+    ("shape", has_wrong_shape(slips), slips.ending is none and shapes_of(grammar, typed).size > 1),
     (
       "consonants",
       slips.consonants is not none,

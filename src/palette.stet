@@ -14,6 +14,7 @@ pub table style_of(check: Check) -> Style {
   :exception  => Style { color: :numbered(208), bold: true }
   :stem       => strong
   :ending     => Style { color: :cyan, bold: true }
+  :shape      => Style { color: :cyan, bold: true }
   :consonants => Style { color: :magenta, bold: true }
   :vowels     => Style { color: :yellow, bold: true }
 }

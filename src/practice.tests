@@ -17,6 +17,18 @@ test "a missed change brings other nouns that have it, before weak endings" (see
   expect ["pelto", "kulta"].has(first.noun.word) and first.ending.grade == :weak
 }
 
+test "a missed shape brings another noun that takes it by the same line" (seed: Int) {
+  (word, typed, others) = each(
+    ("maa", "maaan", "puu tie yö"),
+    ("maa", "maaseen", "puu tie yö"),
+    ("kesäyö", "kesäyöön", "kotityö"),
+  )
+  var practice = Practice.new(seed)
+  practice.answer(word, "illative", typed)
+  next = practice.next_question(sample, word)
+  expect others.words().has(next.noun.word) and next.ending.name == "illative"
+}
+
 test "two rules that were missed together are practiced together" (seed: Int) {
   var practice = Practice.new(seed)
   practice.answer("kukka", "inessive", "kukkassä")

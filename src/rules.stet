@@ -3,13 +3,15 @@ import ./inflection {
   Form, Question, attempt, ending_used, fitting_changes, has_exception, inflect, matters,
 }
 import ./rulebook
+import ./shapes { shape_for }
 import ./slips { Check, Slips }
-import ./stock { Change, Grammar, Side, echo_letter }
+import ./stock { Change, Grammar, Shape, Side, echo_letter }
 
 pub type Rule =
   | exception
   | stem
   | ending(name: Text)
+  | shape(Shape)
   | change(Change)
   | stays_strong
   | harmony(Side)
@@ -38,6 +40,7 @@ pub fn broken_rule(grammar: Grammar, question: Question, slips: Slips, check: Ch
     :exception => :exception
     :stem => :stem
     :ending => :ending(question.ending.name)
+    :shape => :shape(shape_for(grammar, question.ending, question.noun.stem))
     :consonants => consonant_rule(grammar, question, slips)
     :vowels => vowel_rule(grammar, question, slips)
   }
@@ -60,6 +63,8 @@ pub spec fn is_broken(
     (:exception, :exception) => has_exception(Question { noun, ending: typed })
     (:stem, :stem) => noun.word != noun.stem
     (:ending, :ending(name)) => name == question.ending.name
+    (:shape, :shape(shape)) =>
+      typed == question.ending and rulebook.is_first_fit(grammar, shape, typed, noun.stem)
     (:consonants, :exception) => typed.grade is :weak and noun.weak_stem is not none
     (:consonants, :change(change)) => typed.grade is :weak
       and (noun.weak_stem is none or slips.overlooks == :exceptions)
@@ -89,18 +94,39 @@ fn vowel_rule(grammar: Grammar, question: Question, slips: Slips) -> Rule? {
   if grammar.vowels.has_pair_in(built.shape) { :harmony(built.harmony.side) } else { :echo }
 }
 
-// A question exercises a rule if breaking just that rule would give a wrong answer.
+// A question exercises a rule if breaking just that rule would give a wrong answer. A shape is
+// exercised by any word that takes it, even one that its other shapes would spell the same.
 pub fn exercises(grammar: Grammar, question: Question, rule: Rule) -> Bool {
-  claim result == any slips: Slips {
-    is_one_slip(grammar, question, slips)
-      and missed(grammar, question, slips).has(rule)
-      and attempt(grammar, question, slips).word() != inflect(grammar, question).word()
+  claim if rule is :shape(shape) {
+    result == takes(grammar, question, shape)
+  } else {
+    result == any slips: Slips {
+      is_one_slip(grammar, question, slips)
+        and missed(grammar, question, slips).has(rule)
+        and attempt(grammar, question, slips).word() != inflect(grammar, question).word()
+    }
+  }
+
+  if rule is :shape(shape) {
+    Question { noun, ending } = question
+    return shape.ending == ending.name
+      and grammar.has_shape_lines(ending)
+      and not noun.listed_forms.has(ending.name)
+      and shape_for(grammar, ending, noun.stem) == shape
   }
 
   ways_to_break(grammar, question, rule).any(slips => {
     missed(grammar, question, slips).has(rule)
       and attempt(grammar, question, slips).word() != inflect(grammar, question).word()
   })
+}
+
+// A listed word takes no shape, and nor does a word whose ending has none to choose from.
+pub spec fn takes(grammar: Grammar, question: Question, shape: Shape) -> Bool {
+  Question { noun, ending } = question
+  not noun.listed_forms.has(ending.name)
+    and rulebook.is_first_fit(grammar, shape, ending, noun.stem)
+    and any line in grammar.shapes { line.ending == ending.name }
 }
 
 // A wrong ending has to be one of the stock's. A wrong change has to fit, before a weak ending, and
@@ -148,6 +174,7 @@ fn ways_to_break(grammar: Grammar, question: Question, rule: Rule) -> List<Slips
     :ending(_) => [Slips { ending: :left_off }]
       + grammar.endings.map(ending => Slips { ending: :other(ending) })
       + grammar.endings.map(ending => Slips { ending: :on_asked_stem(ending) })
+    :shape(_) => []
     :change(_) if question.noun.weak_stem is not none => []
     :change(_) if question.ending.grade is :strong => [Slips { consonants: :skipped }]
     :change(_) => fitting_changes(grammar, question.noun.stem)

@@ -2,10 +2,14 @@ import ./diagnosis { diagnose }
 import ./made_up { all_questions, made_up_stock }
 import ./model
 import ./samples { ask, older, sample }
-import ./stock { Stock }
+import ./stock { Condition, Stock }
 import ./stock_text
 
 fn change(strong: Str, weak: Str) -> Rule { :change(Change { strong, weak }) }
+
+fn shape(ending: Str, letters: Str, condition: Condition) -> Rule {
+  :shape(Shape { ending, letters, condition })
+}
 
 fn blamed(word: Str, ending_name: Str, typed: Str, from: Stock = sample) -> List<Rule> {
   question = ask(word, ending_name, from)
@@ -29,6 +33,23 @@ test "each slip is put down to the rule that should have been followed" {
   expect blamed("kylä", "illative", "kyläan") == [:echo]
   expect blamed("käsi", "inessive", "käsissä") == [:stem]
   expect blamed("aika", "inessive", each("aikassa", "aiassa")) == [:exception]
+}
+
+test "a missed shape is the line that should have won, or the ending's own letters" {
+  expect blamed("maa", "illative", each("maaan", "maaseen"))
+    == [shape("illative", "hVn", :one_syllable)]
+  expect blamed("kesäyö", "illative", "kesäyöön")
+    == [shape("illative", "hVn", :ends(["ai", "ie", "uo", "yö"]))]
+  expect blamed("talo", "illative", "talohon") == [shape("illative", "Vn", :otherwise)]
+}
+
+test "a shape is exercised by the nouns that take it" {
+  expect nouns_for(shape("illative", "hVn", :one_syllable), "illative") == "maa puu tie yö"
+  expect nouns_for(shape("illative", "seen", :long_vowel), "illative") == "huone vene"
+  expect nouns_for(shape("partitive", "tA", :two_vowels), "partitive")
+    == "keittiö maa puu tie yö kesäyö kotityö"
+  expect nouns_for(shape("partitive", "tA", :two_vowels), "illative") == ""
+  expect nouns_for(shape("illative", "Vn", :otherwise), "illative", older) == ""
 }
 
 test "another ending on the consonants that were asked for is a slip of the ending alone" {
@@ -117,6 +138,9 @@ test "a question exercises just the rules that it can be failed on, on any stock
   all_rules = [Rule.exception, :stem, :stays_strong, :harmony(:back), :harmony(:front), :echo]
     + grammar.endings.map(ending => Rule.ending(ending.name))
     + grammar.changes.map(each => Rule.change(each))
+    + grammar.endings
+      .flat_map(ending => model.shapes_of(grammar, ending))
+      .map(each => Rule.shape(each))
   for question in all_questions(stock) {
     exercised = model.exercised_rules(grammar, question)
     expect all_rules.filter(rule => exercises(grammar, question, rule))

@@ -2,7 +2,7 @@
 import ./stock { Change, Ending, Shape }
 
 // The parts of an answer that are checked separately.
-pub type Check = exception | stem | ending | consonants | vowels
+pub type Check = exception | stem | ending | shape | consonants | vowels
 
 // A learner may overlook a noun's listed word, and still know its listed weak stem.
 pub type Overlooked = exceptions | listed_word
@@ -31,6 +31,7 @@ pub fn Slips.has(self, check: Check) -> Bool {
     :exception => @overlooks is not none
     :stem => @skips_stem
     :ending => @ending is not none
+    :shape => @shape is not none and @ending is none
     :consonants => @consonants is not none
     :vowels => @swaps_vowels
   }
@@ -49,6 +50,7 @@ pub spec fn Slips.without(self, check: Check) -> Slips {
     :exception => Slips { ..self, overlooks: none }
     :stem => Slips { ..self, skips_stem: false }
     :ending => if @ending is none { self } else { Slips { ..self, ending: none, shape: none } }
+    :shape => if @ending is none { Slips { ..self, shape: none } } else { self }
     :consonants => Slips { ..self, consonants: none }
     :vowels => Slips { ..self, swaps_vowels: false }
   }

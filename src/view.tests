@@ -1,5 +1,6 @@
 import io
 import system { FakeDisk }
+import ./samples { older_text }
 import ./stock_file { Location }
 
 const end = "\x1b[F"
@@ -30,6 +31,19 @@ test "an exception that's added takes over from the rules at once" {
 
 test "a rule that's changed is used for the next answer" {
   expect screen_after("\t\x1b[B\r\x7fr\r\tparassa\r").contains("Right! parassa")
+}
+
+test "a stock that was saved before there were shapes is used as it is" {
+  Fs.files["stock.txt"] = copy older_text.bytes
+  var app = App.new(StockFile.open(Location { path: "stock.txt" }), 1)
+  expect not words_after(edit app, "?").contains("partitive")
+  while app.drill_screen.drill.question.meaning() != "into the land" {
+    app.drill_screen.drill.advance()
+  }
+
+  shown = words_after(edit app, "maaan\r")
+  expect shown.contains("✗ exception") and not shown.contains("shape")
+  expect Fs.files["stock.txt"] == older_text
 }
 
 test "looking at the stock doesn't disturb an answer" {
