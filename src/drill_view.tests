@@ -125,6 +125,15 @@ test "a question mark shows the rules, without disturbing the answer" {
   expect press(edit screen, "?ssa\r").contains("Right!")
 }
 
+test "the shape and its reason reach the screen" {
+  var screen = drill_of(["maa"], "illative"), session = ui.Session.new((80, 24))
+  session.send_keys("maahan\r")
+  said = finished_rows(edit session, edit screen).map(row => row.join(" "))
+  expect said.has("shape maa takes -hVn, because the stem has one syllable")
+  expect said.has("ending maa + hVn the illative: into the …")
+  expect not said.any(row => row.contains("-Vn") or row.contains("exception"))
+}
+
 test "the first question comes with an introduction" {
   var screen = drill_of(["katu"], "inessive")
   expect press(edit screen, "").contains("Finnish adds an ending")

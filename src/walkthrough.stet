@@ -1,9 +1,10 @@
 // Retells how the right answer was built, a step at a time.
 import unicode
 import extra/tui { Run }
-import ./feedback { label }
+import ./feedback { label, shape_reason }
 import ./inflection { Built, Question, inflect }
 import ./palette { muted, paint, paint_stem, run, spelled, style_of }
+import ./rulebook
 import ./stock { Ending, Grammar, Shape, echo_letter }
 
 // `word` is the word as it stands after this step.
@@ -12,6 +13,13 @@ pub data Step { title: Text, word: List<Run>, note: Text }
 pub fn steps(grammar: Grammar, question: Question) -> List<Step> {
   claim result.first() is some(first) and spelled(first.word) == question.noun.word
   claim result.last() is some(last) and spelled(last.word) == inflect(grammar, question).spelling()
+
+  // The shape that's explained is the first that fits the stem.
+  claim if inflect(grammar, question) is :built(built)
+      and grammar.has_shape_lines(question.ending) {
+    rulebook.is_first_fit(grammar, built.shape, question.ending, question.noun.stem)
+      and result.has(shape_step(built.shape, question.noun.stem))
+  }
 
   Question { noun, ending } = question
   var all: List<Step> = [
@@ -35,6 +43,9 @@ pub fn steps(grammar: Grammar, question: Question) -> List<Step> {
     })
   }
 
+  // This comes before the consonants, since it's the unchanged stem that decides.
+  if grammar.has_shape_lines(ending) { all.push(shape_step(built.shape, noun.stem)) }
+
   all + [
     Step {
       title: if built.stem is :listed(_) { "exception" } else { "consonants" },
@@ -48,6 +59,14 @@ pub fn steps(grammar: Grammar, question: Question) -> List<Step> {
     },
     Step { title: "vowels", word: paint(form), note: vowel_note(grammar, built) },
   ]
+}
+
+fn shape_step(shape: Shape, stem: Str) -> Step {
+  Step {
+    title: "shape",
+    word: [run(stem, style_of(:stem))],
+    note: "takes {label(shape)}, because {shape_reason(shape, stem)}",
+  }
 }
 
 // Capitals stand for vowels that haven't been chosen yet.

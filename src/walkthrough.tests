@@ -26,10 +26,27 @@ test "each step says why it did what it did" {
   expect told("jalka", "genitive")[1] == "consonants: jala, k drops out before -n"
   expect told("aika", "genitive")[1] == "exception: aja, a listed weak stem overrides the changes"
   expect told("talo", "allative")[3] == "vowels: talolle, -lle has no vowel to match"
-  expect told("talo", "illative")[3] == "vowels: taloon, V repeats the last vowel"
+  expect told("talo", "illative")[4] == "vowels: taloon, V repeats the last vowel"
   expect told("peili", "essive")[3] == "vowels: peilinä, the vowels are all neutral, so A is ä"
   expect told("käsi", "partitive")[1..]
     == ["exception: kättä, listed for the partitive, so no rule applies"]
+}
+
+test "an ending that has shape lines gets a step for the shape, and no other does" {
+  expect told("maa", "illative") == [
+    "noun: maa, land",
+    "shape: maa, takes -hVn, because the stem has one syllable",
+    "consonants: maa, nothing here changes",
+    "ending: maa + hVn, the illative: into the …",
+    "vowels: maahan, V repeats the last vowel",
+  ]
+  expect told("huone", "illative")[2]
+    == "shape: huonee, takes -seen, because the stem ends in a long vowel"
+  expect told("huone", "illative")[5] == "vowels: huoneeseen, -seen has no vowel to match"
+  expect told("kotityö", "illative")[1] == "shape: kotityö, takes -hVn, because the stem ends in yö"
+  expect told("tie", "partitive")[1] == "shape: tie, takes -tA, because the stem ends in two vowels"
+  expect told("katu", "partitive")[1]
+    == "shape: katu, takes -A, because no other shape fits the stem"
 }
 
 test "each part of the finished word has its own color" {
@@ -48,6 +65,16 @@ test "the last step always spells the right answer" {
   }
 }
 
+fn reason_for(shape: Shape, stem: Str) -> Text {
+  match shape.condition {
+    :one_syllable => "the stem has one syllable"
+    :long_vowel => "the stem ends in a long vowel"
+    :two_vowels => "the stem ends in two vowels"
+    :ends(groups) => "the stem ends in " + groups.filter(each => stem.ends_with(each)).join(" or ")
+    :otherwise => "no other shape fits the stem"
+  }
+}
+
 test "each step shows the word as a plain model has it, on any stock" (seed: Int) {
   stock = made_up_stock(seed)
   for question in all_questions(stock) {
@@ -57,6 +84,12 @@ test "each step shows the word as a plain model has it, on any stock" (seed: Int
       if noun.stem != noun.word { expected.push(noun.stem) }
       stem = model.stem_before(stock.grammar, noun, ending)
       shape = model.right_shape(stock.grammar, noun, ending)
+      if model.shapes_of(stock.grammar, ending).size > 1 {
+        expected.push(noun.stem)
+        note = steps(stock.grammar, question).first_where(step => step.title == "shape")?.note
+        expect note == "takes -{shape.letters}, because {reason_for(shape, noun.stem)}"
+      }
+
       expected += [stem, "{stem} + {shape.letters}"]
     }
 
