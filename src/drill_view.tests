@@ -125,6 +125,25 @@ test "a question mark shows the rules, without disturbing the answer" {
   expect press(edit screen, "?ssa\r").contains("Right!")
 }
 
+test "the rules list every shape with its condition, in the order that they're tried" {
+  var screen = DrillScreen { drill: Drill.new(Frozen.of(sample), 1) }
+  shown = press(edit screen, "?").replace("│", "").replace("┃", "").words().list().join(" ")
+  illative = [
+    "first of into the … illative, strong",
+    "-hVn if the stem has one syllable",
+    "-hVn if the stem ends in ai or ie or uo or yö",
+    "-seen if the stem ends in a long vowel",
+    "-Vn if no other shape fits the stem",
+    "-llA on the …",
+  ]
+  partitive = [
+    "first of some of the … partitive, strong",
+    "-tA if the stem ends in two vowels",
+    "-A if no other shape fits the stem",
+  ]
+  expect shown.contains(illative.join(" ")) and shown.contains(partitive.join(" "))
+}
+
 test "the shape and its reason reach the screen" {
   var screen = drill_of(["maa"], "illative"), session = ui.Session.new((80, 24))
   session.send_keys("maahan\r")
