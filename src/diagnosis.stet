@@ -1,7 +1,9 @@
 // Marks an answer. A wrong one is explained by building the word again with every combination of
 // slips, and seeing which of those come out exactly as it was typed.
 import unicode
-import ./inflection { Question, all_matter, attempt, ending_used, fitting_changes, inflect }
+import ./inflection {
+  Question, all_matter, attempt, ending_used, fitting_changes, inflect, matters,
+}
 import ./rulebook
 import ./shapes { is_wrong_shape, wrong_shapes }
 import ./slips { Check, ConsonantSlip, EndingSlip, Overlooked, Slips }
@@ -30,9 +32,7 @@ pub fn diagnose(grammar: Grammar, question: Question, answer: Str) -> Verdict {
 
   // A shape is only blamed if the answer has another of the asked ending's shapes.
   claim if result is :slipped(blamed) and blamed.has(:shape) {
-    attempt(grammar, question, blamed) is :built(typed)
-      and typed.word() == answer
-      and is_wrong_shape(grammar, typed.shape, question.ending, question.noun.stem)
+    builds_wrong_shape(grammar, question, blamed)
   }
 
   // Nobody is blamed for a slip that their answer can be explained without.
@@ -79,7 +79,27 @@ pub fn diagnose(grammar: Grammar, question: Question, answer: Str) -> Verdict {
   }
 
   proof asked_stem_is_simpler(grammar, question, simplest)
+  proof wrong_shape_is_built(grammar, question, simplest)
   :slipped(simplest)
+}
+
+// Says whether these slips put another of the asked ending's shapes on a stem. It's spelled just as
+// the rules say, unless the vowels slipped too.
+spec fn builds_wrong_shape(grammar: Grammar, question: Question, slips: Slips) -> Bool {
+  opaque
+  attempt(grammar, question, slips) is :built(typed)
+    and is_wrong_shape(grammar, typed.shape, question.ending, question.noun.stem)
+    and if not slips.swaps_vowels {
+      typed.word() == rulebook.with_ending(grammar.vowels, typed.stem.text(), typed.shape.letters)
+    }
+}
+
+// A listed word is the same in every shape, so a shape that made a difference was built.
+proof fn wrong_shape_is_built(grammar: Grammar, question: Question, slips: Slips) {
+  require is_possible(grammar, question, slips)
+  claim if matters(grammar, question, slips, :shape) {
+    builds_wrong_shape(grammar, question, slips)
+  }
 }
 
 // Says whether there's a slip in consonants that are just what the asked ending would have, on the
@@ -201,14 +221,21 @@ fn suffix_slips(grammar: Grammar, question: Question) -> List<SuffixSlip> {
   // On a tie the earlier is blamed, so an ending in its right shape comes before one in a wrong
   // one.
   endings = ending_slips(grammar, question)
-  var found: List<SuffixSlip> = endings.map(ending => (ending, none))
-  for ending in endings {
-    if ending == :left_off { continue }
-    used = ending_used(question, Slips { ending })
-    for shape in wrong_shapes(grammar, used, question.noun.stem) { found.push((ending, shape)) }
+  in_right_shape: List<SuffixSlip> = endings.map(ending => (ending, none))
+  in_right_shape + endings.flat_map(ending => in_wrong_shapes(grammar, question, ending))
+}
+
+fn in_wrong_shapes(grammar: Grammar, question: Question, ending: EndingSlip?) -> List<SuffixSlip> {
+  claim every slip: SuffixSlip {
+    result.has(slip)
+      == (slip.0 == ending
+        and slip.1 is not none
+        and is_shape_slip(grammar, question, ending, slip.1))
   }
 
-  found
+  if ending == :left_off { return [] }
+  used = ending_used(question, Slips { ending })
+  wrong_shapes(grammar, used, question.noun.stem).map(shape => (ending, shape))
 }
 
 fn ending_slips(grammar: Grammar, question: Question) -> List<EndingSlip?> {
