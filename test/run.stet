@@ -15,13 +15,14 @@ fn wait_for(terminal: net.Conn, edit screen: tui.Pane, text: Str) {
   }
 }
 
-// Returns a stock of 4,913 made-up nouns.
+// Returns a stock of 4,913 made-up nouns, and 289 shape lines that each fit 17 of them.
 fn large_stock() -> Text {
   var stock = Text("vowels A | a | ä\nneutral u\nchange t | d\n")
   stock.add("ending inessive | ssA | weak | in the _\n")
   letters = "bcdfghjlmnpqrsvxz".char_list()
   for a in letters {
     for b in letters {
+      stock.add("shape inessive | {a}{b}A | ends {letters.map(c => "{a}a{b}a{c}a").join(" ")}\n")
       for c in letters { stock.add("noun {a}a{b}a{c}a | thing\n") }
     }
   }
@@ -46,6 +47,7 @@ fn main() {
   wait_for(terminal, edit screen, "0 of 0 right")
   terminal.add("x\r".bytes)
   wait_for(terminal, edit screen, "0 of 1 right")
+  wait_for(terminal, edit screen, "because the stem ends in")
   wait_for(terminal, edit screen, "a is a back vowel")
   terminal.add("\tanoun ha;ta; | emergency\r".bytes)
   wait_for(terminal, edit screen, "hädässä")
