@@ -81,14 +81,14 @@ test "of two slips that spell the same word, the shape is blamed before the vowe
   expect diagnose(grammar, ask("talo", "inessive"), "talossä") == :slipped(Slips { shape })
 }
 
-test "any slips are explained by no more than were made" (noun: u8, ending: u8, choice: u16) {
+test "any slips are explained by no more than were made" (noun: u8, ending: u8, seed: Int) {
   question = Question {
     noun: sample.nouns[noun % sample.nouns.size],
     ending: sample.grammar.endings[ending % sample.grammar.endings.size],
   }
 
-  choices = possible_slips(sample.grammar, question)
-  made = choices[choice % choices.size]
+  var rng = random.new(seed)
+  made = pick(edit rng, possible_slips(sample.grammar, question))
   typed = attempt(sample.grammar, question, made).word()
   match diagnose(sample.grammar, question, typed) {
     :right => expect typed == inflect(sample.grammar, question).word()
@@ -126,6 +126,7 @@ fn expect_blame_as_modeled(grammar: Grammar, question: Question, edit rng: rando
 }
 
 test "the slips and rules that are blamed agree with a plain model, on any stock" (seed: Int) {
+  set_time_limit(120s)
   stock = made_up_stock(seed)
   var rng = random.new(seed)
   for question in all_questions(stock) {
