@@ -1,8 +1,12 @@
 # Notes
 
 ## Open questions
-- Should a missed shape go ahead of the other rules that the same answer missed? For now it waits its
-  turn, as rule 5 says. So *kätetä* for "some of the hand" brings exceptions first, and then -A.
+- Should `--only` outrank rule 5? The two clash when another ending's question practices what I
+  missed and no chosen one does as well. The ticket doesn't name rule 5, so for now that rule wins,
+  and the other ending is asked. With `--only genitive`, *kadullä* for "of the street" misses the
+  ending and the back vowels. No genitive has a vowel to match, so two genitives are followed by two
+  questions with other endings. It also happens when only another ending covers two misses at once,
+  as for exceptions and back vowels with `--only partitive`.
 
 ## Rules that always hold
 1. My answer is marked right exactly when it's the word that the stock builds.
@@ -25,7 +29,11 @@
 12. I'm blamed for a shape only if another shape of the asked ending, with my other slips, reproduces
     my answer letter for letter.
 13. After I miss a shape, I get a different noun that takes it, if the stock has one. Among several
-    misses, it takes its turn by rule 5.
+    misses, it takes its turn by rule 5, even among those of the same answer.
+14. My answer to a question gets the same marks and advice with `--only` as without it.
+15. `--only` never changes what's saved in my stock.
+16. While the stock has an ending that I chose, I'm only asked another if rule 5 calls for it: that
+    question exercises a rule that I'm practicing, and no chosen one does as well.
 
 ## Other rules
 - The known slips are: overlooking a listed word, a listed weak stem or both; building on the word
@@ -71,7 +79,13 @@
 - A missed rule is cleared by two right answers that exercise it, and another miss restarts the
   count. An unexplained answer counts as wrong, and doesn't change what's practiced.
 - Among the questions that suit, the nouns that have been asked least come first.
-- The score and the rules to practice last for one run. Only the stock is saved.
+- A stock of one noun keeps to the chosen endings, since rule 5 has no different noun to offer. A
+  missed rule that they don't exercise stays on the list to practice.
+- The names after `--only` have to be spelled as in the stock, with no capitals or spaces, though ä
+  may be encoded either way. If the option is given twice, both lists count.
+- The `Only:` line scrolls with the lesson, and wraps. Under it, a question whose ending wasn't
+  chosen says why it's asked.
+- The score, the rules to practice and the chosen endings last for one run. Only the stock is saved.
 - Changing the stock's nouns or rules replaces the current question, and drops any rule to practice
   that the stock no longer exercises.
 - A stock file that won't load stops the program at the start, with exit code 1 and the number of any
