@@ -1,4 +1,5 @@
 // One sitting of the drill: the question, how it was answered, and the score.
+import ./choice { Choice }
 import ./diagnosis { Verdict, diagnose, normalize }
 import ./inflection { Question, inflect }
 import ./practice { Practice, Weakness, is_as_good, is_in }
@@ -28,8 +29,8 @@ pub type Drill {
     @practice.starts_with(missed(@stock.grammar, @question, slips))
   }
 
-pub fn Drill.new(take stock: Frozen<Stock>, seed: Int) -> Drill {
-  var practice = Practice.new(seed)
+pub fn Drill.new(take stock: Frozen<Stock>, seed: Int, take choice: Choice = Choice {}) -> Drill {
+  var practice = Practice.new(seed, choice)
   question = practice.next_question(stock, "")
   Drill { stock, practice, question }
 }

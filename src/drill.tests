@@ -1,7 +1,8 @@
 import random
-import ./made_up { all_questions, made_up_stock, pick }
+import ./made_up { all_questions, ending_names, made_up_stock, pick }
 import ./model
 import ./rules { Rule }
+import ./samples { sample }
 
 type Turn = right | slip | nonsense | blank | edit_stock
 type Turns = List<Turn> where it.size <= 30
@@ -15,13 +16,21 @@ fn coverage(stock: Stock, question: Question, owed: Owed) -> List<Bool> {
   owed.map(((rule, _)) => exercised.has(rule))
 }
 
-fn expect_best_question(drill: Drill, previous: Str, owed: Owed) {
+fn expect_best_question(drill: Drill, previous: Str, owed: Owed, names: [Text]) {
   all = all_questions(drill.stock)
   others = all.filter(question => question.noun.word != previous)
-  allowed = if others.is_empty() { all } else { others }
+  chosen = all.filter(question => names.has(question.ending.name))
+  allowed = if not others.is_empty() { others } else if chosen.is_empty() { all } else { chosen }
   expect allowed.has(drill.question)
-  expect coverage(drill.stock, drill.question, owed)
-    == allowed.map(question => coverage(drill.stock, question, owed)).max()
+  covered = coverage(drill.stock, drill.question, owed)
+  expect covered == allowed.map(question => coverage(drill.stock, question, owed)).max()
+
+  // Another ending is only asked if every chosen one would be worse practice.
+  if not chosen.has(drill.question) {
+    for rival in chosen {
+      if allowed.has(rival) { expect coverage(drill.stock, rival, owed) < covered }
+    }
+  }
 }
 
 // Gives an answer of this kind, and works out by the model what's left to practice.
@@ -46,9 +55,11 @@ fn answer(edit drill: Drill, turn: Turn, edit owed: Owed, edit rng: random.Rng) 
   }
 }
 
-test "a sitting agrees with a plain model, on any stock" (seed: Int, turns: Turns) {
-  var drill = Drill.new(Frozen.of(made_up_stock(seed)), seed), rng = random.new(seed)
-  var owed: Owed = []
+// `names` are the chosen endings, which a stock may lose and regain as it's edited.
+fn expect_sitting_agrees(seed: Int, turns: Turns, names: List<Text>) {
+  var drill = Drill.new(Frozen.of(made_up_stock(seed)), seed, Choice { names })
+  var rng = random.new(seed), owed: Owed = []
+  expect_best_question(drill, "", owed, names)
   for turn in turns {
     previous = drill.question.noun.word
     if turn is :blank {
@@ -67,9 +78,85 @@ test "a sitting agrees with a plain model, on any stock" (seed: Int, turns: Turn
     owed.retain(((rule, _)) => practicable.has(rule))
     expect drill.practice.weaknesses.map(weakness => (weakness.rule, 2 - weakness.right_answers))
       == owed
-    expect_best_question(drill, previous, owed)
+    expect_best_question(drill, previous, owed, names)
   }
 
   expect drill.right == turns.count(turn => turn is :right)
   expect drill.answered == turns.count(turn => turn is :right | :slip | :nonsense)
+}
+
+test "a sitting agrees with a plain model, on any stock" (seed: Int, turns: Turns) {
+  expect_sitting_agrees(seed, turns, [])
+}
+
+test "a sitting with chosen endings agrees with a plain model" (seed: Int, turns: Turns) {
+  var rng = random.new(seed +% 1)
+  names = List.filled_by(1 + rng.below(3), _ => Text(pick(edit rng, ending_names)))
+  expect_sitting_agrees(seed, turns, names)
+}
+
+fn drill_of(names: List<Text>, seed: Int) -> Drill {
+  Drill.new(Frozen.of(sample), seed, Choice { names })
+}
+
+// Returns the questions that were asked.
+fn answer_right(edit drill: Drill, count: Size) -> List<Question> {
+  var asked = List<Question>()
+  for _ in 0..count {
+    asked.push(drill.question)
+    drill.submit(model.right_word(drill.stock.grammar, drill.question))
+    drill.advance()
+  }
+
+  asked
+}
+
+fn miss(edit drill: Drill, word: Str, typed: Str) {
+  while drill.question.noun.word != word { drill.advance() }
+  drill.submit(typed)
+  drill.advance()
+}
+
+test "one chosen ending is asked every time, and no noun comes twice running" {
+  var drill = drill_of(["partitive"], each(1, 2, 3))
+  asked = answer_right(edit drill, 30)
+  expect drill.right == 30 and asked.all(question => question.meaning().starts_with("some of the "))
+  for at in 1..asked.size { expect asked[at].noun.word != asked[at - 1].noun.word }
+}
+
+test "two chosen endings both come up, and no other does" {
+  var drill = drill_of(["illative", "inessive", "illative"], each(1, 2, 3))
+  names = answer_right(edit drill, 100).map(question => question.ending.name)
+  expect drill.right == 100 and Set.of(names).keys().sorted() == ["illative", "inessive"]
+}
+
+test "a missed rule is practiced on a chosen ending, if one exercises it" {
+  var drill = drill_of(["adessive"], each(1, 2, 3))
+  miss(edit drill, "silta", "siltalla")
+  expect ["on the field", "on the gold"].has(drill.question.meaning())
+}
+
+test "a missed rule that no chosen ending exercises brings another, until it's cleared" {
+  var drill = drill_of(["genitive"], each(1, 2, 3))
+  miss(edit drill, "katu", "kadullä")
+  expect drill.practice.weaknesses.map(weakness => weakness.rule)
+    == [:ending("genitive"), :harmony(:back)]
+  expect answer_right(edit drill, 6).map(question => question.ending.name == "genitive")
+    == [true, true, false, false, true, true]
+  expect drill.practice.weaknesses.is_empty()
+}
+
+test "two misses that only another ending covers at once bring that ending" {
+  var drill = drill_of(["partitive"], each(1, 2, 3))
+  miss(edit drill, "saari", "saareä")
+  expect drill.practice.weaknesses.map(weakness => weakness.rule) == [:exception, :harmony(:back)]
+  expect drill.question.noun.weak_stem is not none and drill.question.ending.grade is :weak
+}
+
+test "a stock of one noun keeps to the chosen ending, whatever is missed" {
+  var stock = sample
+  stock.nouns.retain(noun => noun.word == "katu")
+  var drill = Drill.new(Frozen.of(stock), 1, Choice { names: ["genitive"] })
+  miss(edit drill, "katu", "kadullä")
+  expect answer_right(edit drill, 6).all(question => question.ending.name == "genitive")
 }

@@ -11,7 +11,7 @@ const pairs = [
 
 const clusters = ["t", "tt", "nt", "ntt", "st", "k", "nk", "ik", "ak", "s"]
 const weak_clusters = ["", "d", "t", "nn", "j", "ö", "'"]
-const ending_names = ["first", "second", "third", "fourth"]
+pub const ending_names = ["first", "second", "third", "fourth"]
 const ending_letters = ["ssA", "Vn", "n", "lle", "nA", "en", "hVn", "V", "A", "VllA", "ssAkO"]
 const stem_ends = ["e", "i", "a", "ä", "ie", "ai", "te", "ki"]
 

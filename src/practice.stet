@@ -1,5 +1,6 @@
 // Remembers which rules were missed, and picks the next question to exercise them.
 import random
+import ./choice { Choice }
 import ./diagnosis { Verdict }
 import ./inflection { Question }
 import ./rules { Rule, exercises }
@@ -13,11 +14,14 @@ pub data Weakness { rule: Rule, right_answers: Size = 0 }
 pub type Practice {
   // The latest miss comes first.
   pub readonly weaknesses: List<Weakness> = [],
+  pub readonly choice: Choice,
   times_asked: Map<Text, Int> = Map(),
   rng: random.Rng,
 }
 
-pub fn Practice.new(seed: Int) -> Practice { Practice { rng: random.new(seed) } }
+pub fn Practice.new(seed: Int, take choice: Choice = Choice {}) -> Practice {
+  Practice { choice, rng: random.new(seed) }
+}
 
 // Says whether these rules are at the front of the list to practice.
 pub spec fn Practice.starts_with(self, latest: [Rule]) -> Bool {
@@ -57,7 +61,7 @@ pub fn Practice.next_question(edit self, stock: Stock, previous: Str) -> Questio
   }
 
   all = questions(stock)
-  pool = best_questions(stock.grammar, all, @weaknesses, previous)
+  pool = best_questions(stock.grammar, all, @weaknesses, previous, @choice)
 
   // After an edit, the stock may have no way to practice a rule, and so no way to clear it.
   @weaknesses.retain(
@@ -92,11 +96,14 @@ fn questions(stock: Stock) -> List<Question> {
 }
 
 // Narrows the questions by one wish after another, and passes over a wish that would leave none.
+// The chosen endings come last, because a missed rule has to be followed up on another noun if the
+// stock has any question for it. With no other noun, they come first.
 fn best_questions(
   grammar: Grammar,
   all: [Question],
   weaknesses: [Weakness],
   previous: Str,
+  choice: Choice,
 ) -> List<Question> {
   claim every question in result { holds(all, question) }
   claim if has_other_noun(all, previous) {
@@ -110,7 +117,7 @@ fn best_questions(
   }
 
   var pool = all.filter(question => question.noun.word != previous)
-  if pool.is_empty() { pool = copy all }
+  if pool.is_empty() { pool = prefer_chosen(copy all, choice) }
   for at, weakness in weaknesses {
     invariant every question in pool { holds(all, question) }
     invariant if has_other_noun(all, previous) {
@@ -155,7 +162,12 @@ fn best_questions(
     if not narrowed.is_empty() { pool = narrowed }
   }
 
-  pool
+  prefer_chosen(pool, choice)
+}
+
+fn prefer_chosen(take pool: List<Question>, choice: Choice) -> List<Question> {
+  chosen = pool.filter(question => choice.has(question.ending))
+  if chosen.is_empty() { pool } else { chosen }
 }
 
 // Unlike `has`, this tells apart two nouns whose exceptions are listed in different orders.
