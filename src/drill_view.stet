@@ -34,7 +34,8 @@ pub fn show(edit screen: DrillScreen, warning: Text? = none) {
   })
 
   ui.scroll(screen.page_name(), takes_focus: false, () => {
-    // It scrolls with the page, so that it can't crowd the lesson off a small screen.
+    // These scroll with the page, so that they can't crowd the lesson off a small screen.
+    chosen_endings(screen.drill)
     if warning is some(text) { ui.text(text, style: caution) }
     if screen.shows_rules {
       crib.show(screen.drill.stock.grammar)
@@ -75,6 +76,16 @@ fn question_panel(edit screen: DrillScreen) {
       }
     })
   })
+}
+
+fn chosen_endings(drill: Drill) {
+  choice = drill.practice.choice
+  names = choice.names_in(drill.stock.grammar)
+  if names.is_empty() { return }
+  ui.text("Only: {names.join(", ")}", style: muted)
+  if not choice.has(drill.question.ending) {
+    ui.text("This one has another ending, to practice what you missed.", style: caution)
+  }
 }
 
 fn welcome() {

@@ -1,5 +1,6 @@
 // Switches between the drill and the stock.
 import extra/term_ui as ui
+import ./choice { Choice }
 import ./drill { Drill }
 import ./drill_view { DrillScreen }
 import ./stock_file { StockFile }
@@ -7,9 +8,9 @@ import ./stock_view { StockScreen }
 
 pub data App { drill_screen: DrillScreen, stock_screen: StockScreen, is_editing: Bool = false }
 
-pub fn App.new(take file: StockFile, seed: Int) -> App {
+pub fn App.new(take file: StockFile, seed: Int, take choice: Choice = Choice {}) -> App {
   App {
-    drill_screen: DrillScreen { drill: Drill.new(file.stock, seed) },
+    drill_screen: DrillScreen { drill: Drill.new(file.stock, seed, choice) },
     stock_screen: StockScreen { file },
   }
 }

@@ -1,7 +1,12 @@
 import io
+import random
 import system { FakeDisk }
-import ./samples { older_text }
+import ./inflection { Question }
+import ./made_up { made_up_stock, pick, written }
+import ./model
+import ./samples { ask, older_text, sample }
 import ./stock_file { Location }
+import ./stock_text { built_in }
 
 const end = "\x1b[F"
 
@@ -198,4 +203,125 @@ test "the word that's built is shown whole, at 24 columns or more" (syllables: u
   app.drill_screen.steps_shown = 4
   var session = ui.Session.new((24 + Int(extra) % 60, 300))
   expect lesson_rows(edit session, edit app).join("").contains("vowels{right}")
+}
+
+// `path` is given this text first.
+fn open_with(names: List<Text>, text: Str = built_in(), path: Path = "stock.txt") -> App {
+  io.save(path, text)
+  App.new(StockFile.open(Location { path }), 1, Choice { names })
+}
+
+fn only_line(edit app: App) -> Text? {
+  var session = ui.Session.new((80, 24))
+  render(edit session, edit app)
+    .lines()
+    .first_where(row => row.contains("Only:"))
+    .map(row => Text(row.trim()))
+}
+
+fn skip_to(edit app: App, question: Question) {
+  while app.drill_screen.drill.question != question { app.drill_screen.drill.advance() }
+}
+
+// Returns the names of the endings in the next hundred questions, sorted.
+fn endings_asked(edit app: App) -> List<Text> {
+  var names = Set<Text>()
+  for _ in 0..100 {
+    names.add(app.drill_screen.drill.question.ending.name)
+    app.drill_screen.drill.advance()
+  }
+
+  names.keys().sorted()
+}
+
+test "the drill names the chosen endings, in the stock's order" {
+  var one = open_with(["partitive"]), two = open_with(["illative", "inessive", "illative"])
+  var all = open_with([])
+  expect only_line(edit one) == "Only: partitive"
+  expect only_line(edit two) == "Only: inessive, illative"
+  expect only_line(edit all) is none
+}
+
+test "a list of chosen endings that's wider than the screen is shown whole" {
+  names = sample.grammar.endings.map(ending => ending.name)
+  var app = open_with(names.reversed())
+  expect words_after(edit app, "").contains("Only: {names.join(", ")}")
+}
+
+test "an ending that wasn't chosen is still recognized in an answer" {
+  var app = open_with(["inessive"])
+  skip_to(edit app, ask("katu", "inessive"))
+  var again = copy app
+  expect words_after(edit again, "kadussa\r").contains("Right! kadussa")
+  shown = words_after(edit app, "kadulla\r")
+  expect shown.count("✗") == 1 and shown.contains("✗ ending You used -llA, “on the street”")
+}
+
+test "a question says why it's asked, only if its ending wasn't chosen" {
+  var app = open_with(["genitive"])
+  skip_to(edit app, ask("katu", "genitive"))
+  _ = words_after(edit app, "kadullä\r")
+  for is_other in [false, false, true, true, false] {
+    shown = words_after(edit app, "\r")
+    expect shown.contains("Only: genitive") and shown.contains("has another ending") == is_other
+    app.drill_screen.drill.submit(model.right_word(sample.grammar, app.drill_screen.drill.question))
+  }
+}
+
+test "an answer gets the same lesson with a choice as without, on any stock" (seed: Int) {
+  stock = made_up_stock(seed)
+  var rng = random.new(seed)
+  var narrowed = open_with([pick(edit rng, stock.grammar.endings).name], written(stock))
+  var whole = open_with([], written(stock))
+  question = narrowed.drill_screen.drill.question
+  skip_to(edit whole, question)
+  right = model.right_word(stock.grammar, question)
+  typed = pick(edit rng, [right, "xyz"] + model.mistaken_words(stock.grammar, question))
+  expect words_after(edit narrowed, "{typed}\r").replace(" Only: {question.ending.name}", "")
+    == words_after(edit whole, "{typed}\r")
+}
+
+test "the rules, the preview and the saved file have every ending, whatever is chosen" {
+  var app = open_with(["essive"]), plain = open_with([], path: "plain.txt")
+  rules = words_after(edit app, "?")
+  for ending in sample.grammar.endings { expect rules.contains("… {ending.name}, ") }
+
+  adding = "\t{end}anoun työ | work\r"
+  forms = "työssä työstä työhön työllä työltä työlle työn työnä työksi työtä"
+  expect words_after(edit app, adding).contains(forms)
+  _ = words_after(edit plain, adding)
+  expect Fs.files["stock.txt"] == Fs.files["plain.txt"]
+  expect Fs.files["stock.txt"] == "{built_in()}noun työ | work\n"
+}
+
+fn delete_ending(edit app: App, name: Str) {
+  lines = app.stock_screen.file.text.lines()
+  app.stock_screen.selected =
+    lines.find_where(line => line.starts_with("ending {name} ")) else panic("no ending {name}")
+  _ = words_after(edit app, "\tdy\t")
+}
+
+test "the drill goes on as chosen endings are deleted and put back" {
+  var app = open_with(["essive", "genitive"])
+  delete_ending(edit app, "essive")
+  expect only_line(edit app) == "Only: genitive" and endings_asked(edit app) == ["genitive"]
+
+  delete_ending(edit app, "genitive")
+  expect only_line(edit app) is none and endings_asked(edit app).size == 8
+  expect not words_after(edit app, "").contains("has another ending")
+
+  _ = words_after(edit app, "\taending essive | nA | strong | as the _\r\t")
+  expect only_line(edit app) == "Only: essive" and endings_asked(edit app) == ["essive"]
+}
+
+test "a reload can remove a chosen ending, and put it back" {
+  var app = open_with(["partitive", "genitive"])
+  io.save("stock.txt", older_text)
+  _ = words_after(edit app, "\tr\t")
+  expect only_line(edit app) == "Only: genitive" and endings_asked(edit app) == ["genitive"]
+
+  io.save("stock.txt", built_in())
+  _ = words_after(edit app, "\tr\t")
+  expect only_line(edit app) == "Only: genitive, partitive"
+  expect endings_asked(edit app) == ["genitive", "partitive"]
 }
