@@ -1,4 +1,4 @@
-// endings [FILE]
+// endings [--only NAMES] [FILE]
 //
 // Drills Finnish noun endings on the terminal until the learner quits.
 import cli
@@ -8,15 +8,17 @@ import settings
 import system
 import terminal
 import extra/term_ui as ui
+import ./choice
 import ./stock_file { Location, StockFile }
 import ./view { App }
 
 // Drills Finnish noun endings.
 data Options {
-  file: cli.File?,  // the stock to use, in place of the one in your config folder
+  file: cli.File?,   // the stock to use, in place of the one in your config folder
+  only: List<Text>,  // drill only these endings, as in --only inessive,elative
 }
 
-Options is cli.Cli { file as "FILE" }
+Options is cli.Cli { file as "FILE", only as "--only NAMES" }
 
 // Only a save can write a file, so its claims cover every edit.
 claim never uses files except [StockFile.open, StockFile.reload, StockFile.save]
@@ -52,7 +54,11 @@ fn main() -> u8 {
     return io.report(1, "endings: {system.unquoted_line(e.message)}")
   }
 
-  var app = App.new(file, Random.below(Int.max_value()))
+  chosen = choice.parse(options.only, file.stock.grammar) catch e {
+    return io.report(2, "endings: --only: {system.unquoted_line(e.message)}")
+  }
+
+  var app = App.new(file, Random.below(Int.max_value()), chosen)
   ending = run_on_screen(edit app) catch e {
     return io.report(1, "endings: can't use the terminal: {e}")
   }

@@ -2,6 +2,8 @@
 import sockets { FakeSignals }
 import system { FakeDisk, FakeEnv, FakeLog, FakeStdin, FakeStdout }
 import unix { FakeTerminal }
+import ./samples { older_text }
+import ./stock_text { built_in }
 
 const own_stock = "neutral e\nending genitive | n | weak | of the _\nnoun nalle | teddy\n"
 
@@ -87,4 +89,65 @@ test "a line that was saved as Latin-1 is reported by its number" {
   Fs.files["mine.txt"] = concat([own_stock, "noun k", latin1_umlaut, "si | hand"])
   Env.arguments = ["mine.txt"]
   expect main() == 1 and Log.lines.any(line => line.contains("mine.txt: line 4: "))
+}
+
+test "the chosen ending is asked first, with or without a named file" {
+  run_as_written()
+  Fs.files["mine.txt"] = copy built_in().bytes
+  Env.arguments = each("--only partitive", "--only partitive mine.txt", "mine.txt --only=partitive")
+    .words()
+    .map(word => Text(word))
+  Stdin.after(1s, "\x1b")
+  expect main() == 0
+  expect Stdout.out.contains("Only: partitive") and Stdout.out.contains("some of the ")
+}
+
+const older_endings =
+  "inessive, elative, illative, adessive, ablative, allative, genitive, essive, translative"
+
+test "a name that's empty or unknown is refused before the screen is taken over" {
+  run_as_written()
+  (names, problem) = each(
+    ("dative", "\"dative\" isn't an ending"),
+    ("inessive,", "a name is empty"),
+    ("", "a name is empty"),
+  )
+  Env.arguments = ["--only", names]
+  expect main() == 2 and Stdout.out.is_empty() and Terminal.mode is :normal
+  expect Log.lines
+    == ["endings: --only: {problem}. The stock's endings are {older_endings}, partitive"]
+}
+
+test "the names are those of the stock that was loaded" {
+  run_as_written()
+  Fs.files["older.txt"] = copy older_text.bytes
+  Env.arguments = ["--only", "partitive", "older.txt"]
+  expect main() == 2 and Stdout.out.is_empty()
+  problem = "\"partitive\" isn't an ending"
+  expect Log.lines == ["endings: --only: {problem}. The stock's endings are {older_endings}"]
+}
+
+test "the choice isn't saved with an edit, and is gone at the next run" {
+  run_as_written()
+  Env.arguments = ["--only", "essive"]
+  Stdin.after(1s, "\t\x1b[Fanoun työ | work\r")
+  Stdin.after(2s, "\x03")
+  expect main() == 130 and Stdout.out.contains("Only: essive")
+  expect Fs.files["home/.config/finnish-endings/stock.txt"] == "{built_in()}noun työ | work\n"
+
+  Env.arguments = []
+  Stdout.out.clear()
+  Stdin.after(1s, "\x1b")
+  expect main() == 0 and Stdout.out.contains("0 of 0 right") and not Stdout.out.contains("Only:")
+}
+
+test "the help describes --only" {
+  run_as_written()
+  Env.arguments = ["--help"]
+  _ = cli.read<Options>("endings", prints_help: false) catch e {
+    expect e.help.any(line => "{line}".contains("--only NAMES"))
+    return
+  }
+
+  panic("it didn't ask for help")
 }

@@ -15,14 +15,16 @@ fn wait_for(terminal: net.Conn, edit screen: tui.Pane, text: Str) {
   }
 }
 
-// Returns a stock of 4,913 made-up nouns, and 289 shape lines that each fit 17 of them.
+// Returns a stock of 4,913 made-up nouns, and two endings with 289 shape lines that each fit 17.
 fn large_stock() -> Text {
   var stock = Text("vowels A | a | ä\nneutral u\nchange t | d\n")
   stock.add("ending inessive | ssA | weak | in the _\n")
+  stock.add("ending elative | stA | weak | from inside the _\n")
   letters = "bcdfghjlmnpqrsvxz".char_list()
   for a in letters {
     for b in letters {
-      stock.add("shape inessive | {a}{b}A | ends {letters.map(c => "{a}a{b}a{c}a").join(" ")}\n")
+      stems = letters.map(c => "{a}a{b}a{c}a").join(" ")
+      for name in ["inessive", "elative"] { stock.add("shape {name} | {a}{b}A | ends {stems}\n") }
       for c in letters { stock.add("noun {a}a{b}a{c}a | thing\n") }
     }
   }
@@ -30,9 +32,9 @@ fn large_stock() -> Text {
   stock
 }
 
-fn main() {
+// `first_words` are some that the first screen has to show.
+fn drill_and_edit(command: Command, first_words: [Str]) {
   io.save("stock.txt", large_stock())
-  program = settings.program("PROGRAM") else panic("PROGRAM isn't set")
   options = exec.Start {
     input: :terminal,
     output: :terminal,
@@ -41,10 +43,11 @@ fn main() {
     input_permit: exec.any_input(),
   }
 
-  :started(child) = exec.start("{program} stock.txt", options) else panic("it didn't start")
+  :started(child) = exec.start(command, options) else panic("it didn't start")
   terminal = Exec.stream(child, :input) else panic("it has no terminal")
   var screen = tui.Pane.new(80, 24, 0)
   wait_for(terminal, edit screen, "0 of 0 right")
+  for words in first_words { wait_for(terminal, edit screen, words) }
   terminal.add("x\r".bytes)
   wait_for(terminal, edit screen, "0 of 1 right")
   wait_for(terminal, edit screen, "because the stem ends in")
@@ -61,4 +64,13 @@ fn main() {
   if not io.read_text("stock.txt").contains("\nnoun hätä | emergency\n") {
     panic("the edit wasn't saved")
   }
+}
+
+fn main() {
+  program = settings.program("PROGRAM") else panic("PROGRAM isn't set")
+  drill_and_edit("{program} stock.txt", [])
+
+  // The option comes before the file, which the program's limits still have to let it edit.
+  io.save("only.sh", `exec "$PROGRAM" --only elative stock.txt`)
+  drill_and_edit("sh only.sh", ["Only: elative", "from inside the thing"])
 }
