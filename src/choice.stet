@@ -17,6 +17,14 @@ pub data Invalid { message: Text }
 
 // Each list has one or more of the stock's ending names, with commas between them.
 pub fn parse(lists: [Text], grammar: Grammar) -> Choice {
+  claim if succeeds {
+    every name in result.names {
+      any ending in grammar.endings { ending.name == name }
+    }
+  }
+
+  claim if lists.is_empty() { succeeds and result.names.is_empty() }
+
   // A stock's names have been normalized in the same way.
   names = lists.flat_map(list => list.split(',').map(name => unicode.nfc(name)))
   known = grammar.endings.map(ending => ending.name)

@@ -2,7 +2,7 @@
 import ./choice { Choice }
 import ./diagnosis { Verdict, diagnose, normalize }
 import ./inflection { Question, inflect }
-import ./practice { Practice, Weakness, is_as_good, is_in }
+import ./practice { Practice, Weakness, is_as_good, is_in, keeps_to }
 import ./rules { Rule, exercises, missed }
 import ./stock { Grammar, Stock }
 
@@ -28,8 +28,14 @@ pub type Drill {
   claim if @outcome?.verdict is some(:slipped(slips)) {
     @practice.starts_with(missed(@stock.grammar, @question, slips))
   }
+  // No edit makes the drill forget an ending that was chosen.
+  claim every method { @practice.choice == old @practice.choice }
 
 pub fn Drill.new(take stock: Frozen<Stock>, seed: Int, take choice: Choice = Choice {}) -> Drill {
+  // Answers are marked against the whole stock, whatever was chosen.
+  claim identical(result.stock, old stock) and result.practice.choice == old choice
+  claim result.asks_chosen()
+
   var practice = Practice.new(seed, choice)
   question = practice.next_question(stock, "")
   Drill { stock, practice, question }
@@ -61,6 +67,9 @@ pub fn Drill.advance(edit self) {
     @follows_up(old @question, missed(@stock.grammar, old @question, slips))
   }
 
+  claim @keeps_to_choice_after(old @question, old @practice.weaknesses)
+  claim if (old @practice.weaknesses).is_empty() { @asks_chosen() }
+
   proof latest_go_first(@stock.grammar, @practice.weaknesses, @just_missed())
   @question = @practice.next_question(@stock, @question.noun.word)
   @outcome = none
@@ -74,10 +83,25 @@ pub fn Drill.restock(edit self, take stock: Frozen<Stock>) {
     @follows_up(old @question, missed((old @stock).grammar, old @question, slips))
   }
 
+  claim @keeps_to_choice_after(old @question, old @practice.weaknesses)
+  claim if (old @practice.weaknesses).is_empty() { @asks_chosen() }
+
   proof latest_go_first(stock.grammar, @practice.weaknesses, @just_missed())
   @question = @practice.next_question(stock, @question.noun.word)
   @stock = stock
   @outcome = none
+}
+
+// Says that the question has a chosen ending, if the stock has one.
+pub spec fn Drill.asks_chosen(self) -> Bool {
+  names = @practice.choice.names
+  every ending in @stock.grammar.endings {
+    if names.has(ending.name) { names.has(@question.ending.name) }
+  }
+}
+
+pub spec fn Drill.keeps_to_choice_after(self, previous: Question, weaknesses: [Weakness]) -> Bool {
+  keeps_to(@practice.choice, @stock, @question, previous.noun.word, weaknesses)
 }
 
 // Says that the question has another noun if the stock does, and that no question with another noun

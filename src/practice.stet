@@ -18,6 +18,7 @@ pub type Practice {
   times_asked: Map<Text, Int> = Map(),
   rng: random.Rng,
 }
+  claim every method { @choice == old @choice }
 
 pub fn Practice.new(seed: Int, take choice: Choice = Choice {}) -> Practice {
   Practice { choice, rng: random.new(seed) }
@@ -59,6 +60,8 @@ pub fn Practice.next_question(edit self, stock: Stock, previous: Str) -> Questio
       }
     }
   }
+
+  claim keeps_to(@choice, stock, result, previous, old @weaknesses)
 
   all = questions(stock)
   pool = best_questions(stock.grammar, all, @weaknesses, previous, @choice)
@@ -116,12 +119,26 @@ fn best_questions(
     }
   }
 
+  claim every question in result {
+    every rival in all {
+      if choice.has(rival.ending) and not choice.has(question.ending) {
+        has_other_noun(all, previous)
+          and (rival.noun.word == previous
+            or not keeps_up(grammar, question, rival, weaknesses, weaknesses.size))
+      }
+    }
+  }
+
   var pool = all.filter(question => question.noun.word != previous)
   if pool.is_empty() { pool = prefer_chosen(copy all, choice) }
   for at, weakness in weaknesses {
     invariant every question in pool { holds(all, question) }
     invariant if has_other_noun(all, previous) {
       every question in pool { question.noun.word != previous }
+    }
+
+    invariant if not has_other_noun(all, previous) and all.any(rival => choice.has(rival.ending)) {
+      every question in pool { choice.has(question.ending) }
     }
 
     invariant every question in pool {
@@ -166,6 +183,11 @@ fn best_questions(
 }
 
 fn prefer_chosen(take pool: List<Question>, choice: Choice) -> List<Question> {
+  claim every question in result { holds(old pool, question) }
+  claim if any rival in old pool { choice.has(rival.ending) } {
+    every question in result { choice.has(question.ending) }
+  }
+
   chosen = pool.filter(question => choice.has(question.ending))
   if chosen.is_empty() { pool } else { chosen }
 }
@@ -182,6 +204,27 @@ spec fn has_other_noun(all: [Question], previous: Str) -> Bool {
 pub spec fn is_in(stock: Stock, question: Question) -> Bool {
   stock.grammar.endings.has(question.ending)
     and any noun in stock.nouns { identical(noun, question.noun) }
+}
+
+// An ending that wasn't chosen is only asked on another noun, and only if each chosen question with
+// another noun would leave out some rule to practice that this one exercises.
+pub spec fn keeps_to(
+  choice: Choice,
+  stock: Stock,
+  question: Question,
+  previous: Str,
+  weaknesses: [Weakness],
+) -> Bool {
+  every noun in stock.nouns {
+    every ending in stock.grammar.endings {
+      if choice.names.has(ending.name) and not choice.names.has(question.ending.name) {
+        rival = Question { noun, ending }
+        question.noun.word != previous
+          and (noun.word == previous
+            or not keeps_up(stock.grammar, question, rival, weaknesses, weaknesses.size))
+      }
+    }
+  }
 }
 
 // A question may only leave out a rule that its rival exercises for the sake of an earlier one.

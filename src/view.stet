@@ -9,6 +9,10 @@ import ./stock_view { StockScreen }
 pub data App { drill_screen: DrillScreen, stock_screen: StockScreen, is_editing: Bool = false }
 
 pub fn App.new(take file: StockFile, seed: Int, take choice: Choice = Choice {}) -> App {
+  // The choice takes nothing out of the stock that's drilled, or the one that's edited and saved.
+  claim identical(result.drill_screen.drill.stock, old file.stock)
+  claim result.stock_screen.file.text == old file.text
+
   App {
     drill_screen: DrillScreen { drill: Drill.new(file.stock, seed, choice) },
     stock_screen: StockScreen { file },
