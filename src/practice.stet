@@ -188,8 +188,11 @@ fn prefer_chosen(take pool: List<Question>, choice: Choice) -> List<Question> {
     every question in result { choice.has(question.ending) }
   }
 
-  chosen = pool.filter(question => choice.has(question.ending))
-  if chosen.is_empty() { pool } else { chosen }
+  if pool.any(question => choice.has(question.ending)) {
+    pool.retain(question => choice.has(question.ending))
+  }
+
+  pool
 }
 
 // Unlike `has`, this tells apart two nouns whose exceptions are listed in different orders.
