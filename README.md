@@ -24,6 +24,7 @@ answer left out. Then it picks new nouns that exercise that rule.
     stet build
     tmp/main              # uses your own stock, which starts as the built-in one
     tmp/main words.txt    # uses the stock in that file, or says that your first edit will create it
+    tmp/main --only inessive,elative    # drills just those endings, with or without a file
 
 | Key | What it does |
 |-|-|
@@ -33,6 +34,18 @@ answer left out. Then it picks new nouns that exercise that rule.
 | ↑ ↓ | Scroll, on a small screen |
 | Tab | Switches between the drill and the stock |
 | Esc | Goes back, or quits |
+
+### Drilling a few endings
+`--only` takes one or more of the stock's ending names, in any order, with commas between them. The
+drill picks its questions from those endings for this run, and says `Only: inessive, elative`. If a
+name is empty or unknown, the program lists the stock's endings and stops with exit code 2.
+
+- Marking, the rules page, the editor and your saved stock still have every ending.
+- If an edit or a reload removes a chosen ending, the drill goes on with the other chosen ones, or
+  with every ending if none is left. One that's put back counts again.
+- What you miss is still followed up. If no chosen ending practices it as well as another would, the
+  other is asked, and the screen says why. For example, no genitive has a vowel to match, so with
+  `--only genitive`, wrong vowels are practiced on other endings.
 
 ## Editing the stock
 The built-in stock, [src/stock.txt](src/stock.txt), has 80 nouns and ten singular endings. Press Tab
@@ -128,6 +141,12 @@ For any stock, and any answer once it's trimmed and in lower case:
   unless it exercises a rule higher on the list that the other doesn't. So if one covers them all,
   the next one does. The same goes for the older rules on the list to practice. A question
   exercises a shape exactly when its word takes that shape, of an ending that has shape lines.
+- **Chosen endings.** If the stock has a chosen ending, the first question has one, and so does any
+  that's picked with no rule to practice. Another ending is only asked on a different noun, and only
+  if each chosen question with a different noun leaves out some rule to practice that it exercises.
+  The drill keeps its choice through any change of stock. Both screens start with the whole stock,
+  and all of the above holds whatever is chosen. A name that `--only` accepts is an ending of the
+  stock. That the names you typed are the ones that reach the drill is only tested.
 - **Saving.** Only a save writes files, and only a text that loads. A save that succeeds puts that
   text in use, and has passed a check that refuses any contents but the text that was last read or
   saved, or the new one. That the check is given the file's real contents, and that the text reaches
@@ -150,6 +169,8 @@ the file. They say nothing of a call that panics.
   - the steps before the last, and that the screen shows the marks and the word
   - how earlier misses are kept in order and cleared, and the score
 - That the difference and the right word can be read whole, on screens of 24 columns or more.
+- The `Only:` line, the messages for a bad name, and that a lesson and a saved edit are the same with
+  `--only` as without it.
 - When the notice of a missing file comes and goes.
 - The rest of the wording, the colors, the keys, the stock's editor, and that an edit reaches the
   drill.
