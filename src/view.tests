@@ -268,6 +268,13 @@ test "a question says why it's asked, only if its ending wasn't chosen" {
   }
 }
 
+// The screen is tall enough that none of the lesson is scrolled out of view.
+fn whole_lesson(edit app: App, typed: Str) -> List<Text> {
+  var session = ui.Session.new((80, 60))
+  session.send_keys("{typed}\r")
+  lesson_rows(edit session, edit app)
+}
+
 test "an answer gets the same lesson with a choice as without, on any stock" (seed: Int) {
   stock = made_up_stock(seed)
   var rng = random.new(seed)
@@ -277,8 +284,8 @@ test "an answer gets the same lesson with a choice as without, on any stock" (se
   skip_to(edit whole, question)
   right = model.right_word(stock.grammar, question)
   typed = pick(edit rng, [right, "xyz"] + model.mistaken_words(stock.grammar, question))
-  expect words_after(edit narrowed, "{typed}\r").replace(" Only: {question.ending.name}", "")
-    == words_after(edit whole, "{typed}\r")
+  expect whole_lesson(edit narrowed, typed)
+    == ["Only:{question.ending.name}"] + whole_lesson(edit whole, typed)
 }
 
 test "the rules, the preview and the saved file have every ending, whatever is chosen" {
