@@ -111,50 +111,49 @@ stock.txt in that folder is a link to somewhere else. To keep your stock elsewhe
 whole `finnish-endings` folder a link, or name the file when you start.
 
 ## What's proved
-For any stock, and any answer once it's trimmed and in lower case:
-- **The right word.** A listed word is always the right word. Failing that, the right word is the
-  ending on the listed weak stem, if the ending is weak and there is one. Any other word follows the
-  rules above, as [src/rulebook.stet](src/rulebook.stet) states them. Which letters count as back,
-  front or neutral vowels is only tested.
-- **The shape.** A word that isn't listed has the first shape that fits its stem. If its ending has
-  shape lines, there's a step that explains that shape. The step's wording is only tested.
-- **Marking.** The question comes from the stock that's in use. An answer is marked right exactly
-  when it's the right word, and the last colored step spells that same word.
-- **Blame.** The checks that are marked ✗ are slips that reproduce the answer letter for letter, and
-  without any one of them the rest wouldn't. None of those is left out or marked ✓. A wrong ending
-  that's blamed is one of the stock's. A right answer has no ✗. An answer is left unexplained only if
-  no combination of the known slips gives it, and then it has no ✓ or ✗. What each slip does to a
-  word is only tested.
-- **A shape is blamed** only if the asked ending was used, and another of its shapes, with the other
-  slips, spells the answer. With any other ending or none, the shape gets no ✓ or ✗.
-- **With another ending,** the consonants don't get a ✗ if they're the ones that the asked ending
-  calls for, whether the answer was built on the stem or on the word. If the right word is a listed
-  one, that's only tested.
-- **The rule behind a ✗** belongs to that check, and applies to the stem and ending that were typed.
-  For a consonant change, it's the longest that fits, and for a shape, the first that fits the noun's
-  stem. Which side it names for vowels is only tested. An exception gets a ✓ only if the question or
-  the typed ending has one.
-- **The advice behind a ✗** is true of the right word, and if that word is listed, it's the only
-  advice. Putting it into a sentence is only tested.
-- **The next question,** after any answer or a change of nouns or rules, has a different noun if the
-  stock has one. If any such question exercises a rule that was just missed, the next one does too,
-  unless it exercises a rule higher on the list that the other doesn't. So if one covers them all,
-  the next one does. The same goes for the older rules on the list to practice. A question
-  exercises a shape exactly when its word takes that shape, of an ending that has shape lines.
-- **Chosen endings.** If the stock has a chosen ending, the first question has one, and so does any
-  that's picked with no rule to practice. Another ending is only asked on a different noun, and only
-  if each chosen question with a different noun leaves out some rule to practice that it exercises.
-  The drill keeps its choice through any change of stock. Both screens start with the whole stock,
-  and all of the above holds whatever is chosen. A name that `--only` accepts is an ending of the
-  stock. That the names you typed are the ones that reach the drill is only tested.
-- **Saving.** Only a save writes files, and only a text that loads. A save that succeeds puts that
-  text in use, and has passed a check that refuses any contents but the text that was last read or
-  saved, or the new one. That the check is given the file's real contents, and that the text reaches
-  the file, is only tested. A failed save leaves the stock in use as it was.
-- **Reloading** either keeps the stock's text, or replaces it with one that was read from disk.
+These hold for any stock once it's loaded, with or without `--only`, and for any answer once it's
+trimmed and in lower case. The proofs stop at the values that are handed to the screen, so all
+wording and drawing is only tested. They say nothing of a call that panics.
 
-The proofs stop at the values that are handed to the screen, and at the library call that replaces
-the file. They say nothing of a call that panics.
+- **The right word.** A listed word is always the right word. Failing that, a weak ending goes on the
+  listed weak stem, if there is one. Any other word follows the rules above, as
+  [src/rulebook.stet](src/rulebook.stet) states them. Which letters count as back, front or neutral
+  vowels is only tested.
+- **The shape.** A word that isn't listed has the first shape that fits its stem. If its ending has
+  shape lines, one of the colored steps is about that shape.
+- **Marking.** The question comes from the drill's stock. Your answer is marked right exactly when
+  it's the right word, and the last colored step spells that same word.
+- **Blame.** The slips that get a ✗ together reproduce your answer letter for letter, and without any
+  one of them the rest wouldn't. A right answer has no ✗. An answer is left unexplained, with no ✓ or
+  ✗, only if no combination of [the known slips](NOTES.md#other-rules) gives it. What each slip does
+  to a word is only tested.
+  - A wrong ending that's blamed is one of the stock's.
+  - A shape is blamed only if you used the asked ending in another of its shapes. With any other
+    ending or none, the shape gets no ✓ or ✗.
+  - If you used another ending, the consonants get no ✗ when they're the ones that the asked ending
+    calls for, whether you built on the stem or on the word. If the right word is a listed one,
+    that's only tested.
+  - An exception gets a ✓ only if your noun has one for the asked ending or the one you typed.
+- **The rule behind a ✗** belongs to that check, and applies to the stem and ending that you typed.
+  For a consonant change, it's the longest that fits, and for a shape, the first that fits the noun's
+  stem. Whether it names back or front vowels is only tested.
+- **The advice behind a ✗** is true of the right word. If that word is listed, it's the only advice.
+- **The next question** has a different noun, if the stock has one. With that noun, it exercises the
+  first rule on your list to practice if any question can, then the second if one can do that too,
+  and so on. The rules that you just missed are at the top of the list. A question exercises a rule
+  if breaking just that rule gives a wrong answer, and a shape if its word takes that shape.
+- **Chosen endings.** If the stock has an ending that the drill was told to keep to, the first
+  question has such an ending, and so does any question when you have nothing to practice. Another
+  ending is only asked to practice what you missed: it comes with a different noun, and no chosen
+  question with a different noun exercises all the rules on your list that it does. The drill and the
+  editor both start with the whole stock. It's only tested that a bad name is refused, that the names
+  you typed reach the drill, and that they're still there when you come back from the editor.
+- **Saving.** Only a save writes files, and it refuses a text that won't load. It also refuses if the
+  file holds anything but the text that was last read or saved, or the new one. A save that succeeds
+  puts the new text in use, and one that fails leaves the stock in use as it was. The proof stops at
+  the library call that replaces the file, so it's only tested that the file's real contents are what
+  is compared, and that the new text is what reaches it.
+- **Reloading** either keeps the stock's text, or replaces it with one that was read from disk.
 
 ## What's only tested
 - That the rules give real Finnish. Every built-in noun is compared with its inessive, illative and
