@@ -1,7 +1,7 @@
 import ./diagnosis { diagnose }
 import ./made_up { all_questions, made_up_stock }
 import ./model
-import ./samples { ask, older, sample }
+import ./samples { ask, newspaper, older, sample, sample_with }
 import ./stock { Noun, Stock }
 import ./stock_text
 
@@ -92,6 +92,26 @@ test "each slip is described, beside the checks that passed" {
     ),
   )
   expect report(word, ending, typed) == expected
+}
+
+test "a noun that's listed as front is marked for its vowels, and not as an exception" {
+  back = "You used back vowels, but this word takes front ones."
+  (typed, expected) = each(
+    ("sanomalehdessä", "consonants ok. vowels ok."),
+    ("sanomalehdessa", "consonants ok. {back}"),
+    ("sanomalehtessa", "You kept t, but a weak ending needs t → d. {back}"),
+  )
+  expect report("sanomalehti", "inessive", typed, sample_with(newspaper))
+    == "stem ok. ending ok. {expected}"
+}
+
+test "a listed word overrides front, and is overlooked with front vowels" {
+  edited =
+    sample_with("noun juomavesi | drinking water | front | stem juomavete | partitive juomavettä")
+  expect inflect(edited.grammar, ask("juomavesi", "inessive", edited)).word() == "juomavedessä"
+  expect report("juomavesi", "partitive", "juomavettä", edited) == "exception ok."
+  expect report("juomavesi", "partitive", "juomaveteä", edited)
+    == "You followed the general rules, but juomavesi is a listed exception."
 }
 
 test "a listed word overrides the general rules in the advice too" {

@@ -1,6 +1,6 @@
 import ./made_up { all_questions, made_up_stock }
 import ./model
-import ./samples { ask, older, sample }
+import ./samples { ask, older, sample, sample_with }
 import ./stock_text
 
 fn form_of(word: Str, ending_name: Str) -> Text {
@@ -84,6 +84,17 @@ test "a listed word beats a listed weak stem, which beats a change" {
   edited = stock_text.parse(stock_text.built_in() + "noun pata | pot | weak paja | elative padast")
   expect inflect(edited.grammar, ask("pata", "elative", edited)) == :listed("padast")
   expect inflect(edited.grammar, ask("pata", "inessive", edited)).word() == "pajassa"
+}
+
+test "a noun takes front vowels whatever its letters, only if front follows its meaning" {
+  (word, fields, ending, expected) = each(
+    ("maantie", "highway | front", "adessive", "maantiellä"),
+    ("maantie", "highway | front", "illative", "maantiehen"),
+    ("maantie", "highway", "adessive", "maantiella"),
+    ("rintama", "front", "inessive", "rintamassa"),
+  )
+  edited = sample_with("noun {word} | {fields}")
+  expect inflect(edited.grammar, ask(word, ending, edited)).word() == expected
 }
 
 test "the longest change wins wherever it's listed" {

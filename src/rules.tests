@@ -1,7 +1,7 @@
 import ./diagnosis { diagnose }
 import ./made_up { all_questions, made_up_stock }
 import ./model
-import ./samples { ask, older, sample }
+import ./samples { ask, newspaper, older, sample, sample_with }
 import ./stock { Condition, Stock }
 import ./stock_text
 
@@ -120,6 +120,14 @@ test "the other rules are exercised only where they matter" {
   expect nouns_for(each(Rule.stays_strong, Rule.echo, Rule.ending("elative")), "inessive") == ""
   expect not exercises(sample.grammar, ask(each("talo", "auto", "posti"), "essive"), :stays_strong)
   expect not exercises(sample.grammar, ask("talo", "essive"), each(Rule.stem, Rule.harmony(:front)))
+}
+
+test "a noun that's listed as front gives practice in front vowels" {
+  edited = sample_with(newspaper)
+  expect blamed("sanomalehti", "inessive", "sanomalehdessa", edited) == [:harmony(:front)]
+  question = ask("sanomalehti", "inessive", edited)
+  rules = [Rule.harmony(:front), :harmony(:back), :exception]
+  expect rules.filter(rule => exercises(edited.grammar, question, rule)) == [:harmony(:front)]
 }
 
 test "a listed word that's just the stem exercises its ending" {

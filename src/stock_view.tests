@@ -2,6 +2,7 @@ import io
 import system { FakeDisk }
 import ./made_up { made_up_stock, written }
 import ./model
+import ./samples { newspaper }
 import ./stock_file { Location }
 
 const down = "\x1b[B"
@@ -44,6 +45,15 @@ test "a new noun is previewed in the shapes that it takes" {
   var screen = open(stock_text.built_in())
   shown = press(edit screen, "{end}a{line}\r")
   expect shown.words().has(illative) and shown.words().has(partitive)
+}
+
+test "a compound that's listed as front is previewed as real Finnish" {
+  var screen = open(stock_text.built_in())
+  shown = press(edit screen, "{end}a{newspaper}\r").words().list().join(" ")
+  expect shown.contains(
+    "sanomalehdessä sanomalehdestä sanomalehteen sanomalehdellä sanomalehdeltä sanomalehdelle "
+      + "sanomalehden sanomalehtenä sanomalehdeksi sanomalehteä"
+  )
 }
 
 test "a bad shape line is refused with its number and a reason" {
