@@ -31,6 +31,8 @@ pub fn advice_for(grammar: Grammar, question: Question, check: Check) -> Advice?
     leads_to(word, stem, right.shape, grammar.vowels, question, advice)
   }
 
+  claim if question.noun.is_front { result != :side(:back) }
+
   claim if result is none {
     (check is :exception and not has_exception(question))
       or (check is :vowels
@@ -68,13 +70,13 @@ spec fn leads_to(
   noun = question.noun
   match advice {
     :listed_word(listed) => word == listed
-    :listed_stem(listed) => word == with_ending(vowels, listed, shape.letters)
+    :listed_stem(listed) => word == with_ending(vowels, noun, listed, shape.letters)
     :stem(base) => base == noun.stem and not has_exception(question)
     :ending(advised) | :shape(advised) =>
-      advised == shape and word == with_ending(vowels, stem, advised.letters)
+      advised == shape and word == with_ending(vowels, noun, stem, advised.letters)
     :change(change) =>
-      stem == changed(noun.stem, change) and word == with_ending(vowels, stem, shape.letters)
-    :no_change => word == with_ending(vowels, noun.stem, shape.letters)
+      stem == changed(noun.stem, change) and word == with_ending(vowels, noun, stem, shape.letters)
+    :no_change => word == with_ending(vowels, noun, noun.stem, shape.letters)
     :side(side) => word == with_vowels(vowels, stem, shape.letters, side)
     :echo => shape.letters.char_list().has(echo_letter)
   }

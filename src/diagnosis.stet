@@ -51,6 +51,13 @@ pub fn diagnose(grammar: Grammar, question: Question, answer: Str) -> Verdict {
     not blames_asked_consonants(grammar, question, blamed)
   }
 
+  // Nobody is blamed for giving front vowels to a noun that's listed as taking them.
+  claim if question.noun.is_front and result is :slipped(blamed) and blamed.has(:vowels) {
+    attempt(grammar, question, blamed) is :built(typed)
+      and answer
+        != rulebook.with_vowels(grammar.vowels, typed.stem.text(), typed.shape.letters, :front)
+  }
+
   // It gives up only if no slips would do.
   claim if result is :unexplained {
     every slips: Slips {
@@ -90,7 +97,12 @@ spec fn builds_wrong_shape(grammar: Grammar, question: Question, slips: Slips) -
   attempt(grammar, question, slips) is :built(typed)
     and is_wrong_shape(grammar, typed.shape, question.ending, question.noun.stem)
     and if not slips.swaps_vowels {
-      typed.word() == rulebook.with_ending(grammar.vowels, typed.stem.text(), typed.shape.letters)
+      typed.word() == rulebook.with_ending(
+        grammar.vowels,
+        question.noun,
+        typed.stem.text(),
+        typed.shape.letters,
+      )
     }
 }
 

@@ -155,7 +155,7 @@ test "any of a noun's stems with any shape of any ending is explained, on any st
   for question in all_questions(stock) {
     for stem in stems_of(grammar, question.noun) {
       for letters in all_letters + [""] {
-        answer = model.with_ending(grammar.vowels, stem, letters)
+        answer = model.with_ending(grammar.vowels, question.noun, stem, letters)
         expect diagnose(grammar, question, answer) != :unexplained
       }
     }
@@ -173,7 +173,7 @@ test "the right word's stem with any shape of another ending is one slip, on any
     stem = model.asked_stem(grammar, question)
     others = grammar.endings.filter(ending => ending != question.ending)
     for shape in others.flat_map(ending => model.shapes_of(grammar, ending)) {
-      answer = model.with_ending(grammar.vowels, stem, shape.letters)
+      answer = model.with_ending(grammar.vowels, question.noun, stem, shape.letters)
       if answer == model.right_word(grammar, question) { continue }
       blamed = diagnose(grammar, question, answer).slips()
       if question.noun.listed_forms.has(shape.ending) {

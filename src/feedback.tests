@@ -241,7 +241,7 @@ fn follow(line: Str, grammar: Grammar, question: Question) -> Text {
   vowels = grammar.vowels
   stem = model.stem_before(grammar, noun, ending)
   right_letters = model.right_shape(grammar, noun, ending).letters
-  on_weak_stem = model.with_ending(vowels, noun.weak_stem else "no such stem", right_letters)
+  on_weak_stem = model.with_ending(vowels, noun, noun.weak_stem else "no such stem", right_letters)
   repeated = model.last_vowel(vowels, stem)
   (advice, _reason) = line.cut_text(", because ")
   match advice.trim_suffix(".").words().list().reversed() {
@@ -249,24 +249,30 @@ fn follow(line: Str, grammar: Grammar, question: Question) -> Text {
     ["exception", "listed", ..] => noun.listed_forms.get(ending.name) else on_weak_stem
     ["stem", "weak", "listed", ..] => on_weak_stem
     [listed, "stem,", "weak", ..] =>
-      model.with_ending(vowels, listed.trim_suffix("-"), right_letters)
+      model.with_ending(vowels, noun, listed.trim_suffix("-"), right_letters)
     [base, "stem,", "its", ..] => model.right_word(grammar, Question {
-      noun: Noun { word: noun.word, meaning: "", stem: base.trim_suffix("-") },
+      noun: Noun {
+        word: noun.word,
+        meaning: "",
+        stem: base.trim_suffix("-"),
+        is_front: noun.is_front,
+      },
       ending,
     })
-    [letters, "needs" | "off", ..] => model.with_ending(vowels, stem, letters.trim_prefix("-"))
+    [letters, "needs" | "off", ..] =>
+      model.with_ending(vowels, noun, stem, letters.trim_prefix("-"))
     [weak, "→", strong, ..] => {
       change = Change { strong, weak: if weak == "nothing" { "" } else { weak } }
       if not model.changes_for(grammar, noun.stem).has(change) { return "no such change" }
-      model.with_ending(vowels, model.changed(noun.stem, change), right_letters)
+      model.with_ending(vowels, noun, model.changed(noun.stem, change), right_letters)
     }
     ["stays" | "strong", ..] | ["change", "consonant", "no", ..] =>
-      model.with_ending(vowels, noun.stem, right_letters)
+      model.with_ending(vowels, noun, noun.stem, right_letters)
     ["ones" | "vowels", "back", ..] =>
       model.with_vowels(vowels, stem, right_letters, :back, repeated)
     ["ones" | "vowels", "front", ..] =>
       model.with_vowels(vowels, stem, right_letters, :front, repeated)
-    ["repeat" | "repeated", ..] => model.with_ending(vowels, stem, right_letters)
+    ["repeat" | "repeated", ..] => model.with_ending(vowels, noun, stem, right_letters)
     // This only says what was wrong with the ending that was typed.
     [_, "+", _, "for", "wrong", ..] => model.right_word(grammar, question)
     else => "no such advice"

@@ -83,15 +83,20 @@ pub fn inflect(grammar: Grammar, question: Question) -> Form {
     result.word() == listed
   } else if question.ending.grade is :weak and question.noun.weak_stem is some(listed) {
     result is :built(built)
-      and result.word() == rulebook.with_ending(grammar.vowels, listed, built.shape.letters)
+      and result.word()
+        == rulebook.with_ending(grammar.vowels, question.noun, listed, built.shape.letters)
       and built.stem.text() == listed
   }
 
   // Any other word is the ending on the stem, whose consonants change only before a weak ending.
   claim if not has_exception(question) {
     result is :built(built)
-      and result.word()
-        == rulebook.with_ending(grammar.vowels, built.stem.text(), built.shape.letters)
+      and result.word() == rulebook.with_ending(
+        grammar.vowels,
+        question.noun,
+        built.stem.text(),
+        built.shape.letters,
+      )
       and if question.ending.grade is :strong
           or rulebook.nothing_fits(grammar, question.noun.stem) {
             built.stem.text() == question.noun.stem
@@ -100,6 +105,12 @@ pub fn inflect(grammar: Grammar, question: Question) -> Form {
               and rulebook.is_longest_fit(grammar, change, question.noun.stem)
               and built.stem.text() == rulebook.changed(question.noun.stem, change)
           }
+  }
+
+  // A noun that's listed as front takes front vowels in every form that isn't itself listed.
+  claim if question.noun.is_front and result is :built(built) {
+    result.word()
+      == rulebook.with_vowels(grammar.vowels, built.stem.text(), built.shape.letters, :front)
   }
 
   // The noun's stem decides the shape, whatever happens to its consonants.
@@ -112,7 +123,7 @@ pub fn inflect(grammar: Grammar, question: Question) -> Form {
   claim if result is :built(built) {
     (built.stem is :listed(_)) == has_exception(question)
       and (built.change is none) == rulebook.nothing_fits(grammar, question.noun.stem)
-      and built.harmony.side == rulebook.side_for(grammar.vowels, built.stem.text())
+      and built.harmony.side == rulebook.side_for(grammar.vowels, question.noun, built.stem.text())
   }
 
   attempt(grammar, question, Slips {})
@@ -159,7 +170,7 @@ pub fn attempt(grammar: Grammar, question: Question, slips: Slips) -> Form {
     :plain(base)
   }
 
-  harmony = harmony_of(grammar.vowels, stem.text())
+  harmony = harmony_of(grammar.vowels, noun, stem.text())
   shape = shape_used(grammar, question, slips)
   letters = if slips.ending == :left_off { "" } else { shape.letters }
   var suffix = spell(grammar.vowels, letters, stem.text(), harmony.side)
@@ -237,8 +248,8 @@ fn grade(base: Str, change: Change, is_weak: Bool) -> Stem {
 }
 
 // The last vowel that takes a side decides, so a compound word follows its last part.
-fn harmony_of(vowels: Vowels, stem: Str) -> Harmony {
-  claim result.side == rulebook.side_for(vowels, stem)
+fn harmony_of(vowels: Vowels, noun: Noun, stem: Str) -> Harmony {
+  claim result.side == rulebook.side_for(vowels, noun, stem)
 
   var harmony = Harmony { side: :front, decided_by: none }
   for letter in stem.chars {

@@ -60,6 +60,7 @@ pub fn written(stock: Stock) -> Text {
   for noun in stock.nouns {
     text.add("noun {noun.word} | {noun.meaning}")
     if noun.stem != noun.word { text.add(" | stem {noun.stem}") }
+    if noun.is_front { text.add(" | front") }
     if noun.weak_stem is some(stem) { text.add(" | weak {stem}") }
     for name, word in noun.listed_forms { text.add(" | {name} {word}") }
     text.add("\n")
@@ -124,7 +125,7 @@ fn made_up_noun(edit rng: Rng, grammar: Grammar) -> Noun {
     else => stem
   }
 
-  var noun = Noun { word, meaning: "thing", stem }
+  var noun = Noun { word, meaning: "thing", stem, is_front: rng.below(4) == 0 }
   if rng.below(3) == 0 {
     noun.weak_stem = if rng.below(3) == 0 { stem } else { made_up_stem(edit rng, grammar.vowels) }
   }

@@ -9,7 +9,7 @@ pub fn right_word(grammar: Grammar, question: Question) -> Text {
   Question { noun, ending } = question
   if noun.listed_forms.get(ending.name) is some(word) { return word }
   letters = right_shape(grammar, noun, ending).letters
-  with_ending(grammar.vowels, stem_before(grammar, noun, ending), letters)
+  with_ending(grammar.vowels, noun, stem_before(grammar, noun, ending), letters)
 }
 
 // Returns the ending's shape lines, and then its own letters.
@@ -84,8 +84,8 @@ pub fn changed(stem: Str, change: Change) -> Text {
   text_of(letters[..last - change.strong.char_count()]) + change.weak + text_of(letters[last..])
 }
 
-pub fn with_ending(vowels: Vowels, stem: Str, letters: Str) -> Text {
-  with_vowels(vowels, stem, letters, side_of(vowels, stem), last_vowel(vowels, stem))
+pub fn with_ending(vowels: Vowels, noun: Noun, stem: Str, letters: Str) -> Text {
+  with_vowels(vowels, stem, letters, side_of(vowels, noun, stem), last_vowel(vowels, stem))
 }
 
 pub fn with_vowels(vowels: Vowels, stem: Str, letters: Str, side: Side, repeated: Str) -> Text {
@@ -97,8 +97,10 @@ pub fn with_vowels(vowels: Vowels, stem: Str, letters: Str, side: Side, repeated
   "{stem}{ending}"
 }
 
-// The stem's last back or front vowel decides. With only neutral vowels, it's front.
-pub fn side_of(vowels: Vowels, stem: Str) -> Side {
+// Unless the noun is listed as front, the stem's last back or front vowel decides. With only
+// neutral vowels, it's front.
+pub fn side_of(vowels: Vowels, noun: Noun, stem: Str) -> Side {
+  if noun.is_front { return :front }
   for letter in stem.char_list().reversed() {
     for pair in vowels.pairs {
       if letter == pair.back { return :back }
@@ -160,8 +162,8 @@ fn with_slips(grammar: Grammar, question: Question, slips: Slips, letters: Str) 
   if noun.listed_forms.get(ending.name) is some(word) { return word }
   vowels = grammar.vowels
   stem = stem_before(grammar, noun, ending)
-  if not slips.swaps_vowels { return with_ending(vowels, stem, letters) }
-  side: Side = if side_of(vowels, stem) is :back { :front } else { :back }
+  if not slips.swaps_vowels { return with_ending(vowels, noun, stem, letters) }
+  side: Side = if side_of(vowels, noun, stem) is :back { :front } else { :back }
   with_vowels(vowels, stem, letters, side, swapped(vowels, last_vowel(vowels, stem)))
 }
 
@@ -299,7 +301,7 @@ pub fn broken_rules(grammar: Grammar, question: Question, slips: Slips) -> List<
 
     letters = typed_shape(grammar, question, slips).letters
     has_pair = grammar.vowels.pairs.any(pair => letters.contains("{pair.letter}"))
-    broken.push(if has_pair { :harmony(side_of(grammar.vowels, stem)) } else { :echo })
+    broken.push(if has_pair { :harmony(side_of(grammar.vowels, noun, stem)) } else { :echo })
   }
 
   broken

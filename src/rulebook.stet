@@ -1,17 +1,19 @@
 // The general rules, as README.md words them. Claims are stated in these terms, and the program
 // never runs them.
-import ./stock { Change, Condition, Ending, Grammar, Shape, Side, Vowels, echo_letter }
+import ./stock { Change, Condition, Ending, Grammar, Noun, Shape, Side, Vowels, echo_letter }
 
-pub spec fn with_ending(vowels: Vowels, stem: Str, letters: Str) -> [u8] {
-  with_vowels(vowels, stem, letters, side_for(vowels, stem))
+pub spec fn with_ending(vowels: Vowels, noun: Noun, stem: Str, letters: Str) -> [u8] {
+  with_vowels(vowels, stem, letters, side_for(vowels, noun, stem))
 }
 
 pub spec fn with_vowels(vowels: Vowels, stem: Str, letters: Str, side: Side) -> [u8] {
   stem.bytes + encoded(filled_in(vowels, stem, letters, side))
 }
 
-// The stem's last back or front vowel decides. With only neutral vowels, it's front.
-pub spec fn side_for(vowels: Vowels, stem: Str) -> Side {
+// A noun that's listed as front is front. For any other, the stem's last back or front vowel
+// decides, and with only neutral vowels, it's front.
+pub spec fn side_for(vowels: Vowels, noun: Noun, stem: Str) -> Side {
+  if noun.is_front { return :front }
   stem.char_list().filter_map(letter => vowels.side_of(letter)).last() else :front
 }
 

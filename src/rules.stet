@@ -30,6 +30,7 @@ pub fn missed(grammar: Grammar, question: Question, slips: Slips) -> List<Rule> 
 pub fn broken_rule(grammar: Grammar, question: Question, slips: Slips, check: Check) -> Rule? {
   claim if not slips.has(check) { result is none }
   claim if matters(grammar, question, slips, check) { result is not none }
+  claim if question.noun.is_front { result != :harmony(:back) }
   claim if attempt(grammar, question, slips) returns answer
       and matters(grammar, question, slips, check) {
     result is some(rule) and is_broken(grammar, question, slips, answer, check, rule)

@@ -29,6 +29,8 @@ pub data Noun {
   word: Text,
   meaning: Text,
   stem: Text,
+  // It takes front vowels whatever its letters, as a compound such as sanomalehti does.
+  is_front: Bool = false,
   // An exception to the consonant changes: the stem to use before every weak ending.
   weak_stem: Text? = none,
   // Exceptions to every rule: whole words, by the name of their ending.

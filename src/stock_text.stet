@@ -212,6 +212,12 @@ fn checked_group(group: Str) -> Text {
 fn read_noun(grammar: Grammar, word: Str, meaning: Str, extras: [Text]) -> Noun {
   var noun = Noun { word: checked_word(word), meaning, stem: word }, labels = Set<Text>()
   for extra in extras {
+    if extra == "front" {
+      if noun.is_front { fail repeated(extra) }
+      noun.is_front = true
+      continue
+    }
+
     [label, form] = unicode.words(extra) else fail misshapen(:noun)
     if labels.has(label) { fail repeated(label) }
     labels.add(label)

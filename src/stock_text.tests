@@ -50,6 +50,13 @@ test "shape lines keep their order, wherever they stand" {
   ]
 }
 
+test "an ending that's named front can still have a listed word" {
+  (fields, is_front) =
+    each(("front mäes", false), ("front mäes | front", true), ("front | front mäes", true))
+  noun = parse("noun mäke | hill | {fields}\nending front | n | weak | by _\n{tiny}").nouns[0]
+  expect noun.is_front == is_front and noun.listed_forms.get("front") == "mäes"
+}
+
 test "it doesn't matter how an editor saves the text" {
   saved = "\u{feff}" + tiny.replace("\n", "\r\n").replace("ä", "a\u{308}").replace(" | ", "\t|")
   expect parse(saved) == parse(tiny)
@@ -98,6 +105,8 @@ test "a bad line is refused with its number and the reason" {
     ("noun aika | time | weak aja | weak aia", "weak is listed twice"),
     ("noun maa | land | illative maahan", "illative isn't stem, weak or the name of an ending"),
     ("noun maa | land | maahan", "write it like this: noun käsi | hand | stem käte"),
+    ("noun maantie | highway | front | front", "front is listed twice"),
+    ("noun maantie | highway | back", "write it like this: noun käsi | hand | stem käte"),
   )
   expect refusal_of(line) == "line 6: {reason}"
 }

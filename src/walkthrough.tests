@@ -90,6 +90,12 @@ test "each step shows the word as a plain model has it, on any stock" (seed: Int
         expect note == "takes -{shape.letters}, because {reason_for(shape, noun.stem)}"
       }
 
+      reason = steps(stock.grammar, question).last()?.note else panic("there are no steps")
+      expect reason.contains("listed as taking front vowels") == noun.is_front
+      if noun.is_front {
+        expect not reason.contains("back") and not reason.contains("neutral")
+      }
+
       expected += [stem, "{stem} + {shape.letters}"]
     }
 
