@@ -7,6 +7,9 @@
   ending and the back vowels. No genitive has a vowel to match, so two genitives are followed by two
   questions with other endings. It also happens when only another ending covers two misses at once,
   as for exceptions and back vowels with `--only partitive`.
+- Should `front` change the vowel that `V` repeats? For now it only decides between the vowels of a
+  pair, such as `A`. So with `noun talo | house | front`, "into the house" is still *taloon*, and
+  *taloön* gets a ✗. The compounds that need the field end in e or i, so none of them is affected.
 
 ## Rules that always hold
 1. My answer is marked right exactly when it's the word that the stock builds.
@@ -34,6 +37,8 @@
 15. `--only` never changes what's saved in my stock.
 16. While the stock has an ending that I chose, I'm only asked another if rule 5 calls for it: that
     question exercises a rule that I'm practicing, and no chosen one does as well.
+17. A noun that's listed as `front` takes front vowels in every form that isn't itself listed, and
+    I'm never blamed for giving it them.
 
 ## Other rules
 - The known slips are: overlooking a listed word, a listed weak stem or both; building on the word
@@ -65,7 +70,11 @@
 - If the right word doesn't use the rule that was broken, the ✗ line says what it needs instead. The
   broken rule is still the one that's practiced.
 - A check that the answer gave nothing to judge isn't listed.
-- The stem's last back or front vowel decides the harmony. With only neutral vowels, it's front.
+- Unless the noun is listed as `front`, the stem's last back or front vowel decides the harmony. With
+  only neutral vowels, it's front.
+- `front` isn't an exception, so it gets no ✓ or ✗ as one, and back vowels are blamed on the vowels.
+  The step for the vowels mentions it even if the ending has no pair of vowels to choose from.
+- An ending may be named front. Its listed word is a field of two words, so a noun can have both.
 - A difference that's too wide carries on in further rows, with the two words lined up. The right
   word can be read whole after any verdict, with scrolling if need be, at 24 columns or more.
 - A preview of more than three rows is cut off.

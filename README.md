@@ -62,11 +62,15 @@ that, any text editor will do as well.
     ending illative | Vn | strong | into the _
     shape illative | hVn | one syllable
     noun lehti | leaf | stem lehte
+    noun maantie | highway | front
     noun aika | time | weak aja
     noun kotimaa | homeland | illative kotimaahan
 
 - In an ending, `A` is the back or front vowel that matches the word, and `V` repeats its last vowel.
 - Before a `weak` ending, the longest `change` that fits just before the stem's last vowel is made.
+- A noun with the field `front`, anywhere after its meaning, takes front vowels whatever its letters:
+  *maantiellä*. A compound whose last part has only e and i needs it, since the letters can't show
+  where that part begins. `V` still repeats the last vowel, and a listed word still overrides it.
 - The last two nouns have exceptions: a stem for every weak ending, and a whole word for one ending.
 
 A `shape` line gives an ending other letters, for the stems that meet one condition:

@@ -24,8 +24,9 @@ pub data Built {
 // A stem is split around the consonants that a change applies to.
 pub type Stem = plain(Text) | graded(before: Text, consonants: Text, after: Text) | listed(Text)
 
-// `decided_by` is none if all of the stem's vowels are neutral.
-pub data Harmony { side: Side, decided_by: Char? }
+pub data Harmony { side: Side, decided_by: Decider }
+
+pub type Decider = listing | vowel(Char) | neutral_vowels
 
 // `is_matched` says that the letter was chosen to suit the stem.
 pub data SuffixLetter { letter: Char, is_matched: Bool }
@@ -247,13 +248,18 @@ fn grade(base: Str, change: Change, is_weak: Bool) -> Stem {
   :graded(before, if is_weak { change.weak } else { change.strong }, "{last}")
 }
 
-// The last vowel that takes a side decides, so a compound word follows its last part.
+// The last vowel that takes a side decides, so a compound word follows its last part. If that part
+// has only neutral vowels, the letters can't show it, and the noun has to be listed as front.
 fn harmony_of(vowels: Vowels, noun: Noun, stem: Str) -> Harmony {
   claim result.side == rulebook.side_for(vowels, noun, stem)
 
-  var harmony = Harmony { side: :front, decided_by: none }
+  if noun.is_front { return Harmony { side: :front, decided_by: :listing } }
+
+  var harmony = Harmony { side: :front, decided_by: :neutral_vowels }
   for letter in stem.chars {
-    if vowels.side_of(letter) is some(side) { harmony = Harmony { side, decided_by: letter } }
+    if vowels.side_of(letter) is some(side) {
+      harmony = Harmony { side, decided_by: :vowel(letter) }
+    }
   }
 
   harmony

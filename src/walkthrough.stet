@@ -97,20 +97,23 @@ fn vowel_note(grammar: Grammar, built: Built) -> Text {
     .filter_map(letter => grammar.vowels.pair_for(letter))
     .map(pair => "{pair.letter} is {pair.on(side)}")
 
-  var notes = List<Text>()
-  if not choices.is_empty() {
-    reason = if built.harmony.decided_by is some(vowel) {
-      "{vowel} is a {side.name} vowel"
-    } else {
-      "the vowels are all neutral"
-    }
-
-    notes.push("{reason}, so {choices.join(" and ")}")
+  reason: Text = match built.harmony.decided_by {
+    :listing => "the noun is listed as taking front vowels"
+    :vowel(vowel) => "{vowel} is a {side.name} vowel"
+    :neutral_vowels => "the vowels are all neutral"
   }
 
+  var notes = List<Text>()
+  if not choices.is_empty() { notes.push("{reason}, so {choices.join(" and ")}") }
   if built.shape.letters.chars.has(echo_letter) {
     notes.push("{echo_letter} repeats the last vowel")
   }
 
-  if notes.is_empty() { "{label(built.shape)} has no vowel to match" } else { notes.join(", and ") }
+  if notes.is_empty() { notes.push("{label(built.shape)} has no vowel to match") }
+  note = notes.join(", and ")
+  if choices.is_empty() and built.harmony.decided_by is :listing {
+    "{reason}, but {note}"
+  } else {
+    note
+  }
 }

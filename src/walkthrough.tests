@@ -1,6 +1,6 @@
 import ./made_up { all_questions, made_up_stock }
 import ./model
-import ./samples { ask, sample }
+import ./samples { ask, newspaper, sample, sample_with }
 
 fn plain(runs: [Run]) -> Text { runs.map(each => each.text).join("") }
 
@@ -30,6 +30,17 @@ test "each step says why it did what it did" {
   expect told("peili", "essive")[3] == "vowels: peilinä, the vowels are all neutral, so A is ä"
   expect told("käsi", "partitive")[1..]
     == ["exception: kättä, listed for the partitive, so no rule applies"]
+}
+
+test "the step for the vowels says that a noun is listed as front" {
+  (ending, rest) = each(
+    ("inessive", "so A is ä"),
+    ("illative", "but V repeats the last vowel"),
+    ("allative", "but -lle has no vowel to match"),
+  )
+  edited = sample_with(newspaper)
+  expect steps(edited.grammar, ask("sanomalehti", ending, edited)).last()?.note
+    == "the noun is listed as taking front vowels, {rest}"
 }
 
 test "an ending that has shape lines gets a step for the shape, and no other does" {
