@@ -60,6 +60,31 @@ test "an answer can be typed in either case, dots and all" {
   expect press(edit screen, each("po;yda;ssa;\r", "PO;YDA;SSA;\r")).contains("Right! pöydässä")
 }
 
+fn paste(text: Str) -> Text { "\x1b[200~{text}\x1b[201~" }
+
+test "a right answer is right with a character in it that shows nothing" {
+  typed = each(
+    "talossa\u{200e}",
+    "\u{200b}talossa",
+    "\u{feff}talossa",
+    "talos\u{2060}sa",
+    "talos\u{ad}sa",
+  )
+  var screen = drill_of(["talo"], "inessive")
+  expect press(edit screen, "{paste(typed)}\r").contains("Right! talossa")
+}
+
+test "an answer that shows nothing is blank" {
+  var screen = drill_of(["talo"], "inessive")
+  typed = each("\u{200b}", " \u{200b} \u{ad}")
+  expect press(edit screen, "{paste(typed)}\r").contains("0 of 0 right")
+}
+
+test "a slip gets the same marks and advice with a character that shows nothing" {
+  var screen = drill_of(["katu"], "inessive"), plain = drill_of(["katu"], "inessive")
+  expect press(edit screen, "{paste("katussa\u{200e}")}\r") == press(edit plain, "katussa\r")
+}
+
 test "a slip is blamed on its rule, which is then practiced" {
   var screen = drill_of(["katu"], "inessive")
   shown = press(edit screen, "katussa\r")
@@ -288,6 +313,14 @@ fn drill_for(word: Str, meaning: Str) -> DrillScreen {
   stock.grammar.endings.retain(ending => ending.name == "translative")
   stock.nouns.retain(noun => noun.word == word)
   DrillScreen { drill: Drill.new(Frozen.of(stock), 1) }
+}
+
+test "a space inside a word is marked as a difference" {
+  var screen = drill_of(["talo"], "inessive")
+  expect press(edit screen, "talo ssa\r").contains("0 of 1 right")
+  typed = letters_after("You typed", edit screen, (80, 24))
+  expect spelling(typed) == "talo ssa"
+  expect typed[0].filter(letter => letter.is_marked).map(letter => letter.text) == [" "]
 }
 
 test "a difference that's too wide carries on in further rows" {
