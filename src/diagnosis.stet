@@ -19,6 +19,13 @@ pub fn Verdict.slips(self) -> Slips {
 // Capitals, spaces around the word and how a keyboard encodes ä aren't part of an answer.
 pub fn normalize(typed: Str) -> Text { unicode.nfc(unicode.lower(unicode.trim(typed))) }
 
+// Two answers that show the same characters are the same answer.
+pub proof fn only_what_shows_counts(one: Str, other: Str) {
+  require one.char_list().filter(letter => not unicode.is_default_ignorable(letter))
+    == other.char_list().filter(letter => not unicode.is_default_ignorable(letter))
+  claim normalize(one) == normalize(other)
+}
+
 pub fn diagnose(grammar: Grammar, question: Question, answer: Str) -> Verdict {
   claim (result is :right) == (answer == inflect(grammar, question).word())
 

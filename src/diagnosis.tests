@@ -16,6 +16,17 @@ test "the right word is right, however it's typed" {
     == :right
 }
 
+test "any character that shows nothing is ignored, at any place in an answer" {
+  letters = " PO\u{308}ydässä ".char_list()
+  for code in 0..0x110000 {
+    hidden = Char.of(u32(code)) else continue
+    if not unicode.is_default_ignorable(hidden) { continue }
+    for at in 0..=letters.size {
+      expect normalize(Text.from_chars(letters[..at] + [hidden] + letters[at..])) == "pöydässä"
+    }
+  }
+}
+
 test "one slip is named" {
   t_to_d = Change { strong: "t", weak: "d" }
   (word, ending, typed, slips) = each(

@@ -85,6 +85,47 @@ test "a slip gets the same marks and advice with a character that shows nothing"
   expect press(edit screen, "{paste("katussa\u{200e}")}\r") == press(edit plain, "katussa\r")
 }
 
+// Letters of right and wrong answers, and keys that act on whatever is beside the cursor.
+const answer_keys = [
+  "pöydäss",
+  "pöytäss",
+  "pöydässä",
+  "a",
+  "ä",
+  "\u{308}",
+  " ",
+  ";",
+  "\x7f",
+  left,
+  "\x1b[3~",
+  "\r",
+]
+
+type Keys = List<u8> where it.size <= 12
+
+// Returns any of Unicode's default-ignorable characters, with each block of them as likely.
+fn invisible(edit rng: random.Rng) -> Char {
+  bounds = unicode.property_ranges("Default_Ignorable_Code_Point") else panic("it's a property")
+  block = 2 * rng.below(bounds.size / 2)
+  code = bounds[block] + rng.below(bounds[block + 1] - bounds[block] + 1)
+  Char.of(u32(code)) else panic("it's a character")
+}
+
+test "characters that show nothing change nothing, among any keys" (keys: Keys, seed: Int) {
+  var rng = random.new(seed), plain_keys = "", mixed_keys = ""
+  for choice in keys {
+    key = answer_keys[choice % answer_keys.size]
+    hidden = "{invisible(edit rng)}"
+    plain_keys.add(key)
+    mixed_keys.add(pick(edit rng, [hidden, paste(hidden)]) + key)
+  }
+
+  var plain = drill_of(["pöytä"], "inessive"), mixed = drill_of(["pöytä"], "inessive")
+  expect press(edit mixed, "{mixed_keys}\r") == press(edit plain, "{plain_keys}\r")
+  expect mixed.drill.outcome == plain.drill.outcome
+  expect mixed.drill.practice.weaknesses == plain.drill.practice.weaknesses
+}
+
 test "a slip is blamed on its rule, which is then practiced" {
   var screen = drill_of(["katu"], "inessive")
   shown = press(edit screen, "katussa\r")
