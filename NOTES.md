@@ -39,6 +39,7 @@
     question exercises a rule that I'm practicing, and no chosen one does as well.
 17. A noun that's listed as `front` takes front vowels in every form that isn't itself listed, and
     I'm never blamed for giving it them.
+18. A character that shows nothing never changes my marks, my score or what I practice.
 
 ## Other rules
 - The known slips are: overlooking a listed word, a listed weak stem or both; building on the word
@@ -79,7 +80,10 @@
   word can be read whole after any verdict, with scrolling if need be, at 24 columns or more.
 - A preview of more than three rows is cut off.
 - Each question has one right answer, so the built-in stock avoids nouns with two accepted forms.
-- Capitals and spaces around an answer are ignored. A blank answer isn't counted.
+- Capitals and spaces around an answer are ignored, but a space inside it is a difference.
+- Unicode's default-ignorable characters, such as the soft hyphen, are ignored anywhere in an answer.
+  They're dropped as they're typed or pasted, so `;` and Backspace act on the letter that I can see.
+- A blank answer, which has only spaces and those characters, isn't counted.
 - A question exercises a rule if breaking just that rule would give a wrong answer. Strong endings
   are only practiced on nouns whose weak stem would be wrong there, so not on *posti* or *auto*.
 - A missed shape is the line that should have won, or the ending's own letters, so two lines with the

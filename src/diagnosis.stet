@@ -16,8 +16,13 @@ pub fn Verdict.slips(self) -> Slips {
   if self is :slipped(blamed) { blamed } else { Slips {} }
 }
 
-// Capitals, spaces around the word and how a keyboard encodes ä aren't part of an answer.
-pub fn normalize(typed: Str) -> Text { unicode.nfc(unicode.lower(unicode.trim(typed))) }
+// Leaves out the characters that show nothing, which text that's pasted may have.
+pub fn visible(typed: Str) -> Text {
+  Text.from_chars(typed.char_list().filter(letter => not unicode.is_default_ignorable(letter)))
+}
+
+// Capitals, spaces around the word and how a keyboard encodes ä aren't part of an answer either.
+pub fn normalize(typed: Str) -> Text { unicode.nfc(unicode.lower(unicode.trim(visible(typed)))) }
 
 // Two answers that show the same characters are the same answer.
 pub proof fn only_what_shows_counts(one: Str, other: Str) {

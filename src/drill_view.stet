@@ -2,6 +2,7 @@
 import extra/term_ui as ui
 import extra/tui { Editor, Run }
 import ./crib
+import ./diagnosis { visible }
 import ./drill { Drill, Outcome }
 import ./feedback
 import ./lesson
@@ -57,6 +58,7 @@ fn DrillScreen.page_name(self) -> Text {
 }
 
 fn question_panel(edit screen: DrillScreen) {
+  drop_invisible(edit screen.editor)
   ui.panel("Say it in one word", width: :fill, height: :fit, padding: (1, 0), () => {
     question = screen.drill.question
     ui.styled_text([
@@ -76,6 +78,13 @@ fn question_panel(edit screen: DrillScreen) {
       }
     })
   })
+}
+
+// Otherwise ; or Backspace could act on a character that can't be seen, and not on the letter.
+fn drop_invisible(edit editor: Editor) {
+  if visible(editor.text()) != editor.text() {
+    editor.set_text(visible(editor.before_cursor), visible(editor.after_cursor))
+  }
 }
 
 fn chosen_endings(drill: Drill) {
