@@ -1,10 +1,12 @@
 import io
 import random
 import system { FakeDisk }
+import unicode
 import ./inflection { Question }
 import ./made_up { made_up_stock, pick, written }
 import ./model
 import ./samples { ask, older_text, sample }
+import ./stock { Stock }
 import ./stock_file { Location }
 import ./stock_text { built_in }
 
@@ -331,4 +333,62 @@ test "a reload can remove a chosen ending, and put it back" {
   _ = words_after(edit app, "\tr\t")
   expect only_line(edit app) == "Only: genitive, partitive"
   expect endings_asked(edit app) == ["genitive", "partitive"]
+}
+
+// Returns an app that shows the whole lesson for this answer. With none, it shows the rules.
+fn explaining(stock: Stock, word: Str, ending_name: Str, typed: Str) -> App {
+  one_noun = Stock { ..stock, nouns: stock.nouns.filter(noun => noun.word == word) }
+  var drill = Drill.new(Frozen.of(one_noun), 1, Choice { names: [ending_name] })
+  drill.submit(typed)
+  App { ..open(), drill_screen: DrillScreen { drill, steps_shown: 9, shows_rules: typed == "" } }
+}
+
+fn unframed(row: Str) -> Text {
+  unicode.trim(Text.from_chars(row.chars.filter(letter => not "│┃─╭╮╰╯".chars.has(letter))))
+}
+
+// Returns the rows of the checks and the steps, or of the rules, on a screen that's tall enough.
+fn explanation(edit app: App, columns: Size) -> List<Text> {
+  var session = ui.Session.new((columns, 200))
+  rows = render(edit session, edit app).lines()
+  first = rows.find_where(row => ["✓", "✗", "╭ Rules"].any(start => row.trim().starts_with(start)))
+    else panic("nothing is explained")
+  last = rows.find_last_where(row => row.contains("╰")) else panic("there's no panel")
+  rows[first..last].map(row => unframed(row))
+}
+
+fn sorted_words(rows: [Text]) -> List<Text> {
+  rows.join(" ").words().map(word => Text(word)).sorted()
+}
+
+test "a narrow screen shows every word of a lesson or the rules whole, by scrolling" {
+  (word, ending, typed) = each(
+    ("katu", "inessive", "katussa"),
+    ("kahvipöytä", "translative", "kahvipöytäksi"),
+    ("katu", "inessive", ""),
+  )
+  var app = explaining(sample, word, ending, typed)
+  wanted = sorted_words(explanation(edit app, 80))
+  columns = Size(each(24..80))
+  rows = explanation(edit app, columns)
+  expect sorted_words(rows) == wanted
+
+  var session = ui.Session.new((columns, 24)), seen = Set<Text>()
+  for _ in 0..=rows.size / 8 {
+    seen.extend(render(edit session, edit app).lines().map(row => unframed(row)))
+    session.send_keys("\x1b[B".repeat(8))
+  }
+
+  expect rows.filter(row => not seen.has(row)) == []
+}
+
+test "at 80 columns, the parts of a check, a step or a rule are side by side" {
+  (typed, row) = each(
+    ("katussa", "✗ consonants  You kept t, but a weak ending needs t → d."),
+    ("katussa", "ending        kadu + ssA   the inessive: in the …"),
+    ("", "-ksi        turning into the …             translative, weak"),
+    ("", "-seen     if the stem ends in a long vowel"),
+  )
+  var app = explaining(sample, "katu", "inessive", typed)
+  expect explanation(edit app, 80).has(row)
 }
