@@ -3,7 +3,7 @@ import random
 import system { FakeDisk }
 import unicode
 import ./inflection { Question }
-import ./made_up { made_up_stock, pick, written }
+import ./made_up { ending_names, made_up_stock, pick, written }
 import ./model
 import ./samples { ask, older_text, sample }
 import ./stock { Stock }
@@ -391,4 +391,56 @@ test "at 80 columns, the parts of a check, a step or a rule are side by side" {
   )
   var app = explaining(sample, "katu", "inessive", typed)
   expect explanation(edit app, 80).has(row)
+}
+
+// Returns a word of at most `most` letters, which is often that long, and may have one of `marks`.
+fn long_word(edit rng: random.Rng, most: Size, marks: [Str]) -> Text {
+  size = pick(edit rng, [most, 3 + rng.below(most - 2)])
+  var letters = List.filled_by(size, _ => Text(pick(edit rng, ["b", "h", "m", "ä"])))
+  letters[1 + rng.below(size - 2)] = pick(edit rng, marks)
+  letters.join("")
+}
+
+// Returns a made-up stock with long words in every place that a learner can put them.
+fn wordy_stock(seed: Int) -> Stock {
+  var rng = random.new(seed), text = written(made_up_stock(seed))
+  stem = long_word(edit rng, 13, ["-", "'", "m"])
+  text.add("noun {stem}ti | thing | stem {stem}te\nshape first | lle | ends e\n")
+  text = text
+    .replace("first _", "_")
+    .replace("| thing", "| {long_word(edit rng, 15, ["-", "/", " ", "\t", "語"])}")
+    .replace("| lle |", "| {long_word(edit rng, 14, ["V", "m"])} |")
+  for name in ending_names {
+    text = text.replace(name, name[..2] + long_word(edit rng, 13, ["-", "m"]))
+  }
+
+  stock_text.parse(text)
+}
+
+fn without_punctuation(words: [Text]) -> List<Text> {
+  words.map(word => Text(unicode.trim_where(word, letter => "“”,.:-".chars.has(letter))))
+}
+
+test "no word of up to 15 characters is split and no text is lost, at 24 columns or more" (
+  seed: Int,
+  extra_columns: u8,
+) {
+  stock = wordy_stock(seed)
+  var rng = random.new(seed)
+  noun = pick(edit rng, [stock.nouns[0], stock.nouns[stock.nouns.size - 1]])
+  ending = pick(edit rng, stock.grammar.endings)
+  question = Question { noun, ending }
+  answers =
+    model.mistaken_words(stock.grammar, question) + [model.right_word(stock.grammar, question)]
+  var app = explaining(stock, noun.word, ending.name, each(pick(edit rng, answers), ""))
+  wide = sorted_words(explanation(edit app, 250))
+  for columns in [24, 24 + Int(extra_columns) % 70] {
+    narrow = sorted_words(explanation(edit app, columns))
+    expect narrow.join("").char_list().sorted() == wide.join("").char_list().sorted()
+
+    (wanted, shown) = (without_punctuation(wide), without_punctuation(narrow))
+    for word in wanted.filter(word => 1 <= word.char_count() <= 15) {
+      expect shown.filter(each => each == word).size >= wanted.filter(each => each == word).size
+    }
+  }
 }
