@@ -78,6 +78,9 @@
 - An ending may be named front. Its listed word is a field of two words, so a noun can have both.
 - A difference that's too wide carries on in further rows, with the two words lined up. The right
   word can be read whole after any verdict, with scrolling if need be, at 24 columns or more.
+- At 24 columns or more, the ✗ sentences, the steps and the rules page never split a word of up to 15
+  characters, even at a hyphen, and lose no text. Their parts are stacked if side by side would leave
+  too little room, which the built-in stock never does at 80 columns.
 - A preview of more than three rows is cut off.
 - Each question has one right answer, so the built-in stock avoids nouns with two accepted forms.
 - Capitals and spaces around an answer are ignored, but a space inside it is a difference.

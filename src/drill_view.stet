@@ -8,6 +8,7 @@ import ./feedback
 import ./lesson
 import ./palette { bad, caution, good, muted, run, strong, style_of }
 import ./practice { answers_to_clear }
+import ./prose
 import ./walkthrough { Step }
 import ./word_input
 
@@ -142,24 +143,24 @@ fn difference(answer: Str, word: Str) {
 
 fn checks(drill: Drill, outcome: Outcome) {
   slips = outcome.verdict.slips()
-  for finding in lesson.findings(drill) {
-    ui.row(() => {
+  ui.with_size(height: :fit, (columns, _) => {
+    for finding in lesson.findings(drill) {
       mark = if finding.fault is none { run("✓ ", good) } else { run("✗ ", bad) }
-      ui.styled_text([mark, run(finding.check.name, style_of(finding.check))], width: :fixed(14))
-      if finding.fault is some(fault) {
+      prose.headed([mark, run(finding.check.name, style_of(finding.check))], 14, columns, room => {
+        fault = finding.fault else return
         sentence =
           feedback.describe(drill.stock.grammar, drill.question, slips, finding.check, fault)
-        ui.text(sentence, width: :fill)
-      }
-    })
-  }
+        prose.show(sentence, room)
+      })
+    }
+  })
 }
 
 fn workbench(edit screen: DrillScreen) {
   steps = lesson.steps(screen.drill)
   if screen.steps_shown < steps.size and ui.every("build", step_time) { screen.steps_shown += 1 }
 
-  word_width = steps.map(step => step.word.sum(each => each.text.char_count())).max() else 0
+  word_width = steps.map(step => tui.row_width(step.word)).max() else 0
   ui.panel("How it's built", height: :fit, padding: (1, 0), () => {
     ui.with_size(height: :fit, (columns, _) => {
       for index, step in steps {
@@ -176,17 +177,18 @@ fn workbench(edit screen: DrillScreen) {
 // The title, the word and the note are stacked if there's no room to put them side by side.
 fn show_step(step: Step, word_width: Size, columns: Size) {
   (title_width, gap) = (11, 3)
-  if title_width + gap + word_width + gap >= columns {
+  note_width = columns - (title_width + gap + word_width + gap)
+  if note_width < prose.min_columns {
     ui.label(step.title)
     ui.styled_text(step.word)
-    ui.text(step.note, style: muted)
+    prose.show(step.note, columns, muted)
     return
   }
 
   ui.row(gap: gap, () => {
     ui.label(step.title, width: :fixed(title_width))
     ui.styled_text(step.word, wraps: false, width: :fixed(word_width))
-    ui.text(step.note, style: muted, width: :fill)
+    prose.show(step.note, note_width, muted)
   })
 }
 

@@ -409,7 +409,7 @@ fn wordy_stock(seed: Int) -> Stock {
   text = text
     .replace("first _", "_")
     .replace("| thing", "| {long_word(edit rng, 15, ["-", "/", " ", "\t", "語"])}")
-    .replace("| lle |", "| {long_word(edit rng, 14, ["V", "m"])} |")
+    .replace("| lle |", "| {long_word(edit rng, 15, ["V", "m"])} |")
   for name in ending_names {
     text = text.replace(name, name[..2] + long_word(edit rng, 13, ["-", "m"]))
   }
