@@ -75,6 +75,13 @@ test "a semicolon in a meaning is saved as it was typed" {
   expect Fs.files["stock.txt"].ends_with("\n{screen.selected_line()}\n")
 }
 
+test "a semicolon in a comment is saved as it was typed" {
+  comment = "{each("", "  ")}# to do; add a; b"
+  var screen = open(original)
+  _ = press(edit screen, "{end}a{comment}\ranoun ja;a; | ice; frost\r")
+  expect Fs.files["stock.txt"] == "{original}{comment}\nnoun jää | ice; frost\n"
+}
+
 test "at any place in any kind of line, ; is plain in a meaning, and otherwise makes dots" {
   // The middle part is the meaning.
   (start, meaning, rest) = each(
