@@ -82,9 +82,9 @@ test "a semicolon in a comment is saved as it was typed" {
   expect Fs.files["stock.txt"] == "{original}{comment}\nnoun jää | ice; frost\n"
 }
 
-test "at any place in any kind of line, ; is plain in a meaning, and otherwise makes dots" {
-  // The middle part is the meaning.
-  (start, meaning, rest) = each(
+test "at any place in any kind of line, ; is plain in English, and otherwise makes dots" {
+  // The middle part is a meaning or a comment.
+  (start, english, rest) = each(
     ("noun pata |", " a pot; CAFÉ ö ", "| stem pata | inessive patassa"),
     ("noun pata |", " potato", ""),
     ("ending ablative | ltA | weak |", " away from a _ too", ""),
@@ -92,16 +92,19 @@ test "at any place in any kind of line, ; is plain in a meaning, and otherwise m
     ("neutral o", "", ""),
     ("change ak | aj", "", ""),
     ("shape inessive | tA | ends ai yö", "", ""),
-    ("# noun pata | a pot | a | a", "", ""),
+    ("#", " noun pata | a pot | a | a", ""),
+    ("#", "a TO DO: ä # ö", ""),
+    ("noun pata #a |", " a # pot ", "| stem # pata"),
+    ("a # a", "", ""),
     ("nouns pata | a pot", "", ""),
   )
   indent = each("", " ")
   space = each(" ", "\u{a0}")
-  letters = "{indent}{start}{meaning}{rest}".replace(" ", space).chars.map(letter => "{letter}")
-  meaning_start = indent.size + start.char_count()
+  letters = "{indent}{start}{english}{rest}".replace(" ", space).chars.map(letter => "{letter}")
+  english_start = indent.size + start.char_count()
   toggled = Map.of_pairs([("a", "ä"), ("ä", "a"), ("o", "ö"), ("ö", "o"), ("A", "Ä")])
   for at, letter in letters {
-    is_english = meaning_start <= at < meaning_start + meaning.char_count()
+    is_english = english_start <= at < english_start + english.char_count()
     var screen = open(original), expected = copy letters
     expected[at] = if not is_english and toggled.get(letter) is some(other) {
       other
@@ -116,10 +119,12 @@ test "at any place in any kind of line, ; is plain in a meaning, and otherwise m
 }
 
 test "of several lines that were pasted, the cursor's decides what ; does" {
-  (line, typed) = each(("noun pata | sea", "noun pata | sea;"), ("# sea", "# seä"))
+  first = each("noun kala | fish", "# fish")
+  (line, typed) =
+    each(("noun pata | sea", "noun pata | sea;"), ("# sea", "# sea;"), ("noun sea", "noun seä"))
   var screen = open(original)
-  _ = press(edit screen, "a\x1b[200~noun kala | fish\r{line}\x1b[201~;")
-  expect screen.editor.text() == "noun kala | fish\n{typed}"
+  _ = press(edit screen, "a\x1b[200~{first}\r{line}\x1b[201~;")
+  expect screen.editor.text() == "{first}\n{typed}"
 }
 
 test "a noun is previewed though its dots were saved as separate marks" {
