@@ -29,7 +29,7 @@ answer left out. Then it picks new nouns that exercise that rule.
 | Key | What it does |
 |-|-|
 | Enter | Checks your answer, and then moves on |
-| `;` | Puts dots on the a or o before the cursor, or takes them off. In a meaning in the stock's editor, it's a plain semicolon |
+| `;` | Puts dots on the a or o before the cursor, or takes them off. In a meaning or a comment in the stock's editor, it's a plain semicolon |
 | `?` | Shows or hides the rules |
 | ↑ ↓ | Scroll, on a small screen |
 | Tab | Switches between the drill and the stock |

@@ -59,17 +59,21 @@ pub fn noun_on(line: Str) -> Text? {
   if entry.keyword is :noun { entry.fields.first() } else { none }
 }
 
-// Says whether `start`, the first part of a line, stops in the meaning of a noun or an ending.
-pub fn stops_in_meaning(start: Str) -> Bool {
+// Says whether `start`, the first part of a line, stops in a comment or in the meaning of a noun or
+// an ending.
+pub fn stops_in_english(start: Str) -> Bool {
+  if is_comment(start) { return true }
   [entry] = (entries(start) catch _ { return false }) else return false
   (entry.keyword, entry.fields) is (:noun, [_, _]) | (:ending, [_, _, _, _])
 }
+
+fn is_comment(line: Str) -> Bool { unicode.trim(line).starts_with("#") }
 
 fn entries(text: Str) -> List<Entry> {
   var found = List<Entry>()
   for index, raw_line in unicode.nfc(text.trim_prefix("\u{feff}")).lines() {
     line = unicode.trim(raw_line)
-    if line.is_empty() or line.starts_with("#") { continue }
+    if line.is_empty() or is_comment(line) { continue }
 
     line_number = index + 1
     (first_word, rest) = unicode.split_prefix_where(line, c => not c.is_space())

@@ -86,7 +86,7 @@ fn line_input(edit screen: StockScreen) {
   ui.row(() => {
     title = if screen.mode is :adding { "Add below" } else { "Change" }
     ui.label("{title} line {screen.selected + 1}> ", style: strong)
-    if word_input.show("line", edit screen.editor, is_english: screen.is_in_meaning()) {
+    if word_input.show("line", edit screen.editor, is_english: screen.is_in_english()) {
       screen.commit()
     }
   })
@@ -97,9 +97,9 @@ fn line_input(edit screen: StockScreen) {
 }
 
 // A paste may have put other lines before the cursor's.
-fn StockScreen.is_in_meaning(self) -> Bool {
+fn StockScreen.is_in_english(self) -> Bool {
   (_, line) = unicode.split_suffix_where(@editor.before_cursor, letter => letter != '\n')
-  stock_text.stops_in_meaning(line)
+  stock_text.stops_in_english(line)
 }
 
 fn removal_keys(edit screen: StockScreen) {
