@@ -103,8 +103,10 @@ test "a very long answer is marked like any other" {
   expect screen_after("\x1b[200~{"a".repeat(5000)}\x1b[201~\r").contains("No rule explains that")
 }
 
-const missing_notice =
-  "wrods.txt doesn't exist yet, so this is the built-in stock. Your first edit creates it."
+const notice = "doesn't exist yet, so this is the built-in stock. "
+  + "Your first edit creates it, if its folder exists."
+
+const missing_notice = "wrods.txt {notice}"
 
 // Returns the words on the screen after these keys, however they're wrapped around a scroll bar.
 fn words_after(edit app: App, keys: Str) -> Text {
@@ -125,6 +127,22 @@ test "both screens say that a named file doesn't exist, until an edit is saved" 
   expect not words_after(edit app, "\t").contains("exist") and not app.is_editing
   app = App.new(StockFile.open(location), 1)
   expect not words_after(edit app, "").contains("exist")
+}
+
+test "a save says that its folder is missing, and works once that's made" {
+  var app = App.new(StockFile.open(Location { path: "no/such/s.txt" }), 1)
+  for keys in ["", "\t"] {
+    expect words_after(edit app, keys).contains("no/such/s.txt {notice}")
+  }
+
+  refused = words_after(edit app, "anoun työ | work\r")
+  expect refused.contains("Not saved: the folder no/such doesn't exist")
+  expect refused.contains("> noun työ | work") and not io.exists("no")
+
+  io.make_folders("no/such")
+  expect not words_after(edit app, "\r").contains("exist")
+  expect Fs.files["no/such/s.txt"].contains("\nnoun työ | work\n")
+  expect not words_after(edit app, "\t").contains("exist") and not app.is_editing
 }
 
 type Happening = answer | toggle_rules | good_edit | bad_edit | reload | written | garbled | deleted
