@@ -1,3 +1,4 @@
+import file_details
 import sim
 import system { FakeDisk }
 import tasks
@@ -73,6 +74,52 @@ test "a file that was deleted elsewhere is written again" {
   io.remove("config/stock.txt")
   file.save(with_noun("kala"))
   expect open().text == with_noun("kala")
+}
+
+test "a named file's folder is blamed just when it's missing, and is never made" {
+  (path, folder): (Path, Path) = each(
+    ("no/s.txt", "no"),
+    ("no/such/s.txt", "no/such"),
+    ("no/such//s.txt", "no/such"),
+    ("./no/työ kirja/s.txt", "./no/työ kirja"),
+    ("/tmp/no/s.txt", "/tmp/no"),
+  )
+
+  // The folder may never have been there, or may go while the file is in use.
+  was_there = each(false, true)
+  if was_there {
+    io.make_folders(folder)
+    io.save(path, built_in())
+  }
+
+  var file = StockFile.open(Location { path })
+  io.remove_tree(folder)
+  expect file.save(with_noun("lasi")) fails Failure { message }
+    and message == "the folder {folder.display()} doesn't exist"
+  expect not io.exists(folder) and file.text == built_in()
+
+  io.make_folders(folder)
+  file.save(with_noun("lasi"))
+  expect io.read_text(path) == with_noun("lasi")
+}
+
+test "a link into a missing folder isn't blamed on the link's own folder" {
+  io.make_folders("mine")
+  file_details.make_symlink("gone/s.txt", "mine/s.txt")
+  var file = StockFile.open(Location { path: "mine/s.txt" })
+  expect file.save(with_noun("lasi")) fails Failure { message }
+    and message == "\"mine/s.txt\": access is denied"
+}
+
+test "a reload promises a file outright only if the next edit does write it" {
+  folder: Path? = each(none, "config")
+  var file = StockFile.open(Location { path: "config/stock.txt", folder })
+  promise = "there's no file, and your next edit will write it"
+  wanted = if folder is none { "{promise}, if its folder exists" } else { promise }
+  expect file.reload() fails Failure { message } and message == wanted
+
+  _ = file.save(with_noun("lasi")) catch _ {}
+  expect Fs.files.has("config/stock.txt") == (wanted == promise)
 }
 
 test "a comment of any bytes loads if it's UTF-8, and is otherwise named by its line" (
