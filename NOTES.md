@@ -108,6 +108,9 @@
   line that's at fault. It's never replaced by the built-in stock.
 - If a named file doesn't exist at the start, both screens say so until a save succeeds or a reload
   finds the file, even one that won't load. With no file named, there's no notice.
+- No folder is made for a named file. If its folder is missing, a save names it and keeps what I
+  typed, and both the notice and a reload only promise the file "if its folder exists". A file that's
+  a link into a missing folder is refused with "access is denied".
 - An edit saves the whole file with LF line endings and no byte-order mark.
 - If the file was changed elsewhere, an edit is refused until it's reloaded with r. If it was
   deleted, r keeps the stock that's in use, and the next edit writes it again.

@@ -23,7 +23,7 @@ answer left out. Then it picks new nouns that exercise that rule.
 
     stet build
     tmp/main              # uses your own stock, which starts as the built-in one
-    tmp/main words.txt    # uses the stock in that file, or says that your first edit will create it
+    tmp/main words.txt    # uses the stock in that file. If only its folder exists, your first edit creates it
     tmp/main --only inessive,elative    # drills just those endings, with or without a file
 
 | Key | What it does |

@@ -1,5 +1,6 @@
 // Keeps the stock in a file. Until that exists, the built-in stock stands in for it.
 import io
+import unicode
 import ./stock { Stock }
 import ./stock_text { Invalid, built_in, decode, parse }
 
@@ -29,16 +30,31 @@ pub fn StockFile.open(location: Location) -> StockFile {
 // A name that isn't a file's may have been mistyped, so the learner is told.
 pub fn StockFile.warning(self) -> Text? {
   if not @is_unseen or @location.folder is not none { return none }
-  name = @location.path.display()
-  "{name} doesn't exist yet, so this is the built-in stock. Your first edit creates it."
+  "{@location.path.display()} doesn't exist yet, so this is the built-in stock. "
+    + "Your first edit creates it{@location.proviso()}."
+}
+
+// Qualifies a promise to write the file, since a named file's folder is never made.
+fn Location.proviso(self) -> Text {
+  if @folder is none { ", if its folder exists" } else { "" }
+}
+
+fn Location.folder_name(self) -> Text {
+  path = @path.display()
+  (folder, name) = path.cut_last('/')
+  if name is none { return "." }
+  (trimmed, _slashes) = unicode.split_suffix_where(folder, letter => letter == '/')
+  trimmed
 }
 
 // If the file is gone, the stock in use may be the only copy, so the built-in one doesn't stand in.
 pub fn StockFile.reload(edit self) {
   claim never uses files except [io.read]
 
-  saved = read_saved(@location.path)
-    else fail Failure { message: "there's no file, and your next edit will write it" }
+  saved = read_saved(@location.path) else fail Failure {
+    message: "there's no file, and your next edit will write it{@location.proviso()}",
+  }
+
   @is_unseen = false  // The file is there, even if it won't load.
   self = load(@location, saved)
 }
@@ -76,6 +92,10 @@ pub fn StockFile.save(edit self, text: Str) {
     fail match e {
       ChangedElsewhere(_) => Failure {
         message: "the file was changed elsewhere, so reload it first",
+      }
+      // A missing file is simply written, so what's missing is its folder.
+      io.Error(problem) if problem.reason is :missing => Failure {
+        message: "the folder {@location.folder_name()} doesn't exist",
       }
       io.Error(problem) => Failure { message: "{problem}" }
     }

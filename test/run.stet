@@ -32,18 +32,20 @@ fn large_stock() -> Text {
   stock
 }
 
-// `first_words` are some that the first screen has to show.
-fn drill_and_edit(command: Command, first_words: [Str]) {
-  io.save("stock.txt", large_stock())
-  options = exec.Start {
+fn on_terminal() -> exec.Start {
+  exec.Start {
     input: :terminal,
     output: :terminal,
     rows: 24,
     columns: 80,
     input_permit: exec.any_input(),
   }
+}
 
-  :started(child) = exec.start(command, options) else panic("it didn't start")
+// `first_words` are some that the first screen has to show.
+fn drill_and_edit(command: Command, first_words: [Str]) {
+  io.save("stock.txt", large_stock())
+  :started(child) = exec.start(command, on_terminal()) else panic("it didn't start")
   terminal = Exec.stream(child, :input) else panic("it has no terminal")
   var screen = tui.Pane.new(80, 24, 0)
   wait_for(terminal, edit screen, "0 of 0 right")
@@ -66,9 +68,28 @@ fn drill_and_edit(command: Command, first_words: [Str]) {
   }
 }
 
+// The program's limits have to let it save in a folder that wasn't there when it started.
+fn save_in_new_folder(command: Command) {
+  :started(child) = exec.start(command, on_terminal()) else panic("it didn't start")
+  terminal = Exec.stream(child, :input) else panic("it has no terminal")
+  var screen = tui.Pane.new(80, 24, 0)
+  wait_for(terminal, edit screen, "if its folder exists")
+  terminal.add("\tanoun maantie | highway | front\r".bytes)
+  wait_for(terminal, edit screen, "Not saved: the folder no/such doesn't exist")
+  if io.exists("no") { panic("it made a folder") }
+
+  io.make_folders("no/such")
+  terminal.add("\r".bytes)
+  wait_for(terminal, edit screen, "maantiellä")
+  if not io.read_text("no/such/s.txt").contains("\nnoun maantie | highway | front\n") {
+    panic("the edit wasn't saved")
+  }
+}
+
 fn main() {
   program = settings.program("PROGRAM") else panic("PROGRAM isn't set")
   drill_and_edit("{program} stock.txt", [])
+  save_in_new_folder("{program} no/such/s.txt")
 
   // The option comes before the file, which the program's limits still have to let it edit.
   io.save("only.sh", `exec "$PROGRAM" --only elative stock.txt`)
