@@ -1,12 +1,6 @@
 # Notes
 
 ## Open questions
-- Should `--only` outrank rule 5? The two clash when another ending's question practices what I
-  missed and no chosen one does as well. The ticket doesn't name rule 5, so for now that rule wins,
-  and the other ending is asked. With `--only genitive`, *kadullä* for "of the street" misses the
-  ending and the back vowels. No genitive has a vowel to match, so two genitives are followed by two
-  questions with other endings. It also happens when only another ending covers two misses at once,
-  as for exceptions and back vowels with `--only partitive`.
 - Should `front` change the vowel that `V` repeats? For now it only decides between the vowels of a
   pair, such as `A`. So with `noun talo | house | front`, "into the house" is still *taloon*, and
   *taloön* gets a ✗. The compounds that need the field end in e or i, so none of them is affected.
@@ -35,8 +29,9 @@
     misses, it takes its turn by rule 5, even among those of the same answer.
 14. My answer to a question gets the same marks and advice with `--only` as without it.
 15. `--only` never changes what's saved in my stock.
-16. While the stock has an ending that I chose, I'm only asked another if rule 5 calls for it: that
-    question exercises a rule that I'm practicing, and no chosen one does as well.
+16. Following up a missed rule, by rule 5, outranks `--only`, and nothing else does. So while the
+    stock has an ending that I chose, I'm asked another just when that question exercises a rule that
+    I'm practicing, and no chosen one does as well.
 17. A noun that's listed as `front` takes front vowels in every form that isn't itself listed, and
     I'm never blamed for giving it them.
 18. A character that shows nothing never changes my marks, my score or what I practice.
@@ -81,7 +76,6 @@
 - At 24 columns or more, the ✗ sentences, the steps and the rules page never split a word of up to 15
   characters, even at a hyphen, and lose no text. Their parts are stacked if side by side would leave
   too little room, which the built-in stock never does at 80 columns.
-- A preview of more than three rows is cut off.
 - Each question has one right answer, so the built-in stock avoids nouns with two accepted forms.
 - Capitals and spaces around an answer are ignored, but a space inside it is a difference.
 - Unicode's default-ignorable characters, such as the soft hyphen, are ignored anywhere in an answer.

@@ -114,6 +114,11 @@ The program may only touch its config folder and a file that you name. So it ref
 stock.txt in that folder is a link to somewhere else. To keep your stock elsewhere, either make the
 whole `finnish-endings` folder a link, or name the file when you start.
 
+## Limits
+- The list to practice is cut off after one row, and the editor's preview after three.
+- If you paste several lines into the editor, it shows only the last, though Enter saves them all.
+- A save replaces the file, so if that has a hard link, its other name is left with the old stock.
+
 ## What's proved
 These hold for any stock once it's loaded, with or without `--only`, and for any answer once it's
 trimmed and in lower case. The proofs stop at the values that are handed to the screen, so all
