@@ -42,6 +42,12 @@ fn on_terminal() -> exec.Start {
   }
 }
 
+// Reads to the end, since the program can't end while the terminal's buffer is full.
+fn quit(terminal: net.Conn) {
+  terminal.add("\x1b".bytes)
+  while tasks.limit_waits(10s, () => terminal.next()) is not none {}
+}
+
 // `first_words` are some that the first screen has to show.
 fn drill_and_edit(command: Command, first_words: [Str]) {
   io.save("stock.txt", large_stock())
@@ -58,10 +64,7 @@ fn drill_and_edit(command: Command, first_words: [Str]) {
   wait_for(terminal, edit screen, "hädässä")
   terminal.add("\t".bytes)
   wait_for(terminal, edit screen, "Say it in one word")
-  terminal.add("\x1b".bytes)
-
-  // Read to the end, since it can't end while the terminal's buffer is full.
-  while tasks.limit_waits(10s, () => terminal.next()) is not none {}
+  quit(terminal)
   if not exec.wait_for_end(child) is :exited(0) { panic("it didn't end cleanly") }
   if not io.read_text("stock.txt").contains("\nnoun hätä | emergency\n") {
     panic("the edit wasn't saved")
@@ -81,6 +84,10 @@ fn save_in_new_folder(command: Command) {
   io.make_folders("no/such")
   terminal.add("\r".bytes)
   wait_for(terminal, edit screen, "maantiellä")
+  terminal.add("\t".bytes)
+  wait_for(terminal, edit screen, "Say it in one word")
+  quit(terminal)
+  if not exec.wait_for_end(child) is :exited(0) { panic("it didn't end cleanly") }
   if not io.read_text("no/such/s.txt").contains("\nnoun maantie | highway | front\n") {
     panic("the edit wasn't saved")
   }
