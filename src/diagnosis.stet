@@ -65,9 +65,7 @@ pub fn diagnose(grammar: Grammar, question: Question, answer: Str) -> Verdict {
 
   // Nobody is blamed for giving front vowels to a noun that's listed as taking them.
   claim if question.noun.is_front and result is :slipped(blamed) and blamed.has(:vowels) {
-    attempt(grammar, question, blamed) is :built(typed)
-      and answer
-        != rulebook.with_vowels(grammar.vowels, typed.stem.text(), typed.shape.letters, :front)
+    lacks_front_vowels(grammar, question, blamed)
   }
 
   // It gives up only if no slips would do.
@@ -99,6 +97,7 @@ pub fn diagnose(grammar: Grammar, question: Question, answer: Str) -> Verdict {
 
   proof asked_stem_is_simpler(grammar, question, simplest)
   proof wrong_shape_is_built(grammar, question, simplest)
+  proof swap_loses_front_vowels(grammar, question, simplest)
   :slipped(simplest)
 }
 
@@ -123,6 +122,21 @@ proof fn wrong_shape_is_built(grammar: Grammar, question: Question, slips: Slips
   require is_possible(grammar, question, slips)
   claim if matters(grammar, question, slips, :shape) {
     builds_wrong_shape(grammar, question, slips)
+  }
+}
+
+// Says whether these slips build a word that isn't its stem and its shape with front vowels.
+spec fn lacks_front_vowels(grammar: Grammar, question: Question, slips: Slips) -> Bool {
+  opaque
+  attempt(grammar, question, slips) is :built(typed)
+    and typed.word()
+      != rulebook.with_vowels(grammar.vowels, typed.stem.text(), typed.shape.letters, :front)
+}
+
+// Without the swap, the same stem and shape would have had front vowels.
+proof fn swap_loses_front_vowels(grammar: Grammar, question: Question, slips: Slips) {
+  claim if question.noun.is_front and matters(grammar, question, slips, :vowels) {
+    lacks_front_vowels(grammar, question, slips)
   }
 }
 
