@@ -121,17 +121,24 @@ whole `finnish-endings` folder a link, or name the file when you start.
 
 ## What's proved
 These hold for any stock once it's loaded, with or without `--only`, and for any answer once it's
-trimmed and in lower case. The proofs stop at the values that are handed to the screen, so all
-wording and drawing is only tested. They say nothing of a call that panics.
+trimmed, in lower case and rid of characters that show nothing. The proofs stop at the values that
+are handed to the screen, so all wording and drawing is only tested. They say nothing of a call that
+panics.
 
 - **The right word.** A listed word is always the right word. Failing that, a weak ending goes on the
   listed weak stem, if there is one. Any other word follows the rules above, as
   [src/rulebook.stet](src/rulebook.stet) states them. Which letters count as back, front or neutral
   vowels is only tested.
+- **Nouns listed as `front`.** In every word that isn't listed, the ending has the front vowel of each
+  pair. The vowels get no ✗ if your answer is the stem and the shape that you used, with those vowels.
+  No ✗ advises back vowels for such a noun, or has them as the rule that you missed.
 - **The shape.** A word that isn't listed has the first shape that fits its stem. If its ending has
   shape lines, one of the colored steps is about that shape.
 - **Marking.** The question comes from the drill's stock. Your answer is marked right exactly when
   it's the right word, and the last colored step spells that same word.
+- **Characters that show nothing.** Two answers that differ only in those are marked as the same
+  answer. That the score and your practice are the same too, and that `;` and Backspace pass over
+  such characters, is only tested.
 - **Blame.** The slips that get a ✗ together reproduce your answer letter for letter, and without any
   one of them the rest wouldn't. A right answer has no ✗. An answer is left unexplained, with no ✓ or
   ✗, only if no combination of [the known slips](NOTES.md#other-rules) gives it. What each slip does
@@ -145,7 +152,7 @@ wording and drawing is only tested. They say nothing of a call that panics.
   - An exception gets a ✓ only if your noun has one for the asked ending or the one you typed.
 - **The rule behind a ✗** belongs to that check, and applies to the stem and ending that you typed.
   For a consonant change, it's the longest that fits, and for a shape, the first that fits the noun's
-  stem. Whether it names back or front vowels is only tested.
+  stem. Unless the noun is listed as `front`, whether it names back or front vowels is only tested.
 - **The advice behind a ✗** is true of the right word. If that word is listed, it's the only advice.
 - **The next question** has a different noun, if the stock has one. With that noun, it exercises the
   first rule on your list to practice if any question can, then the second if one can do that too,
@@ -177,9 +184,11 @@ wording and drawing is only tested. They say nothing of a call that panics.
   - the steps before the last, and that the screen shows the marks and the word
   - how earlier misses are kept in order and cleared, and the score
 - That the difference and the right word can be read whole, on screens of 24 columns or more.
+- That the ✗ sentences, the steps and the rules page lose no text on those screens, and split no word
+  of up to 15 characters.
 - The `Only:` line, the messages for a bad name, and that a lesson and a saved edit are the same with
   `--only` as without it.
-- When the notice of a missing file comes and goes.
+- When the notice of a missing file comes and goes, and that a save names a missing folder.
 - The rest of the wording, the colors, the keys, the stock's editor, and that an edit reaches the
   drill.
 - That two runs can't both save over the same text, and that a save survives a failing disk. A change
