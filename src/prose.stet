@@ -17,6 +17,8 @@ pub fn show(text: Str, columns: Int, style: Style = Style {}) {
 // Only a row of one long word is too wide. It's cut as late as it can be, since what's left over
 // may be just its punctuation.
 fn cut_to_fit(row: Str, columns: Int) -> Text {
+  if tui.display_width(row) <= columns { return row }
+
   var cut = "", used = 0
   for letter in unicode.graphemes(row) {
     width = tui.display_width(letter)
