@@ -30,7 +30,7 @@
 14. My answer to a question gets the same marks and advice with `--only` as without it.
 15. `--only` never changes what's saved in my stock.
 16. Following up a missed rule, by rule 5, outranks `--only`, and nothing else does. So while the
-    stock has an ending that I chose, I'm asked another just when that question exercises a rule that
+    stock has an ending that I chose, I'm only asked another if that question exercises a rule that
     I'm practicing, and no chosen one does as well.
 17. A noun that's listed as `front` takes front vowels in every form that isn't itself listed, and
     I'm never blamed for giving it them.
