@@ -85,6 +85,22 @@ test "a slip gets the same marks and advice with a character that shows nothing"
   expect press(edit screen, "{paste("katussa\u{200e}")}\r") == press(edit plain, "katussa\r")
 }
 
+test "a character that shows nothing doesn't move the cursor past a stray pair of dots" {
+  var screen = drill_of(["talo"], "inessive")
+  hidden = each("\u{200e}", paste("\u{200e}"))
+  expect press(edit screen, "\u{308}{left}t{hidden}alossa\r").contains("> talossä")
+}
+
+test "a paste is the same with a character that shows nothing, whatever its line breaks" {
+  text = each("talo", "ta\rlo", "\rtalo", "") + each("", "\r", "\n", "\r\n", "\r\r")
+  at = each(0..=text.size)
+  undo = each("", "\x1f")
+  var plain = drill_of(["talo"], "inessive"), mixed = drill_of(["talo"], "inessive")
+  _ = press(edit plain, "{paste(text)}{undo}ssa")
+  _ = press(edit mixed, "{paste("{text[..at]}\u{200e}{text[at..]}")}{undo}ssa")
+  expect mixed.editor.text() == plain.editor.text()
+}
+
 // Letters of right and wrong answers, and keys that act on whatever is beside the cursor.
 const answer_keys = [
   "pöydäss",
