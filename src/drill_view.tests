@@ -4,11 +4,12 @@ import extra/tui { Color, Frame }
 import ./made_up { made_up_stock, pick }
 import ./model
 import ./samples { sample }
+import ./screens {
+  Screen, backspace, delete, down, escape, left, paste, press, render, undo, unframed, words_after,
+}
 import ./slips { Slips }
 import ./stock { Stock }
 import ./stock_text
-
-const left = "\x1b[D"
 
 // Returns a drill that has only these nouns and this ending.
 fn drill_of(words: [Str], ending_name: Str) -> DrillScreen {
@@ -16,17 +17,6 @@ fn drill_of(words: [Str], ending_name: Str) -> DrillScreen {
   grammar.endings.retain(ending => ending.name == ending_name)
   nouns = sample.nouns.filter(noun => words.has(noun.word))
   DrillScreen { drill: Drill.new(Frozen.of(Stock { grammar, nouns }), 1) }
-}
-
-fn render(edit session: ui.Session, edit screen: DrillScreen) -> Text {
-  session.render((edit provider) => with ui.View = edit provider { show(edit screen) }).text()
-}
-
-// Returns the text on the screen after these keys are typed.
-fn press(edit screen: DrillScreen, keys: Str) -> Text {
-  var session = ui.Session.new((80, 24))
-  session.send_keys(keys)
-  render(edit session, edit screen)
 }
 
 test "a question gives the noun and a meaning, and not the answer" {
@@ -60,8 +50,6 @@ test "an answer can be typed in either case, dots and all" {
   expect press(edit screen, each("po;yda;ssa;\r", "PO;YDA;SSA;\r")).contains("Right! pöydässä")
 }
 
-fn paste(text: Str) -> Text { "\x1b[200~{text}\x1b[201~" }
-
 test "a right answer is right with a character in it that shows nothing" {
   typed = each(
     "talossa\u{200e}",
@@ -94,10 +82,10 @@ test "a character that shows nothing doesn't move the cursor past a stray pair o
 test "a paste is the same with a character that shows nothing, whatever its line breaks" {
   text = each("talo", "ta\rlo", "\rtalo", "") + each("", "\r", "\n", "\r\n", "\r\r")
   at = each(0..=text.size)
-  undo = each("", "\x1f")
+  after = each("", undo)
   var plain = drill_of(["talo"], "inessive"), mixed = drill_of(["talo"], "inessive")
-  _ = press(edit plain, "{paste(text)}{undo}ssa")
-  _ = press(edit mixed, "{paste("{text[..at]}\u{200e}{text[at..]}")}{undo}ssa")
+  _ = press(edit plain, "{paste(text)}{after}ssa")
+  _ = press(edit mixed, "{paste("{text[..at]}\u{200e}{text[at..]}")}{after}ssa")
   expect mixed.editor.text() == plain.editor.text()
 }
 
@@ -111,9 +99,9 @@ const answer_keys = [
   "\u{308}",
   " ",
   ";",
-  "\x7f",
+  backspace,
   left,
-  "\x1b[3~",
+  delete,
   "\r",
 ]
 
@@ -193,7 +181,7 @@ test "the answer and the word that's built reach the screen in color" {
   var screen = drill_of(["katu"], "inessive"), session = ui.Session.new((80, 24))
   session.send_keys("{typed}\r")
   _ = finished_rows(edit session, edit screen)
-  frame = session.render((edit provider) => with ui.View = edit provider { show(edit screen) })
+  frame = screen.draw(edit session)
   expect colored(frame, "│ >", verdict_color) == typed
   expect [Color.magenta, :cyan, :yellow].map(color => colored(frame, "│ vowels", color))
     == ["d", "ss", "a"]
@@ -203,13 +191,13 @@ test "a question mark shows the rules, without disturbing the answer" {
   var screen = drill_of(["katu"], "inessive")
   shown = press(edit screen, "ka?du")
   expect shown.contains("-ssA") and shown.contains("kk → k") and shown.contains("A is a or ä")
-  expect not press(edit screen, each("?", "\x1b")).contains("-ssA")
+  expect not press(edit screen, each("?", escape)).contains("-ssA")
   expect press(edit screen, "?ssa\r").contains("Right!")
 }
 
 test "the rules list every shape with its condition, in the order that they're tried" {
   var screen = DrillScreen { drill: Drill.new(Frozen.of(sample), 1) }
-  shown = press(edit screen, "?").replace("│", "").replace("┃", "").words().list().join(" ")
+  shown = words_after(edit screen, "?")
   illative = [
     "first of into the … illative, strong",
     "-hVn if the stem has one syllable",
@@ -245,14 +233,14 @@ test "on a small screen, the arrows reach the rest of the lesson" {
   var screen = drill_of(["katu"], "inessive"), session = ui.Session.new((60, 12))
   session.send_keys("katussa\r")
   expect render(edit session, edit screen).contains("Not quite")
-  session.send_keys("\x1b[B".repeat(20))
+  session.send_keys(down.repeat(20))
   shown = render(edit session, edit screen)
   expect shown.contains("│ vowels") and not shown.contains("Not quite")
 }
 
 test "the verdict is in view, though the rules were scrolled before answering" {
   var screen = drill_of(["katu"], "inessive"), session = ui.Session.new((60, 12))
-  for keys in ["?", "\x1b[B".repeat(20)] {
+  for keys in ["?", down.repeat(20)] {
     session.send_keys(keys)
     _ = render(edit session, edit screen)
   }
@@ -274,13 +262,12 @@ test "whatever comes into view starts at its top" (moves: Moves, rows: u8) {
       :answer => "katussa\r"
       :go_on => "\r"
       :toggle_rules => "?"
-      :scroll_down => "\x1b[B".repeat(3)
+      :scroll_down => down.repeat(3)
     })
 
     shown = render(edit session, edit screen)
     if before != (screen.shows_rules, screen.drill.answered) {
-      var unscrolled = ui.Session.new(size)
-      expect shown == render(edit unscrolled, edit screen)
+      expect shown == press(edit screen, "", size)
     }
   }
 }
@@ -301,7 +288,7 @@ fn finished_rows(edit session: ui.Session, edit screen: DrillScreen) -> List<Lis
 
   render(edit session, edit screen)
     .lines()
-    .map(row => row.replace("│", "").words().map(word => Text(word)))
+    .map(row => unframed(row).words().map(word => Text(word)))
 }
 
 test "the screen agrees with a plain model, on any stock" (seed: Int) {
@@ -342,7 +329,7 @@ data Letter { text: Text, column: Int, is_marked: Bool }
 // Returns the letters after `label`, in each row that starts with it. Gaps are left out.
 fn letters_after(label: Str, edit screen: DrillScreen, size: (Size, Size)) -> List<List<Letter>> {
   var session = ui.Session.new(size), rows = List<List<Letter>>()
-  frame = session.render((edit provider) => with ui.View = edit provider { show(edit screen) })
+  frame = screen.draw(edit session)
   for runs in frame.runs() {
     start = runs.find_where(each => each.style.dim and each.text.trim() == label) else continue
     var letters = List<Letter>(), column = tui.row_width(runs[..start + 1])

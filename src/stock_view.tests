@@ -3,13 +3,8 @@ import system { FakeDisk }
 import ./made_up { made_up_stock, written }
 import ./model
 import ./samples { newspaper }
+import ./screens { backspace, down, end, erase_line, escape, left, paste, press, words_after }
 import ./stock_file { Location }
-
-const down = "\x1b[B"
-const left = "\x1b[D"
-const end = "\x1b[F"
-const escape = "\x1b"
-const erase_line = "\x15"
 
 const rules = "neutral u\nvowels A | a | ä\nchange t | d\nending inessive | ssA | weak | in the _\n"
 const original = rules + "noun katu | street\n"
@@ -19,13 +14,6 @@ with Fs, Disk, FileInfo, FileControl = FakeDisk.new()
 fn open(text: Str) -> StockScreen {
   Fs.files["stock.txt"] = copy text.bytes
   StockScreen { file: StockFile.open(Location { path: "stock.txt" }) }
-}
-
-// Returns the text on the screen after these keys are typed.
-fn press(edit screen: StockScreen, keys: Str) -> Text {
-  var session = ui.Session.new((80, 24))
-  session.send_keys(keys, uses_alt: false)
-  session.render((edit provider) => with ui.View = edit provider { _ = show(edit screen) }).text()
 }
 
 test "a noun is added, saved and previewed" {
@@ -49,7 +37,7 @@ test "a new noun is previewed in the shapes that it takes" {
 
 test "a compound that's listed as front is previewed as real Finnish" {
   var screen = open(stock_text.built_in())
-  shown = press(edit screen, "{end}a{newspaper}\r").words().list().join(" ")
+  shown = words_after(edit screen, "{end}a{newspaper}\r")
   expect shown.contains(
     "sanomalehdessä sanomalehdestä sanomalehteen sanomalehdellä sanomalehdeltä sanomalehdelle "
       + "sanomalehden sanomalehtenä sanomalehdeksi sanomalehteä"
@@ -123,7 +111,7 @@ test "of several lines that were pasted, the cursor's decides what ; does" {
   (line, typed) =
     each(("noun pata | sea", "noun pata | sea;"), ("# sea", "# sea;"), ("noun sea", "noun seä"))
   var screen = open(original)
-  _ = press(edit screen, "a\x1b[200~{first}\r{line}\x1b[201~;")
+  _ = press(edit screen, "a{paste("{first}\r{line}")};")
   expect screen.editor.text() == "{first}\n{typed}"
 }
 
@@ -150,7 +138,7 @@ test "every noun that loads is previewed with every ending, however it's saved" 
 
 test "changing a rule changes the words" {
   var screen = open(original)
-  expect press(edit screen, "{down}{down}\r\x7fr\r{end}").contains("karussa")
+  expect press(edit screen, "{down}{down}\r{backspace}r\r{end}").contains("karussa")
 }
 
 test "a line that's refused says why, and can be corrected" {
@@ -168,7 +156,7 @@ test "Esc abandons a change" {
 
 test "the line that's replaced is the one that was opened" {
   var screen = open(original)
-  _ = press(edit screen, "{down}{down}\r\t{down}{down}\x7fr\r")
+  _ = press(edit screen, "{down}{down}\r\t{down}{down}{backspace}r\r")
   expect Fs.files["stock.txt"] == original.replace("t | d", "t | r")
 }
 

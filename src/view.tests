@@ -6,11 +6,12 @@ import ./inflection { Question }
 import ./made_up { ending_names, made_up_stock, pick, written }
 import ./model
 import ./samples { ask, older_text, sample }
+import ./screens {
+  backspace, down, end, erase_line, escape, paste, press, render, unframed, up, words_after,
+}
 import ./stock { Stock }
 import ./stock_file { Location }
 import ./stock_text { built_in }
-
-const end = "\x1b[F"
 
 with Fs, Disk, FileInfo, FileControl = FakeDisk.new()
 
@@ -21,23 +22,15 @@ fn open() -> App {
   App.new(StockFile.open(Location { path: "stock.txt" }), 1)
 }
 
-fn render(edit session: ui.Session, edit app: App) -> Text {
-  session.render((edit provider) => with ui.View = edit provider { show(edit app) }).text()
-}
-
-fn screen_after(keys: Str) -> Text {
-  var app = open(), session = ui.Session.new((80, 24))
-  session.send_keys(keys, uses_alt: false)
-  render(edit session, edit app)
-}
-
 test "an exception that's added takes over from the rules at once" {
-  expect screen_after("\t{end}\r | inessive patas\r\tpatas\r").contains("Right! patas")
-  expect screen_after("\t{end}\r | inessive patas\r\tpadassa\r").contains("✗ exception")
+  (typed, verdict) = each(("patas", "Right! patas"), ("padassa", "✗ exception"))
+  var app = open()
+  expect press(edit app, "\t{end}\r | inessive patas\r\t{typed}\r").contains(verdict)
 }
 
 test "a rule that's changed is used for the next answer" {
-  expect screen_after("\t\x1b[B\r\x7fr\r\tparassa\r").contains("Right! parassa")
+  var app = open()
+  expect press(edit app, "\t{down}\r{backspace}r\r\tparassa\r").contains("Right! parassa")
 }
 
 test "a stock that was saved before there were shapes is used as it is" {
@@ -54,30 +47,31 @@ test "a stock that was saved before there were shapes is used as it is" {
 }
 
 test "looking at the stock doesn't disturb an answer" {
-  expect screen_after("pada\t{each("\t", "\x1b")}ssa\r").contains("Right! padassa")
+  var app = open()
+  expect press(edit app, "pada\t{each("\t", escape)}ssa\r").contains("Right! padassa")
 }
 
-const some_keys = [
+const some_keys: List<Text> = [
   "\r",
   "\t",
-  "\x1b",
+  escape,
   "?",
   ";",
   "a",
   "d",
   "y",
   "r",
-  "\x7f",
-  "\x15",
-  "\x1b[A",
-  "\x1b[B",
+  backspace,
+  erase_line,
+  up,
+  down,
   end,
   "padassa",
   "patassä",
   "noun kala | fish",
   "change t | -",
   "ending genitive | n | weak | of _",
-  "\x1b[200~# two\rlines\x1b[201~",
+  paste("# two\rlines"),
 ]
 
 // Each key redraws the screen and reloads the file, so thousands would take minutes.
@@ -100,20 +94,14 @@ test "whatever is pressed, the file holds the stock that's in use" (
 }
 
 test "a very long answer is marked like any other" {
-  expect screen_after("\x1b[200~{"a".repeat(5000)}\x1b[201~\r").contains("No rule explains that")
+  var app = open()
+  expect press(edit app, "{paste("a".repeat(5000))}\r").contains("No rule explains that")
 }
 
 const notice = "doesn't exist yet, so this is the built-in stock. "
   + "Your first edit creates it, if its folder exists."
 
 const missing_notice = "wrods.txt {notice}"
-
-// Returns the words on the screen after these keys, however they're wrapped around a scroll bar.
-fn words_after(edit app: App, keys: Str) -> Text {
-  var session = ui.Session.new((80, 24))
-  session.send_keys(keys, uses_alt: false)
-  render(edit session, edit app).replace("┃", "").words().list().join(" ")
-}
 
 test "both screens say that a named file doesn't exist, until an edit is saved" {
   location = Location { path: "wrods.txt" }
@@ -153,11 +141,11 @@ test "whatever happens, the notice stays until the file has been saved or found"
   for happening in all {
     exists = Fs.files.has("wrods.txt")
     match happening {
-      :answer => _ = words_after(edit app, "x\r")
-      :toggle_rules => _ = words_after(edit app, "?")
-      :good_edit => _ = words_after(edit app, "\ta# note\r")
-      :bad_edit => _ = words_after(edit app, "\tanonsense\r")
-      :reload => _ = words_after(edit app, "\tr")
+      :answer => _ = press(edit app, "x\r")
+      :toggle_rules => _ = press(edit app, "?")
+      :good_edit => _ = press(edit app, "\ta# note\r")
+      :bad_edit => _ = press(edit app, "\tanonsense\r")
+      :reload => _ = press(edit app, "\tr")
       :written => io.save("wrods.txt", "neutral e\nending genitive | n | weak | _'s\nnoun te | you")
       :garbled => io.save("wrods.txt", "nonsense")
       :deleted => io.remove("wrods.txt")
@@ -168,7 +156,7 @@ test "whatever happens, the notice stays until the file has been saved or found"
       is_due = false
     }
 
-    while app.is_editing { _ = words_after(edit app, "\x1b") }
+    while app.is_editing { _ = press(edit app, escape) }
     for _screen in ["stock", "drill"] {
       expect words_after(edit app, "\t").contains(missing_notice) == is_due
     }
@@ -176,12 +164,10 @@ test "whatever happens, the notice stays until the file has been saved or found"
 }
 
 // Returns the rows below the question, without their spaces, borders and scroll bar.
-fn lesson_rows(edit session: ui.Session, edit app: App) -> List<Text> {
-  rows = render(edit session, edit app)
-    .lines()
-    .map(row => row.replace(" ", "").replace("│", "").replace("┃", ""))
-  bottom = rows.find_where(row => row.starts_with("╰")) else return []
-  rows[bottom + 1..].filter(row => row != "")
+fn lesson_rows(shown: Str) -> List<Text> {
+  rows = shown.lines()
+  bottom = rows.find_where(row => row.trim().starts_with("╰")) else return []
+  rows[bottom + 1..].map(row => unframed(row).replace(" ", "")).filter(row => row != "")
 }
 
 // Returns an app whose noun has this many more syllables, once it's answered, and the right word.
@@ -201,9 +187,8 @@ test "the right word can be read whole after any verdict, at 24 columns or more"
 ) {
   var (app, right) = answered(syllables % 20, each("padassa", "patassa", "xadassa"))
   columns = Size(24 + Int(extra_columns) % 40)
-  var tall = ui.Session.new((columns, 100))
-  all = lesson_rows(edit tall, edit app)
-  count = all.find_where(row => ["✓", "✗", "╭"].any(mark => row.starts_with(mark)))
+  all = lesson_rows(press(edit app, "", (columns, 100)))
+  count = all.find_where(row => ["✓", "✗", "Howit'sbuilt"].any(mark => row.starts_with(mark)))
   verdict = all[..count else panic("nothing follows the verdict")]
   said = verdict.filter(row => not row.starts_with("Youtyped")).map(row => row.trim_prefix("It's"))
   expect said.join("").ends_with(right)
@@ -211,8 +196,8 @@ test "the right word can be read whole after any verdict, at 24 columns or more"
   // On a short screen, scrolling brings each of those rows into view.
   var short = ui.Session.new((columns, 10 + Int(extra_rows) % 15)), seen = Set<Text>()
   for _ in 0..=verdict.size {
-    seen.extend(lesson_rows(edit short, edit app))
-    short.send_keys("\x1b[B")
+    seen.extend(lesson_rows(render(edit short, edit app)))
+    short.send_keys(down)
   }
 
   expect verdict.filter(row => not seen.has(row)) == []
@@ -221,8 +206,8 @@ test "the right word can be read whole after any verdict, at 24 columns or more"
 test "the word that's built is shown whole, at 24 columns or more" (syllables: u8, extra: u8) {
   var (app, right) = answered(syllables % 20, "patassa")
   app.drill_screen.steps_shown = 4
-  var session = ui.Session.new((24 + Int(extra) % 60, 300))
-  expect lesson_rows(edit session, edit app).join("").contains("vowels{right}")
+  shown = press(edit app, "", (24 + Int(extra) % 60, 300))
+  expect lesson_rows(shown).join("").contains("vowels{right}")
 }
 
 // `path` is given this text first.
@@ -232,11 +217,7 @@ fn open_with(names: List<Text>, text: Str = built_in(), path: Path = "stock.txt"
 }
 
 fn only_line(edit app: App) -> Text? {
-  var session = ui.Session.new((80, 24))
-  render(edit session, edit app)
-    .lines()
-    .first_where(row => row.contains("Only:"))
-    .map(row => Text(row.trim()))
+  press(edit app, "").lines().first_where(row => row.contains("Only:")).map(row => Text(row.trim()))
 }
 
 fn skip_to(edit app: App, question: Question) {
@@ -280,7 +261,7 @@ test "an ending that wasn't chosen is still recognized in an answer" {
 test "a question says why it's asked, only if its ending wasn't chosen" {
   var app = open_with(["genitive"])
   skip_to(edit app, ask("katu", "genitive"))
-  _ = words_after(edit app, "kadullä\r")
+  _ = press(edit app, "kadullä\r")
   for is_other in [false, false, true, true, false] {
     shown = words_after(edit app, "\r")
     expect shown.contains("Only: genitive") and shown.contains("has another ending") == is_other
@@ -290,9 +271,7 @@ test "a question says why it's asked, only if its ending wasn't chosen" {
 
 // The screen is tall enough that none of the lesson is scrolled out of view.
 fn whole_lesson(edit app: App, typed: Str) -> List<Text> {
-  var session = ui.Session.new((80, 60))
-  session.send_keys("{typed}\r")
-  lesson_rows(edit session, edit app)
+  lesson_rows(press(edit app, "{typed}\r", (80, 60)))
 }
 
 test "an answer gets the same lesson with a choice as without, on any stock" (seed: Int) {
@@ -316,7 +295,7 @@ test "the rules, the preview and the saved file have every ending, whatever is c
   adding = "\t{end}anoun työ | work\r"
   forms = "työssä työstä työhön työllä työltä työlle työn työnä työksi työtä"
   expect words_after(edit app, adding).contains(forms)
-  _ = words_after(edit plain, adding)
+  _ = press(edit plain, adding)
   expect Fs.files["stock.txt"] == Fs.files["plain.txt"]
   expect Fs.files["stock.txt"] == "{built_in()}noun työ | work\n"
 }
@@ -325,7 +304,7 @@ fn delete_ending(edit app: App, name: Str) {
   lines = app.stock_screen.file.text.lines()
   app.stock_screen.selected =
     lines.find_where(line => line.starts_with("ending {name} ")) else panic("no ending {name}")
-  _ = words_after(edit app, "\tdy\t")
+  _ = press(edit app, "\tdy\t")
 }
 
 test "the drill goes on as chosen endings are deleted and put back" {
@@ -337,18 +316,18 @@ test "the drill goes on as chosen endings are deleted and put back" {
   expect only_line(edit app) is none and endings_asked(edit app).size == 8
   expect not words_after(edit app, "").contains("has another ending")
 
-  _ = words_after(edit app, "\taending essive | nA | strong | as the _\r\t")
+  _ = press(edit app, "\taending essive | nA | strong | as the _\r\t")
   expect only_line(edit app) == "Only: essive" and endings_asked(edit app) == ["essive"]
 }
 
 test "a reload can remove a chosen ending, and put it back" {
   var app = open_with(["partitive", "genitive"])
   io.save("stock.txt", older_text)
-  _ = words_after(edit app, "\tr\t")
+  _ = press(edit app, "\tr\t")
   expect only_line(edit app) == "Only: genitive" and endings_asked(edit app) == ["genitive"]
 
   io.save("stock.txt", built_in())
-  _ = words_after(edit app, "\tr\t")
+  _ = press(edit app, "\tr\t")
   expect only_line(edit app) == "Only: genitive, partitive"
   expect endings_asked(edit app) == ["genitive", "partitive"]
 }
@@ -361,14 +340,9 @@ fn explaining(stock: Stock, word: Str, ending_name: Str, typed: Str) -> App {
   App { ..open(), drill_screen: DrillScreen { drill, steps_shown: 9, shows_rules: typed == "" } }
 }
 
-fn unframed(row: Str) -> Text {
-  unicode.trim(Text.from_chars(row.chars.filter(letter => not "│┃─╭╮╰╯".chars.has(letter))))
-}
-
 // Returns the rows of the checks and the steps, or of the rules, on a screen that's tall enough.
 fn explanation(edit app: App, columns: Size) -> List<Text> {
-  var session = ui.Session.new((columns, 200))
-  rows = render(edit session, edit app).lines()
+  rows = press(edit app, "", (columns, 200)).lines()
   first = rows.find_where(row => ["✓", "✗", "╭ Rules"].any(start => row.trim().starts_with(start)))
     else panic("nothing is explained")
   last = rows.find_last_where(row => row.contains("╰")) else panic("there's no panel")
@@ -394,7 +368,7 @@ test "a narrow screen shows every word of a lesson or the rules whole, by scroll
   var session = ui.Session.new((columns, 24)), seen = Set<Text>()
   for _ in 0..=rows.size / 8 {
     seen.extend(render(edit session, edit app).lines().map(row => unframed(row)))
-    session.send_keys("\x1b[B".repeat(8))
+    session.send_keys(down.repeat(8))
   }
 
   expect rows.filter(row => not seen.has(row)) == []

@@ -1,0 +1,64 @@
+// Helpers for tests that press keys on a screen, and read what it shows.
+import unicode
+import extra/term_ui as ui
+import extra/tui { Frame }
+import ./drill_view { DrillScreen }
+import ./stock_view { StockScreen }
+import ./view { App }
+
+pub const up = "\x1b[A"
+pub const down = "\x1b[B"
+pub const left = "\x1b[D"
+pub const end = "\x1b[F"
+pub const escape = "\x1b"
+pub const backspace = "\x7f"
+pub const delete = "\x1b[3~"
+pub const erase_line = "\x15"
+pub const undo = "\x1f"
+
+pub fn paste(text: Str) -> Text { "\x1b[200~{text}\x1b[201~" }
+
+pub trait Screen { draw(edit self, edit session: ui.Session) -> Frame }
+
+App is Screen {
+  fn draw(edit self, edit session: ui.Session) -> Frame {
+    session.render((edit provider) => with ui.View = edit provider { view.show(edit self) })
+  }
+}
+
+DrillScreen is Screen {
+  fn draw(edit self, edit session: ui.Session) -> Frame {
+    session.render((edit provider) => with ui.View = edit provider { drill_view.show(edit self) })
+  }
+}
+
+StockScreen is Screen {
+  fn draw(edit self, edit session: ui.Session) -> Frame {
+    session.render((edit provider) => with ui.View = edit provider {
+      _ = stock_view.show(edit self)
+    })
+  }
+}
+
+// Returns the text on the screen, once it has handled the keys that the session was sent.
+pub fn render(edit session: ui.Session, edit screen: any Screen) -> Text {
+  screen.draw(edit session).text()
+}
+
+// Returns the text on the screen after these keys are typed. Esc is a key of its own, whatever
+// follows it. Each call has a new session, so nothing stays scrolled and no time passes.
+pub fn press(edit screen: any Screen, keys: Str, size: (Int, Int) = (80, 24)) -> Text {
+  var session = ui.Session.new(size)
+  session.send_keys(keys, uses_alt: false)
+  render(edit session, edit screen)
+}
+
+// Returns the row without its borders, its scroll bar or the spaces around it.
+pub fn unframed(row: Str) -> Text {
+  unicode.trim(Text.from_chars(row.chars.filter(letter => not "│┃─╭╮╰╯".chars.has(letter))))
+}
+
+// Returns the words on the screen after these keys, however they're wrapped and framed.
+pub fn words_after(edit screen: any Screen, keys: Str) -> Text {
+  unframed(press(edit screen, keys)).words().list().join(" ")
+}
