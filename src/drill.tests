@@ -3,6 +3,7 @@ import ./made_up { all_questions, ending_names, made_up_stock, pick }
 import ./model
 import ./rules { Rule }
 import ./samples { sample }
+import ./screens { drill_of }
 
 type Turn = right | slip | nonsense | blank | edit_stock
 type Turns = List<Turn> where it.size <= 30
@@ -95,7 +96,7 @@ test "a sitting with chosen endings agrees with a plain model" (seed: Int, turns
   expect_sitting_agrees(seed, turns, names)
 }
 
-fn drill_of(names: List<Text>, seed: Int) -> Drill {
+fn drill_choosing(names: List<Text>, seed: Int) -> Drill {
   Drill.new(Frozen.of(sample), seed, Choice { names })
 }
 
@@ -118,26 +119,26 @@ fn miss(edit drill: Drill, word: Str, typed: Str) {
 }
 
 test "one chosen ending is asked every time, and no noun comes twice running" {
-  var drill = drill_of(["partitive"], each(1, 2, 3))
+  var drill = drill_choosing(["partitive"], each(1, 2, 3))
   asked = answer_right(edit drill, 30)
   expect drill.right == 30 and asked.all(question => question.meaning().starts_with("some of the "))
   for at in 1..asked.size { expect asked[at].noun.word != asked[at - 1].noun.word }
 }
 
 test "two chosen endings both come up, and no other does" {
-  var drill = drill_of(["illative", "inessive", "illative"], each(1, 2, 3))
+  var drill = drill_choosing(["illative", "inessive", "illative"], each(1, 2, 3))
   names = answer_right(edit drill, 100).map(question => question.ending.name)
   expect drill.right == 100 and Set.of(names).keys().sorted() == ["illative", "inessive"]
 }
 
 test "a missed rule is practiced on a chosen ending, if one exercises it" {
-  var drill = drill_of(["adessive"], each(1, 2, 3))
+  var drill = drill_choosing(["adessive"], each(1, 2, 3))
   miss(edit drill, "silta", "siltalla")
   expect ["on the field", "on the gold"].has(drill.question.meaning())
 }
 
 test "a missed rule that no chosen ending exercises brings another, until it's cleared" {
-  var drill = drill_of(["genitive"], each(1, 2, 3))
+  var drill = drill_choosing(["genitive"], each(1, 2, 3))
   miss(edit drill, "katu", "kadullä")
   expect drill.practice.weaknesses.map(weakness => weakness.rule)
     == [:ending("genitive"), :harmony(:back)]
@@ -147,16 +148,14 @@ test "a missed rule that no chosen ending exercises brings another, until it's c
 }
 
 test "two misses that only another ending covers at once bring that ending" {
-  var drill = drill_of(["partitive"], each(1, 2, 3))
+  var drill = drill_choosing(["partitive"], each(1, 2, 3))
   miss(edit drill, "saari", "saareä")
   expect drill.practice.weaknesses.map(weakness => weakness.rule) == [:exception, :harmony(:back)]
   expect drill.question.noun.weak_stem is not none and drill.question.ending.grade is :weak
 }
 
 test "a stock of one noun keeps to the chosen ending, whatever is missed" {
-  var stock = sample
-  stock.nouns.retain(noun => noun.word == "katu")
-  var drill = Drill.new(Frozen.of(stock), 1, Choice { names: ["genitive"] })
+  var drill = drill_of(["katu"], "genitive", keeps_endings: true).drill
   miss(edit drill, "katu", "kadullä")
   expect answer_right(edit drill, 6).all(question => question.ending.name == "genitive")
 }

@@ -3,21 +3,12 @@ import unicode
 import extra/tui { Color, Frame }
 import ./made_up { made_up_stock, pick }
 import ./model
-import ./samples { sample }
+import ./samples { sample, sample_with }
 import ./screens {
-  Screen, backspace, delete, down, escape, left, paste, press, render, undo, unframed, words_after,
+  Screen, backspace, delete, down, drill_of, escape, left, paste, press, render, undo, unframed,
+  words_after,
 }
 import ./slips { Slips }
-import ./stock { Stock }
-import ./stock_text
-
-// Returns a drill that has only these nouns and this ending.
-fn drill_of(words: [Str], ending_name: Str) -> DrillScreen {
-  var grammar = sample.grammar
-  grammar.endings.retain(ending => ending.name == ending_name)
-  nouns = sample.nouns.filter(noun => words.has(noun.word))
-  DrillScreen { drill: Drill.new(Frozen.of(Stock { grammar, nouns }), 1) }
-}
 
 test "a question gives the noun and a meaning, and not the answer" {
   var screen = drill_of(["pöytä"], "inessive")
@@ -351,14 +342,6 @@ fn spelling(rows: [List<Letter>]) -> Text {
   rows.flat_map(row => row.map(letter => letter.text)).join("")
 }
 
-// Returns a drill that only asks for "turning into" this noun.
-fn drill_for(word: Str, meaning: Str) -> DrillScreen {
-  var stock = stock_text.parse("{stock_text.built_in()}noun {word} | {meaning}")
-  stock.grammar.endings.retain(ending => ending.name == "translative")
-  stock.nouns.retain(noun => noun.word == word)
-  DrillScreen { drill: Drill.new(Frozen.of(stock), 1) }
-}
-
 test "a space inside a word is marked as a difference" {
   var screen = drill_of(["talo"], "inessive")
   expect press(edit screen, "talo ssa\r").contains("0 of 1 right")
@@ -381,7 +364,8 @@ test "a difference that's too wide carries on in further rows" {
 }
 
 test "the difference in a long word is shown whole at 40 columns" {
-  var screen = drill_for("elintarviketeollisuusliitto", "union")
+  word = "elintarviketeollisuusliitto"
+  var screen = drill_of([word], "translative", sample_with("noun {word} | union"))
   _ = press(edit screen, "elintarviketeollisuusliitoksy\r")
   (label, last) = each(("You typed", "y"), ("It's", "i"))
   expect spelling(letters_after(label, edit screen, (40, 24)))

@@ -3,7 +3,6 @@ import ./made_up { all_questions, made_up_stock }
 import ./model
 import ./samples { ask, newspaper, older, sample, sample_with }
 import ./stock { Noun, Stock }
-import ./stock_text
 
 fn Finding.line(self, grammar: Grammar, question: Question, slips: Slips) -> Text? {
   describe(grammar, question, slips, @check, try @fault)
@@ -180,7 +179,7 @@ test "another ending's listed word isn't said to have a shape" {
 }
 
 test "of two endings that spell the answer, the one in its right shape is named" {
-  edited = stock_text.parse(stock_text.built_in() + "shape inessive | n | long vowel")
+  edited = sample_with("shape inessive | n | long vowel")
   expect report("talo", "allative", "talon", edited)
     == "You used -n, “of the house”. This needs -lle."
 }
@@ -190,7 +189,7 @@ test "a listed weak stem overrides the stem and the changes in the advice too" {
     == "You built on jälki. This needs the listed weak stem, jälje-. ending ok. "
       + "You kept the consonants, but jälki has a listed weak stem."
 
-  edited = stock_text.parse(stock_text.built_in() + "noun britti | Briton | weak britti")
+  edited = sample_with("noun britti | Briton | weak britti")
   expect report("britti", "genitive", "britdin", edited)
     == "You followed the general rules, but britti is a listed exception. ending ok. "
       + "You used t → d, which is wrong for britti + n. This needs the listed weak stem, britti-."
@@ -215,7 +214,7 @@ test "a rule that was broken before a wrong ending isn't advised for the right o
 }
 
 test "a rule that was broken on a wrong stem isn't advised for the right one" {
-  edited = stock_text.parse(stock_text.built_in() + "noun sentti | cent | stem sapa")
+  edited = sample_with("noun sentti | cent | stem sapa")
   wrong_stem = "You built on sentti, but endings go on its stem, sapa-. ending ok."
   expect report("sentti", "genitive", "senttin", edited)
     == "{wrong_stem} You kept tt, which is wrong for sentti + n. This needs p → v."

@@ -81,7 +81,7 @@ test "every built-in ending comes out as real Finnish" {
 }
 
 test "a listed word beats a listed weak stem, which beats a change" {
-  edited = stock_text.parse(stock_text.built_in() + "noun pata | pot | weak paja | elative padast")
+  edited = sample_with("noun pata | pot | weak paja | elative padast")
   expect inflect(edited.grammar, ask("pata", "elative", edited)) == :listed("padast")
   expect inflect(edited.grammar, ask("pata", "inessive", edited)).word() == "pajassa"
 }
@@ -103,18 +103,16 @@ test "the longest change wins wherever it's listed" {
 }
 
 test "an ending can have several matching vowels" {
-  edited = stock_text.parse(stock_text.built_in() + "ending asking | ssAkO | weak | in the _?")
+  edited = sample_with("ending asking | ssAkO | weak | in the _?")
   expect inflect(edited.grammar, ask("katu", "asking", edited)).word() == "kadussako"
   expect inflect(edited.grammar, ask("kylä", "asking", edited)).word() == "kylässäkö"
 }
 
 test "a shape is as weak as its ending, and goes by the stem before any change" {
-  edited = stock_text.parse(
-    stock_text.built_in() + """
-      shape genitive | den | two vowels
-      shape genitive | nA | ends tu ika
-      """
-  )
+  edited = sample_with("""
+    shape genitive | den | two vowels
+    shape genitive | nA | ends tu ika
+    """)
   (word, expected) = each(
     ("maa", "maaden"),
     ("huone", "huoneeden"),

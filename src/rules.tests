@@ -3,7 +3,6 @@ import ./made_up { all_questions, made_up_stock }
 import ./model
 import ./samples { ask, newspaper, older, sample, sample_with }
 import ./stock { Condition, Stock }
-import ./stock_text
 
 fn change(strong: Str, weak: Str) -> Rule { :change(Change { strong, weak }) }
 
@@ -72,8 +71,7 @@ test "consonants are blamed if they suit neither ending, or the ending is left o
 }
 
 test "a listed word overrides which consonants were asked for" {
-  edited =
-    stock_text.parse(stock_text.built_in() + "noun pata | pot | inessive patassa | essive padana")
+  edited = sample_with("noun pata | pot | inessive patassa | essive padana")
   expect blamed("pata", "inessive", "patalla", edited) == [:ending("inessive")]
   expect blamed("pata", "essive", "padaan", edited) == [:ending("essive")]
   expect blamed("pata", "inessive", "padaan", edited) == [:ending("inessive"), :stays_strong]
@@ -95,12 +93,12 @@ test "a shorter change before a strong ending is explained" {
 }
 
 test "a shorter change is explained when it's made on the word in place of its stem" {
-  edited = stock_text.parse(stock_text.built_in() + "noun hanke | project | stem hankkee")
+  edited = sample_with("noun hanke | project | stem hankkee")
   expect blamed("hanke", "genitive", "hanen", edited) == [:stem, change("nk", "ng")]
 }
 
 test "a listed word can be overlooked by someone who knows the listed weak stem" {
-  edited = stock_text.parse(stock_text.built_in() + "noun pata | pot | weak paja | elative padast")
+  edited = sample_with("noun pata | pot | weak paja | elative padast")
   expect blamed("pata", "elative", each("padasta", "pajasta"), edited) == [:exception]
 }
 
@@ -131,7 +129,7 @@ test "a noun that's listed as front gives practice in front vowels" {
 }
 
 test "a listed word that's just the stem exercises its ending" {
-  edited = stock_text.parse(stock_text.built_in() + "noun koto | home | essive koto")
+  edited = sample_with("noun koto | home | essive koto")
   expect exercises(edited.grammar, ask("koto", "essive", edited), :ending("essive"))
 }
 

@@ -11,8 +11,8 @@ const older_bytes: [u8] = embed "../test/older_stock.txt"
 pub const older_text: Text = older_bytes.utf8() else panic("it's UTF-8")
 pub const older: Stock = stock_text.parse(older_text) catch _ { panic("it loads") }
 
-// Returns the built-in stock with this line added.
-pub fn sample_with(line: Str) -> Stock { stock_text.parse(stock_text.built_in() + line) }
+// Returns the built-in stock with these lines added.
+pub fn sample_with(lines: Str) -> Stock { stock_text.parse(stock_text.built_in() + lines) }
 
 pub const newspaper = "noun sanomalehti | newspaper | stem sanomalehte | front"
 

@@ -2,7 +2,11 @@
 import unicode
 import extra/term_ui as ui
 import extra/tui { Frame }
+import ./choice { Choice }
+import ./drill { Drill }
 import ./drill_view { DrillScreen }
+import ./samples { sample }
+import ./stock { Stock }
 import ./stock_view { StockScreen }
 import ./view { App }
 
@@ -17,6 +21,25 @@ pub const erase_line = "\x15"
 pub const undo = "\x1f"
 
 pub fn paste(text: Str) -> Text { "\x1b[200~{text}\x1b[201~" }
+
+// Returns a drill that only asks for these nouns with this ending. With `keeps_endings`, the others
+// stay in the stock, to be recognized in answers and listed in the rules.
+pub fn drill_of(
+  words: [Str],
+  ending_name: Str,
+  from: Stock = sample,
+  keeps_endings: Bool = false,
+) -> DrillScreen {
+  var grammar = from.grammar, choice = Choice {}
+  if keeps_endings {
+    choice.names.push(ending_name)
+  } else {
+    grammar.endings.retain(ending => ending.name == ending_name)
+  }
+
+  nouns = from.nouns.filter(noun => words.has(noun.word))
+  DrillScreen { drill: Drill.new(Frozen.of(Stock { grammar, nouns }), 1, choice) }
+}
 
 pub trait Screen { draw(edit self, edit session: ui.Session) -> Frame }
 

@@ -5,9 +5,10 @@ import unicode
 import ./inflection { Question }
 import ./made_up { ending_names, made_up_stock, pick, written }
 import ./model
-import ./samples { ask, older_text, sample }
+import ./samples { ask, older_text, sample, sample_with }
 import ./screens {
-  backspace, down, end, erase_line, escape, paste, press, render, unframed, up, words_after,
+  backspace, down, drill_of, end, erase_line, escape, paste, press, render, unframed, up,
+  words_after,
 }
 import ./stock { Stock }
 import ./stock_file { Location }
@@ -170,14 +171,11 @@ fn lesson_rows(shown: Str) -> List<Text> {
   rows[bottom + 1..].map(row => unframed(row).replace(" ", "")).filter(row => row != "")
 }
 
-// Returns an app whose noun has this many more syllables, once it's answered, and the right word.
-fn answered(syllables: Size, answer_end: Str) -> (App, Text) {
+// Returns a drill whose noun has this many more syllables, and those syllables.
+fn long_pot(syllables: Size) -> (DrillScreen, Text) {
   start = "la".repeat(syllables)
-  var file = open().stock_screen.file
-  file.save(file.text.replace("pata | pot", "{start}pata | {"big ".repeat(syllables)}pot"))
-  var app = App.new(file, 1)
-  app.drill_screen.drill.submit(start + answer_end)
-  (app, "{start}padassa")
+  edited = sample_with("noun {start}pata | {"big ".repeat(syllables)}pot")
+  (drill_of(["{start}pata"], "inessive", edited), start)
 }
 
 test "the right word can be read whole after any verdict, at 24 columns or more" (
@@ -185,13 +183,14 @@ test "the right word can be read whole after any verdict, at 24 columns or more"
   extra_columns: u8,
   extra_rows: u8,
 ) {
-  var (app, right) = answered(syllables % 20, each("padassa", "patassa", "xadassa"))
+  (screen, start) = long_pot(syllables % 20)
+  var app = explaining(screen, start + each("padassa", "patassa", "xadassa"))
   columns = Size(24 + Int(extra_columns) % 40)
   all = lesson_rows(press(edit app, "", (columns, 100)))
   count = all.find_where(row => ["✓", "✗", "Howit'sbuilt"].any(mark => row.starts_with(mark)))
   verdict = all[..count else panic("nothing follows the verdict")]
   said = verdict.filter(row => not row.starts_with("Youtyped")).map(row => row.trim_prefix("It's"))
-  expect said.join("").ends_with(right)
+  expect said.join("").ends_with("{start}padassa")
 
   // On a short screen, scrolling brings each of those rows into view.
   var short = ui.Session.new((columns, 10 + Int(extra_rows) % 15)), seen = Set<Text>()
@@ -204,10 +203,10 @@ test "the right word can be read whole after any verdict, at 24 columns or more"
 }
 
 test "the word that's built is shown whole, at 24 columns or more" (syllables: u8, extra: u8) {
-  var (app, right) = answered(syllables % 20, "patassa")
-  app.drill_screen.steps_shown = 4
+  (screen, start) = long_pot(syllables % 20)
+  var app = explaining(screen, "{start}patassa")
   shown = press(edit app, "", (24 + Int(extra) % 60, 300))
-  expect lesson_rows(shown).join("").contains("vowels{right}")
+  expect lesson_rows(shown).join("").contains("vowels{start}padassa")
 }
 
 // `path` is given this text first.
@@ -333,9 +332,8 @@ test "a reload can remove a chosen ending, and put it back" {
 }
 
 // Returns an app that shows the whole lesson for this answer. With none, it shows the rules.
-fn explaining(stock: Stock, word: Str, ending_name: Str, typed: Str) -> App {
-  one_noun = Stock { ..stock, nouns: stock.nouns.filter(noun => noun.word == word) }
-  var drill = Drill.new(Frozen.of(one_noun), 1, Choice { names: [ending_name] })
+fn explaining(screen: DrillScreen, typed: Str) -> App {
+  var drill = screen.drill
   drill.submit(typed)
   App { ..open(), drill_screen: DrillScreen { drill, steps_shown: 9, shows_rules: typed == "" } }
 }
@@ -359,7 +357,7 @@ test "a narrow screen shows every word of a lesson or the rules whole, by scroll
     ("kahvipöytä", "translative", "kahvipöytäksi"),
     ("katu", "inessive", ""),
   )
-  var app = explaining(sample, word, ending, typed)
+  var app = explaining(drill_of([word], ending, keeps_endings: true), typed)
   wanted = sorted_words(explanation(edit app, 80))
   columns = Size(each(24..80))
   rows = explanation(edit app, columns)
@@ -381,7 +379,7 @@ test "at 80 columns, the parts of a check, a step or a rule are side by side" {
     ("", "-ksi        turning into the …             translative, weak"),
     ("", "-seen     if the stem ends in a long vowel"),
   )
-  var app = explaining(sample, "katu", "inessive", typed)
+  var app = explaining(drill_of(["katu"], "inessive", keeps_endings: true), typed)
   expect explanation(edit app, 80).has(row)
 }
 
@@ -424,7 +422,8 @@ test "no word of up to 15 characters is split and no text is lost, at 24 columns
   question = Question { noun, ending }
   answers =
     model.mistaken_words(stock.grammar, question) + [model.right_word(stock.grammar, question)]
-  var app = explaining(stock, noun.word, ending.name, each(pick(edit rng, answers), ""))
+  screen = drill_of([noun.word], ending.name, stock, keeps_endings: true)
+  var app = explaining(screen, each(pick(edit rng, answers), ""))
   wide = sorted_words(explanation(edit app, 250))
   for columns in [24, 24 + Int(extra_columns) % 70] {
     narrow = sorted_words(explanation(edit app, columns))
