@@ -1,4 +1,5 @@
 // Helpers for tests that press keys on a screen, and read what it shows.
+import io
 import unicode
 import extra/term_ui as ui
 import extra/tui { Frame }
@@ -7,6 +8,8 @@ import ./drill { Drill }
 import ./drill_view { DrillScreen }
 import ./samples { sample }
 import ./stock { Stock }
+import ./stock_file { Location, StockFile }
+import ./stock_text { built_in }
 import ./stock_view { StockScreen }
 import ./view { App }
 
@@ -39,6 +42,12 @@ pub fn drill_of(
 
   nouns = from.nouns.filter(noun => words.has(noun.word))
   DrillScreen { drill: Drill.new(Frozen.of(Stock { grammar, nouns }), 1, choice) }
+}
+
+// Saves `text` at `path`, and starts on that file with the endings in `only` chosen.
+pub fn open_app(text: Str = built_in(), only: List<Text> = [], path: Path = "stock.txt") -> App {
+  io.save(path, text)
+  App.new(StockFile.open(Location { path }), 1, Choice { names: only })
 }
 
 pub trait Screen { draw(edit self, edit session: ui.Session) -> Frame }
@@ -84,4 +93,11 @@ pub fn unframed(row: Str) -> Text {
 // Returns the words on the screen after these keys, however they're wrapped and framed.
 pub fn words_after(edit screen: any Screen, keys: Str) -> Text {
   unframed(press(edit screen, keys)).words().list().join(" ")
+}
+
+// Returns the drill's rows below the question, without their spaces, borders and scroll bar.
+pub fn lesson_rows(shown: Str) -> List<Text> {
+  rows = shown.lines()
+  bottom = rows.find_where(row => row.trim().starts_with("╰")) else return []
+  rows[bottom + 1..].map(row => unframed(row).replace(" ", "")).filter(row => row != "")
 }
