@@ -7,12 +7,42 @@ import settings
 import tasks
 import extra/tui
 
-// Plays the program's output on `screen`, which is a terminal emulator, until that shows `text`.
-fn wait_for(terminal: net.Conn, edit screen: tui.Pane, text: Str) {
-  while not screen.frame(0).text().contains(text) {
-    output = tasks.limit_waits(10s, () => terminal.next()) catch _ { none }
-    _ = screen.push(output else panic("it didn't show {text}, but {screen.frame(0).text()}"))
+// The running program's terminal, and an emulator that its output is played on.
+type Sitting { child: exec.Child, terminal: net.ConnId, screen: tui.Pane }
+
+fn start(command: Command) -> Sitting {
+  on_terminal = exec.Start {
+    input: :terminal,
+    output: :terminal,
+    rows: 24,
+    columns: 80,
+    input_permit: exec.any_input(),
   }
+
+  :started(child) = exec.start(command, on_terminal) else panic("it didn't start")
+  terminal = Exec.stream(child, :input) else panic("it has no terminal")
+  Sitting { child, terminal, screen: tui.Pane.new(80, 24, 0) }
+}
+
+fn Sitting.press(self, keys: Str) { @terminal.add(keys.bytes) }
+
+fn Sitting.wait_for(edit self, text: Str) {
+  while not @screen.frame(0).text().contains(text) {
+    output = tasks.limit_waits(10s, () => @terminal.next()) catch _ { none }
+    _ = @screen.push(output else panic("it didn't show {text}, but {@screen.frame(0).text()}"))
+  }
+}
+
+// Goes back from the editor, quits, and checks that `line` has reached the file.
+fn Sitting.quit_with_saved(edit self, path: Path, line: Str) {
+  @press("\t")
+  @wait_for("Say it in one word")
+  @press("\x1b")
+
+  // The program can't end while the terminal's buffer is full.
+  while tasks.limit_waits(10s, () => @terminal.next()) is not none {}
+  if not exec.wait_for_end(@child) is :exited(0) { panic("it didn't end cleanly") }
+  if not io.read_text(path).contains("\n{line}\n") { panic("the edit wasn't saved") }
 }
 
 // Returns a stock of 4,913 made-up nouns, and two endings with 289 shape lines that each fit 17.
@@ -32,65 +62,33 @@ fn large_stock() -> Text {
   stock
 }
 
-fn on_terminal() -> exec.Start {
-  exec.Start {
-    input: :terminal,
-    output: :terminal,
-    rows: 24,
-    columns: 80,
-    input_permit: exec.any_input(),
-  }
-}
-
-// Reads to the end, since the program can't end while the terminal's buffer is full.
-fn quit(terminal: net.Conn) {
-  terminal.add("\x1b".bytes)
-  while tasks.limit_waits(10s, () => terminal.next()) is not none {}
-}
-
 // `first_words` are some that the first screen has to show.
 fn drill_and_edit(command: Command, first_words: [Str]) {
   io.save("stock.txt", large_stock())
-  :started(child) = exec.start(command, on_terminal()) else panic("it didn't start")
-  terminal = Exec.stream(child, :input) else panic("it has no terminal")
-  var screen = tui.Pane.new(80, 24, 0)
-  wait_for(terminal, edit screen, "0 of 0 right")
-  for words in first_words { wait_for(terminal, edit screen, words) }
-  terminal.add("x\r".bytes)
-  wait_for(terminal, edit screen, "0 of 1 right")
-  wait_for(terminal, edit screen, "because the stem ends in")
-  wait_for(terminal, edit screen, "a is a back vowel")
-  terminal.add("\tanoun ha;ta; | emergency\r".bytes)
-  wait_for(terminal, edit screen, "hädässä")
-  terminal.add("\t".bytes)
-  wait_for(terminal, edit screen, "Say it in one word")
-  quit(terminal)
-  if not exec.wait_for_end(child) is :exited(0) { panic("it didn't end cleanly") }
-  if not io.read_text("stock.txt").contains("\nnoun hätä | emergency\n") {
-    panic("the edit wasn't saved")
-  }
+  var sitting = start(command)
+  sitting.wait_for("0 of 0 right")
+  for words in first_words { sitting.wait_for(words) }
+  sitting.press("x\r")
+  sitting.wait_for("0 of 1 right")
+  sitting.wait_for("because the stem ends in")
+  sitting.wait_for("a is a back vowel")
+  sitting.press("\tanoun ha;ta; | emergency\r")
+  sitting.wait_for("hädässä")
+  sitting.quit_with_saved("stock.txt", "noun hätä | emergency")
 }
 
 // The program's limits have to let it save in a folder that wasn't there when it started.
 fn save_in_new_folder(command: Command) {
-  :started(child) = exec.start(command, on_terminal()) else panic("it didn't start")
-  terminal = Exec.stream(child, :input) else panic("it has no terminal")
-  var screen = tui.Pane.new(80, 24, 0)
-  wait_for(terminal, edit screen, "if its folder exists")
-  terminal.add("\tanoun maantie | highway | front\r".bytes)
-  wait_for(terminal, edit screen, "Not saved: the folder no/such doesn't exist")
+  var sitting = start(command)
+  sitting.wait_for("if its folder exists")
+  sitting.press("\tanoun maantie | highway | front\r")
+  sitting.wait_for("Not saved: the folder no/such doesn't exist")
   if io.exists("no") { panic("it made a folder") }
 
   io.make_folders("no/such")
-  terminal.add("\r".bytes)
-  wait_for(terminal, edit screen, "maantiellä")
-  terminal.add("\t".bytes)
-  wait_for(terminal, edit screen, "Say it in one word")
-  quit(terminal)
-  if not exec.wait_for_end(child) is :exited(0) { panic("it didn't end cleanly") }
-  if not io.read_text("no/such/s.txt").contains("\nnoun maantie | highway | front\n") {
-    panic("the edit wasn't saved")
-  }
+  sitting.press("\r")
+  sitting.wait_for("maantiellä")
+  sitting.quit_with_saved("no/such/s.txt", "noun maantie | highway | front")
 }
 
 fn main() {
