@@ -142,6 +142,24 @@ test "a missed shape is named, practiced and cleared" {
   expect not press(edit screen, "\rmaahan\r").contains("Practicing")
 }
 
+test "each kind of rule has its title on the list to practice" {
+  (word, ending, typed, title) = each(
+    ("katu", "essive", "kaduna", "strong endings"),
+    ("kylä", "illative", "kyläan", "repeated vowels"),
+    ("auto", "inessive", "audossa", "exceptions"),
+    ("ovi", "genitive", "ovin", "stems"),
+    ("talo", "inessive", "talolla", "the inessive"),
+    ("jalka", "genitive", "jalkan", "k → nothing"),
+    ("posti", "genitive", "posdin", "st stays"),
+    ("kesäyö", "illative", "kesäyöön", "illative -hVn (ends ai ie uo yö)"),
+    ("huone", "illative", "huoneehen", "illative -seen (long vowel)"),
+    ("tie", "partitive", "tieä", "partitive -tA (two vowels)"),
+    ("talo", "partitive", "talota", "partitive -A (otherwise)"),
+  )
+  var screen = drill_of([word], ending, keeps_endings: true)
+  expect press(edit screen, "{typed}\r").lines().any(row => row.trim() == "Practicing  {title} ○○")
+}
+
 test "any other mistake shows just the difference" {
   var screen = drill_of(["katu"], "inessive")
   shown = press(edit screen, "katusa\r")

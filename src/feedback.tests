@@ -3,6 +3,7 @@ import ./made_up { all_questions, made_up_stock }
 import ./model
 import ./samples { ask, newspaper, older, sample, sample_with }
 import ./stock { Noun, Stock }
+import ./stock_text
 
 fn Finding.line(self, grammar: Grammar, question: Question, slips: Slips) -> Text? {
   describe(grammar, question, slips, @check, try @fault)
@@ -102,6 +103,14 @@ test "a noun that's listed as front is marked for its vowels, and not as an exce
   )
   expect report("sanomalehti", "inessive", typed, sample_with(newspaper))
     == "stem ok. ending ok. {expected}"
+}
+
+test "front doesn't change the vowel that V repeats" {
+  edited = stock_text.parse(stock_text.built_in().replace("| house", "| house | front"))
+  expect inflect(edited.grammar, ask("talo", "inessive", edited)).word() == "talossä"
+  expect inflect(edited.grammar, ask("talo", "illative", edited)).word() == "taloon"
+  expect report("talo", "illative", "taloön", edited)
+    == "ending ok. shape ok. You changed the vowel that -Vn should repeat."
 }
 
 test "a listed word overrides front, and is overlooked with front vowels" {

@@ -76,6 +76,29 @@ test "the first edit makes the config folder" {
     and saved.contains("\n# mine\n")
 }
 
+test "XDG_CONFIG_HOME comes before HOME, unless it's empty" {
+  run_as_written()
+  (config, folder) = each(("config", "config"), ("", "home/.config"))
+  Env.vars["XDG_CONFIG_HOME"] = config
+  Stdin.after(1s, "\ta# mine\r")
+  Stdin.after(2s, "\x03")
+  expect main() == 130 and Fs.files.keys() == ["{folder}/finnish-endings/stock.txt"]
+}
+
+test "with no config folder, a file has to be named" {
+  Env.vars.clear()
+  expect main() == 2 and Stdout.out.is_empty() and Terminal.mode is :normal
+  expect Log.lines == ["endings: HOME: it isn't set, so name a file for the stock"]
+}
+
+test "a folder that's named as the stock is refused before the screen is taken over" {
+  run_as_written()
+  io.make_folders("words")
+  Env.arguments = ["words"]
+  expect main() == 1 and Stdout.out.is_empty() and Terminal.mode is :normal
+  expect Log.lines == ["endings: can't read the stock: \"words\": it's a folder"]
+}
+
 test "a stock that won't load is reported by its line" {
   run_as_written()
   Fs.files["mine.txt"] = copy "{own_stock}noun Nalle | Teddy".bytes

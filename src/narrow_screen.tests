@@ -108,6 +108,34 @@ test "at 80 columns, the parts of a check, a step or a rule are side by side" {
   expect explanation(edit app, 80).has(row)
 }
 
+test "parts are side by side as soon as there's room, and stacked with one column less" {
+  (typed, columns, first, second) = each(
+    ("katussa", 38, "✗ consonants", "You kept t,"),
+    ("katussa", 51, "noun", "katu"),
+    ("", 36, "-ssA", "in the …"),
+    ("", 55, "-ssA in the …", "inessive, weak"),
+  )
+  var app = explaining(drill_of(["katu"], "inessive", keeps_endings: true), typed)
+  wide = explanation(edit app, Size(columns)).map(row => row.words().list().join(" "))
+  expect wide.any(row => row.starts_with("{first} {second}"))
+
+  narrow = explanation(edit app, Size(columns - 1)).map(row => row.words().list().join(" "))
+  expect narrow.find(first) is some(at) and narrow[at + 1].starts_with(second)
+}
+
+test "the preview is cut off after three rows" {
+  var app = open_app()
+  app.stock_screen.selected = app.stock_screen.file.text.lines()
+      .find("noun kahvipöytä | coffee table")
+    else panic("it's built in")
+  rows = press(edit app, "\t", (40, 24)).lines().filter(row => row.contains("kahvipöyd"))
+  expect rows.map(row => row.words().list().join(" ")) == [
+    "kahvipöydässä kahvipöydästä",
+    "kahvipöytään kahvipöydällä",
+    "kahvipöydältä kahvipöydälle …",
+  ]
+}
+
 // Returns a word of at most `most` letters, which is often that long, and may have one of `marks`.
 fn long_word(edit rng: random.Rng, most: Size, marks: [Str]) -> Text {
   size = pick(edit rng, [most, 3 + rng.below(most - 2)])

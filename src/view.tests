@@ -4,6 +4,7 @@ import ./screens {
   backspace, down, end, erase_line, escape, open_app, paste, press, render, up, words_after,
 }
 import ./stock_file { Location }
+import ./stock_text { built_in }
 
 with Fs, Disk, FileInfo, FileControl = FakeDisk.new()
 
@@ -36,6 +37,16 @@ test "a stock that was saved before there were shapes is used as it is" {
 test "looking at the stock doesn't disturb an answer" {
   var app = open_app(one_noun)
   expect press(edit app, "pada\t{each("\t", escape)}ssa\r").contains("Right! padassa")
+}
+
+test "an edit replaces the question and what was typed only if it changes the stock" {
+  rules = built_in().lines().filter(line => not line.starts_with("noun ")).join("\n")
+  var app = open_app("{rules}\nnoun katu | street\n", only: ["inessive"])
+  shown = words_after(edit app, "kadu\ta# note\r\t")
+  expect shown.contains("in the street > kadu ") and Fs.files["stock.txt"].contains("\n# note\n")
+
+  expect words_after(edit app, "\tanoun työ | work\r\t").contains("in the work")
+  expect app.drill_screen.editor.text() == ""
 }
 
 const some_keys: List<Text> = [
