@@ -134,63 +134,80 @@ pub fn inflect(grammar: Grammar, question: Question) -> Form {
 pub fn attempt(grammar: Grammar, question: Question, slips: Slips) -> Form {
   noun = question.noun
   ending = ending_used(question, slips)
-  if slips.overlooks is none and slips.ending != :left_off {
-    if noun.listed_forms.get(ending.name) is some(word) { return :listed(word) }
-  }
+  if listed_word_used(noun, ending, slips) is some(word) { return :listed(word) }
 
   base = if slips.skips_stem { noun.word } else { noun.stem }
+  change = change_for(grammar, base)
 
   // The asked stem has the consonants that the question calls for, whatever else went wrong.
-  (due, stem_slips) = if slips.ending is some(:on_asked_stem(_)) {
-    (asked_grade(grammar, question), Slips {})
+  stem = if slips.ending is some(:on_asked_stem(_)) {
+    right_stem(noun, base, change, asked_grade(grammar, question))
   } else {
-    (ending.grade, Slips { overlooks: slips.overlooks, consonants: slips.consonants })
+    stem_used(grammar, noun, base, change, ending.grade, slips)
   }
 
-  is_weak = match stem_slips.consonants {
-    some(:skipped) => false
-    some(:unneeded | :other(_)) => true
-    none => due is :weak
-  }
-
-  // A listed weak stem is no exception to a strong ending, so there it can't be overlooked.
-  wants_weak_stem = match due {
-    :weak => is_weak and stem_slips.overlooks != :exceptions
-    :strong => stem_slips.consonants == :unneeded
-  }
-
-  change = change_for(grammar, base)
-  stem: Stem = if wants_weak_stem and noun.weak_stem is some(listed) {
-    :listed(listed)
-  } else if stem_slips.consonants is some(:other(wrong))
-      and fitting_changes(grammar, base).has(wrong) {
-    grade(base, wrong, is_weak)
-  } else if change is some(fitting) {
-    grade(base, fitting, is_weak)
-  } else {
-    :plain(base)
-  }
-
-  harmony = harmony_of(grammar.vowels, noun, stem.text())
   shape = shape_used(grammar, question, slips)
-  letters = if slips.ending == :left_off { "" } else { shape.letters }
-  var suffix = spell(grammar.vowels, letters, stem.text(), harmony.side)
+  harmony = harmony_of(grammar.vowels, noun, stem.text())
+  suffix = suffix_used(grammar.vowels, stem, shape, harmony.side, slips)
+  :built(Built { base, change, stem, shape, harmony, suffix })
+}
+
+fn listed_word_used(noun: Noun, ending: Ending, slips: Slips) -> Text? {
+  if slips.overlooks is not none or slips.ending == :left_off { return none }
+  noun.listed_forms.get(ending.name)
+}
+
+// Returns the stem that the rules put before an ending of this grade. `change` is the longest that
+// fits `base`.
+fn right_stem(noun: Noun, base: Str, change: Change?, grade: Grade) -> Stem {
+  if grade is :weak and noun.weak_stem is some(listed) { return :listed(listed) }
+  graded_stem(base, change, grade)
+}
+
+// Returns the stem that a learner with these slips puts there.
+fn stem_used(
+  grammar: Grammar,
+  noun: Noun,
+  base: Str,
+  change: Change?,
+  grade: Grade,
+  slips: Slips,
+) -> Stem {
+  match (grade, slips.consonants) {
+    (:strong, none) | (_, some(:skipped)) => graded_stem(base, change, :strong)
+    // A listed weak stem is no exception to a strong ending, so there it can't be overlooked.
+    (:strong, some(:unneeded)) => right_stem(noun, base, change, :weak)
+    (:weak, _) if slips.overlooks != :exceptions and noun.weak_stem is some(listed) =>
+      :listed(listed)
+    (_, some(:other(wrong))) if fitting_changes(grammar, base).has(wrong) =>
+      graded_stem(base, wrong, :weak)
+    else => graded_stem(base, change, :weak)
+  }
+}
+
+fn suffix_used(
+  vowels: Vowels,
+  stem: Stem,
+  shape: Shape,
+  side: Side,
+  slips: Slips,
+) -> List<SuffixLetter> {
+  if slips.ending == :left_off { return [] }
+  var suffix = spell(vowels, shape.letters, stem.text(), side)
   if slips.swaps_vowels {
     for edit each in suffix {
-      if each.is_matched { each.letter = grammar.vowels.opposite(each.letter) }
+      if each.is_matched { each.letter = vowels.opposite(each.letter) }
     }
   }
 
-  :built(Built { base, change, stem, shape, harmony, suffix })
+  suffix
 }
 
 // A listed word overrides its ending's grade, if it starts with only one of the noun's two stems.
 fn asked_grade(grammar: Grammar, question: Question) -> Grade {
   Question { noun, ending } = question
   listed = noun.listed_forms.get(ending.name) else return ending.grade
-  weak_stem = noun.weak_stem
-    else change_for(grammar, noun.stem).map(change => grade(noun.stem, change, true).text())
-    else noun.stem
+  weak_stem = right_stem(noun, noun.stem, change_for(grammar, noun.stem), :weak).text()
   match (listed.starts_with(noun.stem), listed.starts_with(weak_stem)) {
     (true, false) => :strong
     (false, true) => :weak
@@ -240,12 +257,20 @@ pub fn change_for(grammar: Grammar, stem: Str) -> Change? {
   fitting_changes(grammar, stem).max_by(change => change.strong.size)
 }
 
-fn grade(base: Str, change: Change, is_weak: Bool) -> Stem {
-  claim result.text() == if is_weak { rulebook.changed(base, change) } else { base.bytes }
+// Splits `base` around the consonants of a change that fits it, and makes the change if the grade
+// is weak.
+fn graded_stem(base: Str, fitting: Change?, grade: Grade) -> Stem {
+  claim result.text()
+    == if grade is :weak and fitting is some(change) {
+      rulebook.changed(base, change)
+    } else {
+      base.bytes
+    }
 
+  change = fitting else return :plain(base)
   last = base.char_list().last() else panic("a change only fits a stem that ends in a vowel")
   before = base.strip_suffix("{change.strong}{last}") else panic("the change fits this stem")
-  :graded(before, if is_weak { change.weak } else { change.strong }, "{last}")
+  :graded(before, if grade is :weak { change.weak } else { change.strong }, "{last}")
 }
 
 // The last vowel that takes a side decides, so a compound word follows its last part. If that part
