@@ -1,10 +1,10 @@
 // A summary of the stock's rules, for a learner who is stuck.
 import extra/term_ui as ui
 import extra/tui { Run }
-import ./feedback { change_title, condition_in_words }
 import ./palette { muted, run, style_of }
 import ./prose
 import ./stock { Ending, Grammar, Shape, echo_letter }
+import ./titles { change_title, condition_in_words }
 import ./walkthrough { paint_letters }
 
 pub fn show(grammar: Grammar) {

@@ -4,12 +4,14 @@ import extra/term_ui as ui
 import extra/tui { Editor, Run }
 import ./crib
 import ./diagnosis { visible }
+import ./difference
 import ./drill { Drill, Outcome }
 import ./feedback
 import ./lesson
 import ./palette { bad, caution, good, muted, run, strong, style_of }
 import ./practice { answers_to_clear }
 import ./prose
+import ./titles { rule_title }
 import ./walkthrough { Step }
 import ./word_input
 
@@ -141,15 +143,15 @@ fn marking(drill: Drill, outcome: Outcome) {
         run("Not quite. ", bad),
         run("No rule explains that, so here's the difference."),
       ])
-      difference(outcome.answer, word.map(each => each.text).join(""))
+      show_difference(outcome.answer, word.map(each => each.text).join(""))
     }
   })
 }
 
-fn difference(answer: Str, word: Str) {
+fn show_difference(answer: Str, word: Str) {
   label = "You typed  "
   ui.with_size(height: :fit, (columns, _) => {
-    for (typed, expected) in feedback.difference_rows(answer, word, columns - label.size) {
+    for (typed, expected) in difference.rows(answer, word, columns - label.size) {
       ui.styled_text([run(label, muted)] + typed, wraps: false)
       ui.styled_text([run("It's".pad_end(label.size), muted)] + expected, wraps: false)
     }
@@ -210,7 +212,7 @@ fn show_step(step: Step, word_width: Size, columns: Size) {
 fn weaknesses(drill: Drill) {
   var runs: List<Run> = [run("Practicing", muted)]
   for weakness in drill.practice.weaknesses {
-    runs.push(run("  {feedback.rule_title(weakness.rule)} "))
+    runs.push(run("  {rule_title(weakness.rule)} "))
     for step in 0..answers_to_clear {
       runs.push(if step < weakness.right_answers { run("●", good) } else { run("○", muted) })
     }

@@ -1,12 +1,15 @@
 import ./diagnosis { diagnose }
+import ./inflection { inflect }
 import ./made_up { all_questions, made_up_stock }
+import ./marks { Finding, findings }
 import ./model
 import ./samples { ask, newspaper, older, sample, sample_with }
-import ./stock { Noun, Stock }
+import ./stock { Change, Noun, Stock }
 import ./stock_text
 
-fn Finding.line(self, grammar: Grammar, question: Question, slips: Slips) -> Text? {
-  describe(grammar, question, slips, @check, try @fault)
+// Returns none for a ✓.
+fn sentence(grammar: Grammar, question: Question, slips: Slips, finding: Finding) -> Text? {
+  describe(grammar, question, slips, finding.check, try finding.fault)
 }
 
 fn report(word: Str, ending_name: Str, typed: Str, from: Stock = sample) -> Text {
@@ -18,13 +21,10 @@ fn report(word: Str, ending_name: Str, typed: Str, from: Stock = sample) -> Text
   }
 
   findings(from.grammar, question, slips)
-    .map(finding => finding.line(from.grammar, question, slips) else "{finding.check.name} ok.")
+    .map(
+      finding => sentence(from.grammar, question, slips, finding) else "{finding.check.name} ok."
+    )
     .join(" ")
-}
-
-// Puts brackets around each letter that's highlighted.
-fn marked(runs: [Run]) -> Text {
-  runs.map(each => if each.style.reverse { "[{each.text}]" } else { each.text }).join("")
 }
 
 test "a right answer passes the checks that were at stake" {
@@ -291,7 +291,7 @@ fn expect_sound_advice(grammar: Grammar, question: Question) {
   right = model.right_word(grammar, question)
   for slips in model.known_slips(grammar, question) {
     for finding in findings(grammar, question, slips) {
-      line = finding.line(grammar, question, slips) else continue
+      line = sentence(grammar, question, slips, finding) else continue
       expect (line, follow(line, grammar, question)) == (line, right)
     }
   }
@@ -308,28 +308,4 @@ test "the advice on every ✗ line leads to the right word, on the built-in stoc
 test "the advice on every ✗ line leads to the right word, on any stock" (seed: Int) {
   stock = made_up_stock(seed)
   for question in all_questions(stock) { expect_sound_advice(stock.grammar, question) }
-}
-
-test "the checks that are listed agree with a plain model, on any stock" (seed: Int) {
-  stock = made_up_stock(seed)
-  grammar = stock.grammar
-  for question in all_questions(stock) {
-    for answer in model.mistaken_words(grammar, question) + [model.right_word(grammar, question)] {
-      slips = diagnose(grammar, question, answer).slips()
-      marks = findings(grammar, question, slips)
-        .map(line => "{if line.fault is none { "✓" } else { "✗" }} {line.check.name}")
-      expect marks == model.marks(grammar, question, slips)
-    }
-  }
-}
-
-test "a difference lines up the letters that match" {
-  (top, bottom) = difference("poydäsä", "pöydässä")
-  expect marked(top) == "p[o]ydäs ä" and marked(bottom) == "p[ö]ydäs[s]ä"
-}
-
-test "a difference keeps every letter of both words" (typed: Text, expected: Text) {
-  (top, bottom) = difference(typed, expected)
-  expect top.map(each => each.text).join("").replace(" ", "") == typed.replace(" ", "")
-  expect bottom.map(each => each.text).join("").replace(" ", "") == expected.replace(" ", "")
 }

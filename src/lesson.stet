@@ -2,8 +2,8 @@
 // answer, so that it can't be about some other question or stock.
 import extra/tui { Run }
 import ./drill { Drill }
-import ./feedback { Finding }
 import ./inflection { attempt, inflect }
+import ./marks { Finding }
 import ./palette { paint, spelled }
 import ./slips { Check }
 import ./walkthrough { Step }
@@ -43,5 +43,5 @@ pub fn findings(drill: Drill) -> List<Finding> {
 
   verdict = drill.outcome?.verdict else return []
   if verdict is :unexplained { return [] }
-  feedback.findings(drill.stock.grammar, drill.question, verdict.slips())
+  marks.findings(drill.stock.grammar, drill.question, verdict.slips())
 }

@@ -1,11 +1,11 @@
 // Retells how the right answer was built, a step at a time.
 import unicode
 import extra/tui { Run }
-import ./feedback { label, shape_reason }
 import ./inflection { Built, Question, inflect }
 import ./palette { muted, paint, paint_stem, run, spelled, style_of }
 import ./rulebook
 import ./stock { Ending, Grammar, Shape, echo_letter }
+import ./titles { label, shape_reason }
 
 // `word` is the word as it stands after this step.
 pub data Step { title: Text, word: List<Run>, note: Text }
