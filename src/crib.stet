@@ -1,11 +1,10 @@
 // A summary of the stock's rules, for a learner who is stuck.
 import extra/term_ui as ui
 import extra/tui { Run }
-import ./palette { muted, run, style_of }
+import ./palette { muted, paint_letters, run, style_of }
 import ./prose
 import ./stock { Ending, Grammar, Shape, echo_letter }
 import ./titles { change_title, condition_in_words }
-import ./walkthrough { paint_letters }
 
 pub fn show(grammar: Grammar) {
   ui.panel("Rules", height: :fit, padding: (1, 0), () => {

@@ -1,9 +1,7 @@
 // The drill's screen and its keys.
-import unicode
 import extra/term_ui as ui
 import extra/tui { Editor, Run }
 import ./crib
-import ./diagnosis { visible }
 import ./difference
 import ./drill { Drill, Outcome }
 import ./feedback
@@ -73,7 +71,7 @@ fn question_panel(edit screen: DrillScreen) {
       ui.label("> ", style: muted)
       if screen.drill.outcome is some(outcome) {
         ui.label(outcome.answer, style: if outcome.verdict is :right { good } else { bad })
-      } else if answer_input(edit screen.editor) {
+      } else if word_input.show_answer(edit screen.editor) {
         screen.drill.submit(screen.editor.text())
         screen.editor = Editor.new([])
         screen.steps_shown = 1
@@ -81,28 +79,6 @@ fn question_panel(edit screen: DrillScreen) {
       }
     })
   })
-}
-
-// Characters that show nothing are kept out of it, or ; and Backspace could act on one of those and
-// not on the letter. Returns true when Enter is pressed.
-fn answer_input(edit editor: Editor) -> Bool {
-  ui.intercept_keys(event => match event {
-    :key(:char(letter), :plain) => visible("{letter}").is_empty()
-    :paste(text) if visible(text) != text => {
-      pasted = as_pasted(visible(text))
-      if not pasted.is_empty() { _ = editor.handle_event(:paste(pasted)) }
-      true
-    }
-    else => false
-  })
-
-  word_input.show("answer", edit editor)
-}
-
-// A paste of one line loses the line breaks after it, as it does when the input takes it.
-fn as_pasted(text: Str) -> Text {
-  (line, _breaks) = unicode.split_suffix_where(text, letter => letter is '\r' | '\n')
-  if line.has('\n') or line.has('\r') { text } else { line }
 }
 
 fn chosen_endings(drill: Drill) {

@@ -1,8 +1,10 @@
 // Each part of a word has one color, wherever it's shown.
+import unicode
 import extra/tui { Run, Style }
 import ./inflection { Form, Stem, SuffixLetter }
 import ./rulebook
 import ./slips { Check }
+import ./stock { Shape }
 
 pub const muted = Style { dim: true }
 pub const strong = Style { bold: true }
@@ -56,4 +58,11 @@ fn paint_suffix(suffix: [SuffixLetter]) -> List<Run> {
   }
 
   runs
+}
+
+// Capitals stand for vowels that haven't been chosen yet.
+pub fn paint_letters(shape: Shape) -> List<Run> {
+  shape.letters.chars.map(
+    letter => run("{letter}", style_of(if unicode.is_upper(letter) { :vowels } else { :ending }))
+  )
 }

@@ -1,8 +1,7 @@
 // Retells how the right answer was built, a step at a time.
-import unicode
 import extra/tui { Run }
 import ./inflection { Built, Question, inflect }
-import ./palette { muted, paint, paint_stem, run, spelled, style_of }
+import ./palette { muted, paint, paint_letters, paint_stem, run, spelled, style_of }
 import ./rulebook
 import ./stock { Ending, Grammar, Shape, echo_letter }
 import ./titles { label, shape_reason }
@@ -67,13 +66,6 @@ fn shape_step(shape: Shape, stem: Str) -> Step {
     word: [run(stem, style_of(:stem))],
     note: "takes {label(shape)}, because {shape_reason(shape, stem)}",
   }
-}
-
-// Capitals stand for vowels that haven't been chosen yet.
-pub fn paint_letters(shape: Shape) -> List<Run> {
-  shape.letters.chars.map(
-    letter => run("{letter}", style_of(if unicode.is_upper(letter) { :vowels } else { :ending }))
-  )
 }
 
 fn consonant_note(built: Built, ending: Ending) -> Text {
