@@ -2,9 +2,12 @@
 import ./choice { Choice }
 import ./diagnosis { Verdict, diagnose, normalize }
 import ./inflection { Question, inflect }
-import ./practice { Practice, Weakness, is_as_good, is_in, keeps_to }
-import ./rules { Rule, exercises, missed }
-import ./stock { Grammar, Stock }
+import ./practice { Practice }
+import ./priorities {
+  follows_up, front_of_list_goes_first, is_from_stock, leaves_choice_only_to_practice,
+}
+import ./rules { Rule, missed }
+import ./stock { Stock }
 
 pub data Outcome { answer: Text, verdict: Verdict }
 
@@ -17,7 +20,7 @@ pub type Drill {
   pub readonly answered: Size = 0,
   pub readonly right: Size = 0,
 }
-  claim is_in(@stock, @question)
+  claim is_from_stock(@question, @stock)
   // An answer is only ever kept beside the question and the stock that it was marked against.
   claim if @outcome is some(outcome) {
     outcome.verdict == diagnose(@stock.grammar, @question, outcome.answer)
@@ -62,15 +65,9 @@ pub fn Drill.submit(edit self, typed: Str) {
 
 pub fn Drill.advance(edit self) {
   claim identical(@stock, old @stock) and @outcome is none
-  claim @is_best_after(old @question, old @practice.weaknesses)
-  claim if (old @outcome)?.verdict is some(:slipped(slips)) {
-    @follows_up(old @question, missed(@stock.grammar, old @question, slips))
-  }
+  claim @is_best_after(old self)
 
-  claim @keeps_to_choice_after(old @question, old @practice.weaknesses)
-  claim if (old @practice.weaknesses).is_empty() { @asks_chosen() }
-
-  proof latest_go_first(@stock.grammar, @practice.weaknesses, @just_missed())
+  proof front_of_list_goes_first(@stock.grammar, @practice.rules(), @just_missed())
   @question = @practice.next_question(@stock, @question.noun.word)
   @outcome = none
 }
@@ -78,18 +75,25 @@ pub fn Drill.advance(edit self) {
 // The current question may not exist in the new stock, so another is picked.
 pub fn Drill.restock(edit self, take stock: Frozen<Stock>) {
   claim identical(@stock, old stock) and @outcome is none
-  claim @is_best_after(old @question, old @practice.weaknesses)
-  claim if (old @outcome)?.verdict is some(:slipped(slips)) {
-    @follows_up(old @question, missed((old @stock).grammar, old @question, slips))
-  }
+  claim @is_best_after(old self)
 
-  claim @keeps_to_choice_after(old @question, old @practice.weaknesses)
-  claim if (old @practice.weaknesses).is_empty() { @asks_chosen() }
-
-  proof latest_go_first(stock.grammar, @practice.weaknesses, @just_missed())
+  proof front_of_list_goes_first(stock.grammar, @practice.rules(), @just_missed())
   @question = @practice.next_question(stock, @question.noun.word)
   @stock = stock
   @outcome = none
+}
+
+// Says that the question is the best to follow the drill as it was, however that was answered. The
+// rules that were just missed are promised apart, so as not to rely on the list holding them.
+pub spec fn Drill.is_best_after(self, earlier: Drill) -> Bool {
+  previous = earlier.question.noun.word
+
+  // This doesn't call `Practice.rules`, or it would share a mistake there with the code.
+  listed = earlier.practice.weaknesses.map(weakness => weakness.rule)
+  follows_up(@stock, @question, previous, listed)
+    and follows_up(@stock, @question, previous, earlier.just_missed())
+    and leaves_choice_only_to_practice(@stock, @question, previous, listed, @practice.choice)
+    and if listed.is_empty() { @asks_chosen() }
 }
 
 // Says that the question has a chosen ending, if the stock has one.
@@ -100,69 +104,7 @@ pub spec fn Drill.asks_chosen(self) -> Bool {
   }
 }
 
-pub spec fn Drill.keeps_to_choice_after(self, previous: Question, weaknesses: [Weakness]) -> Bool {
-  keeps_to(@practice.choice, @stock, @question, previous.noun.word, weaknesses)
-}
-
-// Says that the question has another noun if the stock does, and that no question with another noun
-// would be better practice for this list, however the last one was answered.
-pub spec fn Drill.is_best_after(self, previous: Question, weaknesses: [Weakness]) -> Bool {
-  grammar = @stock.grammar
-  every noun in @stock.nouns {
-    every ending in grammar.endings {
-      if noun.word != previous.noun.word {
-        @question.noun.word != previous.noun.word
-          and is_as_good(grammar, @question, Question { noun, ending }, weaknesses)
-      }
-    }
-  }
-}
-
-// Says the same of the rules that were just missed, without relying on the list to hold them.
-pub spec fn Drill.follows_up(self, previous: Question, rules: [Rule]) -> Bool {
-  grammar = @stock.grammar
-  every noun in @stock.nouns {
-    every ending in grammar.endings {
-      if noun.word != previous.noun.word {
-        @question.noun.word != previous.noun.word
-          and covers_as_much(grammar, @question, Question { noun, ending }, rules)
-      }
-    }
-  }
-}
-
-// A rule that the rival exercises is left out only for an earlier one that the rival doesn't. So if
-// the rival exercises the first rule, or all of them, then so does the question that's asked.
-pub spec fn covers_as_much(
-  grammar: Grammar,
-  asked: Question,
-  rival: Question,
-  rules: [Rule],
-) -> Bool {
-  opaque
-  every at, rule in rules {
-    if exercises(grammar, rival, rule) and not exercises(grammar, asked, rule) {
-      any earlier in 0..at {
-        exercises(grammar, asked, rules[earlier]) and not exercises(grammar, rival, rules[earlier])
-      }
-    }
-  }
-}
-
 spec fn Drill.just_missed(self) -> [Rule] {
   some(:slipped(slips)) = @outcome?.verdict else return []
   missed(@stock.grammar, @question, slips)
-}
-
-// What's best for the whole list to practice is best for the rules at its front.
-proof fn latest_go_first(grammar: Grammar, weaknesses: [Weakness], latest: [Rule]) {
-  require latest.size <= weaknesses.size
-    and every at, rule in latest { weaknesses[at].rule == rule }
-  claim every asked: Question {
-    every rival: Question {
-      if is_as_good(grammar, asked, rival, weaknesses) {
-        covers_as_much(grammar, asked, rival, latest)
-      }
-    }
-  }
 }

@@ -140,8 +140,7 @@ test "a missed rule is practiced on a chosen ending, if one exercises it" {
 test "a missed rule that no chosen ending exercises brings another, until it's cleared" {
   var drill = drill_choosing(["genitive"], each(1, 2, 3))
   miss(edit drill, "katu", "kadullä")
-  expect drill.practice.weaknesses.map(weakness => weakness.rule)
-    == [:ending("genitive"), :harmony(:back)]
+  expect drill.practice.rules() == [:ending("genitive"), :harmony(:back)]
   expect answer_right(edit drill, 6).map(question => question.ending.name == "genitive")
     == [true, true, false, false, true, true]
   expect drill.practice.weaknesses.is_empty()
@@ -150,7 +149,7 @@ test "a missed rule that no chosen ending exercises brings another, until it's c
 test "two misses that only another ending covers at once bring that ending" {
   var drill = drill_choosing(["partitive"], each(1, 2, 3))
   miss(edit drill, "saari", "saareä")
-  expect drill.practice.weaknesses.map(weakness => weakness.rule) == [:exception, :harmony(:back)]
+  expect drill.practice.rules() == [:exception, :harmony(:back)]
   expect drill.question.noun.weak_stem is not none and drill.question.ending.grade is :weak
 }
 

@@ -3,6 +3,8 @@ import random
 import ./choice { Choice }
 import ./diagnosis { Verdict }
 import ./inflection { Question }
+import ./picking { best_questions, is_among, questions }
+import ./priorities { follows_up, is_from_stock, leaves_choice_only_to_practice }
 import ./rules { Rule, exercises }
 import ./stock { Grammar, Stock }
 
@@ -23,6 +25,8 @@ pub type Practice {
 pub fn Practice.new(seed: Int, take choice: Choice = Choice {}) -> Practice {
   Practice { choice, rng: random.new(seed) }
 }
+
+pub fn Practice.rules(self) -> List<Rule> { @weaknesses.map(weakness => weakness.rule) }
 
 // Says whether these rules are at the front of the list to practice.
 pub spec fn Practice.starts_with(self, latest: [Rule]) -> Bool {
@@ -51,20 +55,12 @@ pub fn Practice.record(edit self, grammar: Grammar, question: Question, verdict:
 
 // `previous` is the noun that was just asked.
 pub fn Practice.next_question(edit self, stock: Stock, previous: Str) -> Question {
-  claim is_in(stock, result)
-  claim if any noun in stock.nouns { noun.word != previous } { result.noun.word != previous }
-  claim every noun in stock.nouns {
-    every ending in stock.grammar.endings {
-      if noun.word != previous {
-        is_as_good(stock.grammar, result, Question { noun, ending }, old @weaknesses)
-      }
-    }
-  }
-
-  claim keeps_to(@choice, stock, result, previous, old @weaknesses)
+  claim is_from_stock(result, stock)
+  claim follows_up(stock, result, previous, (old self).rules())
+  claim leaves_choice_only_to_practice(stock, result, previous, (old self).rules(), @choice)
 
   all = questions(stock)
-  pool = best_questions(stock.grammar, all, @weaknesses, previous, @choice)
+  pool = best_questions(stock.grammar, all, previous, @rules(), @choice)
 
   // After an edit, the stock may have no way to practice a rule, and so no way to clear it.
   @weaknesses.retain(
@@ -77,7 +73,7 @@ pub fn Practice.next_question(edit self, stock: Stock, previous: Str) -> Questio
 }
 
 fn Practice.least_asked(edit self, pool: [Question]) -> Question {
-  claim any question in pool { identical(question, result) }
+  claim is_among(result, pool)
 
   fewest = pool.map(question => @count_for(question)).min()
   freshest = pool.filter(question => @count_for(question) == fewest)
@@ -86,185 +82,4 @@ fn Practice.least_asked(edit self, pool: [Question]) -> Question {
 
 fn Practice.count_for(self, question: Question) -> Int {
   @times_asked.get(question.noun.word) else 0
-}
-
-fn questions(stock: Stock) -> List<Question> {
-  claim every noun in stock.nouns {
-    every ending in stock.grammar.endings { holds(result, Question { noun, ending }) }
-  }
-
-  claim every question in result { is_in(stock, question) }
-
-  stock.nouns.flat_map(noun => stock.grammar.endings.map(ending => Question { noun, ending }))
-}
-
-// Narrows the questions by one wish after another, and passes over a wish that would leave none.
-// The chosen endings come last, because a missed rule has to be followed up on another noun if the
-// stock has any question for it. With no other noun, they come first.
-fn best_questions(
-  grammar: Grammar,
-  all: [Question],
-  weaknesses: [Weakness],
-  previous: Str,
-  choice: Choice,
-) -> List<Question> {
-  claim every question in result { holds(all, question) }
-  claim if has_other_noun(all, previous) {
-    every question in result { question.noun.word != previous }
-  }
-
-  claim every question in result {
-    every rival in all {
-      if rival.noun.word != previous { is_as_good(grammar, question, rival, weaknesses) }
-    }
-  }
-
-  claim every question in result {
-    every rival in all {
-      if choice.has(rival.ending) and not choice.has(question.ending) {
-        has_other_noun(all, previous)
-          and (rival.noun.word == previous
-            or not keeps_up(grammar, question, rival, weaknesses, weaknesses.size))
-      }
-    }
-  }
-
-  var pool = all.filter(question => question.noun.word != previous)
-  if pool.is_empty() { pool = prefer_chosen(copy all, choice) }
-  for at, weakness in weaknesses {
-    invariant every question in pool { holds(all, question) }
-    invariant if has_other_noun(all, previous) {
-      every question in pool { question.noun.word != previous }
-    }
-
-    invariant if not has_other_noun(all, previous) and all.any(rival => choice.has(rival.ending)) {
-      every question in pool { choice.has(question.ending) }
-    }
-
-    invariant every question in pool {
-      every rival in all {
-        if rival.noun.word != previous {
-          every i in 0..at { is_as_good_at(grammar, question, rival, weaknesses, i) }
-        }
-      }
-    }
-
-    invariant every question in pool {
-      every rival in all {
-        if rival.noun.word != previous and keeps_up(grammar, question, rival, weaknesses, at) {
-          holds(pool, rival)
-        }
-      }
-    }
-
-    narrowed = pool.filter(question => exercises(grammar, question, weakness.rule))
-    prove every question in narrowed {
-      holds(pool, question) and exercises(grammar, question, weakness.rule)
-    }
-
-    prove every rival in all {
-      if holds(pool, rival) and exercises(grammar, rival, weakness.rule) { holds(narrowed, rival) }
-    }
-
-    prove every question in pool {
-      every rival in all {
-        if keeps_up(grammar, question, rival, weaknesses, at + 1) {
-          keeps_up(grammar, question, rival, weaknesses, at)
-            and (exercises(grammar, rival, weakness.rule)
-              or not exercises(grammar, question, weakness.rule))
-        }
-      }
-    }
-
-    if not narrowed.is_empty() { pool = narrowed }
-  }
-
-  prefer_chosen(pool, choice)
-}
-
-fn prefer_chosen(take pool: List<Question>, choice: Choice) -> List<Question> {
-  claim every question in result { holds(old pool, question) }
-  claim if any rival in old pool { choice.has(rival.ending) } {
-    every question in result { choice.has(question.ending) }
-  }
-
-  if pool.any(question => choice.has(question.ending)) {
-    pool.retain(question => choice.has(question.ending))
-  }
-
-  pool
-}
-
-// Unlike `has`, this tells apart two nouns whose exceptions are listed in different orders.
-spec fn holds(all: [Question], question: Question) -> Bool {
-  any each in all { identical(each, question) }
-}
-
-spec fn has_other_noun(all: [Question], previous: Str) -> Bool {
-  any question in all { question.noun.word != previous }
-}
-
-pub spec fn is_in(stock: Stock, question: Question) -> Bool {
-  stock.grammar.endings.has(question.ending)
-    and any noun in stock.nouns { identical(noun, question.noun) }
-}
-
-// An ending that wasn't chosen is only asked on another noun, and only if each chosen question with
-// another noun would leave out some rule to practice that this one exercises.
-pub spec fn keeps_to(
-  choice: Choice,
-  stock: Stock,
-  question: Question,
-  previous: Str,
-  weaknesses: [Weakness],
-) -> Bool {
-  every noun in stock.nouns {
-    every ending in stock.grammar.endings {
-      if choice.names.has(ending.name) and not choice.names.has(question.ending.name) {
-        rival = Question { noun, ending }
-        question.noun.word != previous
-          and (noun.word == previous
-            or not keeps_up(stock.grammar, question, rival, weaknesses, weaknesses.size))
-      }
-    }
-  }
-}
-
-// A question may only leave out a rule that its rival exercises for the sake of an earlier one.
-pub spec fn is_as_good(
-  grammar: Grammar,
-  question: Question,
-  rival: Question,
-  weaknesses: [Weakness],
-) -> Bool {
-  opaque
-  every at in 0..weaknesses.size { is_as_good_at(grammar, question, rival, weaknesses, at) }
-}
-
-pub spec fn is_as_good_at(
-  grammar: Grammar,
-  question: Question,
-  rival: Question,
-  weaknesses: [Weakness],
-  at: Int,
-) -> Bool {
-  weakness = weaknesses.get(at) else return true
-  exercises(grammar, question, weakness.rule)
-    or not exercises(grammar, rival, weakness.rule)
-    or not keeps_up(grammar, question, rival, weaknesses, at)
-}
-
-// Says whether the rival exercises each of the first `count` rules that the question does.
-pub spec fn keeps_up(
-  grammar: Grammar,
-  question: Question,
-  rival: Question,
-  weaknesses: [Weakness],
-  count: Int,
-) -> Bool {
-  every at, weakness in weaknesses {
-    if at < count and exercises(grammar, question, weakness.rule) {
-      exercises(grammar, rival, weakness.rule)
-    }
-  }
 }

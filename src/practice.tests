@@ -8,8 +8,6 @@ fn Practice.answer(edit self, word: Str, ending_name: Str, typed: Str) {
   @record(sample.grammar, question, diagnose(sample.grammar, question, typed))
 }
 
-fn Practice.weak_rules(self) -> List<Rule> { @weaknesses.map(weakness => weakness.rule) }
-
 test "a missed change brings other nouns that have it, before weak endings" (seed: Int) {
   var practice = Practice.new(seed)
   practice.answer("silta", "adessive", "siltalla")
@@ -59,7 +57,7 @@ test "a rule is cleared by two right answers that use it, and a new miss starts 
   expect practice.weaknesses
     == [Weakness { rule: :change(Change { strong: "lt", weak: "ll" }), right_answers: 1 }]
   practice.answer("kulta", "adessive", "kullalla")
-  expect practice.weak_rules() == []
+  expect practice.rules() == []
 }
 
 test "with nothing missed, every noun comes up before any is repeated" {
@@ -77,5 +75,5 @@ test "a stock of one noun repeats it, and drops a rule that it can't exercise" {
   var practice = Practice.new(1)
   practice.answer("silta", "adessive", "siltalla")
   expect practice.next_question(single, "nalle").noun.word == "nalle"
-  expect practice.weak_rules() == []
+  expect practice.rules() == []
 }
