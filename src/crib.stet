@@ -2,7 +2,7 @@
 import extra/term_ui as ui
 import extra/tui { Run }
 import ./palette { muted, paint_letters, run, style_of }
-import ./prose
+import ./prose { Part }
 import ./stock { Ending, Grammar, Shape, echo_letter }
 import ./titles { change_title, condition_in_words }
 
@@ -19,18 +19,15 @@ pub fn show(grammar: Grammar) {
   })
 }
 
-const gap = 2
-
 fn endings(grammar: Grammar, columns: Size) {
-  width = letters_width(grammar) + gap
+  width = letters_width(grammar)
   for ending in grammar.endings {
     if not grammar.has_shape_lines(ending) {
-      letters = [run("-", muted)] + paint_letters(ending.own_shape())
-      prose.headed(letters, width, columns, room => meaning_and_name(ending, room))
+      ending_row([run("-", muted)] + paint_letters(ending.own_shape()), ending, width, columns)
       continue
     }
 
-    prose.headed([run("first of", muted)], width, columns, room => meaning_and_name(ending, room))
+    ending_row([run("first of", muted)], ending, width, columns)
     for shape in grammar.shapes_of(ending) {
       prose.headed([run(shape_indent, muted)] + paint_letters(shape), width, columns, room => {
         prose.show("if {condition_in_words(shape.condition)}", room, muted)
@@ -41,24 +38,26 @@ fn endings(grammar: Grammar, columns: Size) {
 
 const shape_indent = "  -"
 
+// This holds "first of", or an indented shape of up to seven letters. So the meanings stay where
+// they are as the stock is edited, unless a shape is longer still.
+const min_letters_width = 10
+
 fn letters_width(grammar: Grammar) -> Size {
   shapes = grammar.shapes + grammar.endings.map(ending => ending.own_shape())
   widest = shapes.map(shape => tui.display_width(shape.letters)).max() else 0
-  max(shape_indent.size + widest, 10)
+  max(shape_indent.size + widest, min_letters_width)
 }
 
-fn meaning_and_name(ending: Ending, columns: Int) {
-  meaning = ending.meaning.replace("_", "…")
-  name = "{ending.name}, {ending.grade.name}"
-  half = (columns - gap) / 2
-  if half < prose.min_columns {
-    prose.show(meaning, columns)
-    prose.show(name, columns, muted)
-    return
-  }
+fn ending_row(heading: [Run], ending: Ending, heading_width: Size, columns: Size) {
+  prose.headed(heading, heading_width, columns, room => {
+    ui.column(width: :fill, () => meaning_and_name(ending, room))
+  })
+}
 
-  ui.row(gap: gap, () => {
-    prose.show(meaning, half)
-    prose.show(name, half, muted)
+fn meaning_and_name(ending: Ending, columns: Size) {
+  parts = [Part.text, :text]
+  prose.side_by_side(parts, prose.heading_gap, columns, ([meaning_room, name_room]) => {
+    prose.show(ending.meaning.replace("_", "…"), meaning_room)
+    prose.show("{ending.name}, {ending.grade.name}", name_room, muted)
   })
 }

@@ -8,7 +8,7 @@ import ./feedback
 import ./lesson
 import ./palette { bad, caution, good, muted, run, strong, style_of }
 import ./practice { answers_to_clear }
-import ./prose
+import ./prose { Part }
 import ./titles { rule_title }
 import ./walkthrough { Step }
 import ./word_input
@@ -134,12 +134,16 @@ fn show_difference(answer: Str, word: Str) {
   })
 }
 
+// The columns that the longest heading of a check takes, which is "✗ consonants".
+const check_width = 12
+
 fn checks(drill: Drill, outcome: Outcome) {
   slips = outcome.verdict.slips()
   ui.with_size(height: :fit, (columns, _) => {
     for finding in lesson.findings(drill) {
       mark = if finding.fault is none { run("✓ ", good) } else { run("✗ ", bad) }
-      prose.headed([mark, run(finding.check.name, style_of(finding.check))], 14, columns, room => {
+      heading = [mark, run(finding.check.name, style_of(finding.check))]
+      prose.headed(heading, check_width, columns, room => {
         fault = finding.fault else return
         sentence =
           feedback.describe(drill.stock.grammar, drill.question, slips, finding.check, fault)
@@ -167,21 +171,19 @@ fn workbench(edit screen: DrillScreen) {
   })
 }
 
-// The title, the word and the note are stacked if there's no room to put them side by side.
-fn show_step(step: Step, word_width: Size, columns: Size) {
-  (title_width, gap) = (11, 3)
-  note_width = columns - (title_width + gap + word_width + gap)
-  if note_width < prose.min_columns {
-    ui.label(step.title)
-    ui.styled_text(step.word)
-    prose.show(step.note, columns, muted)
-    return
-  }
+// A step's word may have spaces in it, so it's set further from its note than a heading would be.
+const step_gap = prose.heading_gap + 1
 
-  ui.row(gap: gap, () => {
-    ui.label(step.title, width: :fixed(title_width))
-    ui.styled_text(step.word, wraps: false, width: :fixed(word_width))
-    prose.show(step.note, note_width, muted)
+// The steps' words start in the same column as the ✗ sentences above them.
+const title_width = check_width + prose.heading_gap - step_gap
+
+fn show_step(step: Step, word_width: Size, columns: Size) {
+  parts = [Part.fixed(title_width), :fixed(word_width), :text]
+  prose.side_by_side(parts, step_gap, columns, ([title_room, word_room, note_room]) => {
+    ui.label(step.title, width: :fixed(title_room))
+    is_stacked = word_room == columns
+    ui.styled_text(step.word, wraps: is_stacked, width: :fixed(word_room))
+    prose.show(step.note, note_room, muted)
   })
 }
 

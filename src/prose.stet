@@ -1,4 +1,5 @@
 // Lays out explanations so that their words stay whole on a narrow screen.
+import arrays
 import unicode
 import extra/term_ui as ui
 import extra/tui { Run, Style }
@@ -6,7 +7,7 @@ import unicode/wrapping
 
 // Text is never squeezed into less than this, which holds a word of 15 characters and two
 // punctuation marks. It's what a screen of 24 columns leaves inside a panel.
-pub const min_columns = 17
+const min_columns = 17
 
 // A plain `ui.text` would also break a word at a hyphen or a slash.
 pub fn show(text: Str, columns: Int, style: Style = Style {}) {
@@ -34,17 +35,31 @@ fn cut_to_fit(row: Str, columns: Int) -> Text {
   cut
 }
 
-// Puts `body` beside the heading, or under it if that would leave too few of the `columns`. It's
-// told how many it has.
-pub fn headed(heading: [Run], heading_width: Size, columns: Size, body: fn(Int)) {
-  if columns - heading_width < min_columns {
-    ui.styled_text(heading)
-    body(columns)
+// A part of a row either has a width of its own, or is text that takes an equal share of the rest.
+pub type Part = fixed(Size) | text
+
+// Puts the parts side by side, or stacks them if that would leave a text too few of the `columns`.
+// `draw` shows each in turn, and is told how many columns each has.
+pub fn side_by_side<n>(parts: [Part; n], gap: Size, columns: Size, draw: fn([Size; n])) {
+  taken = parts.sum(part => if part is :fixed(width) { width } else { 0 }) + gap * (n - 1)
+  share = (columns - taken) / parts.count(part => part is :text)
+  if share < min_columns {
+    draw([columns; n])
     return
   }
 
-  ui.row(() => {
-    ui.styled_text(heading, width: :fixed(heading_width))
-    ui.column(width: :fill, () => body(columns - heading_width))
+  widths: [Size; n] = arrays.map(parts, part => if part is :fixed(width) { width } else { share })
+  ui.row(gap: gap, () => draw(widths))
+}
+
+// The columns between a heading and what's beside it.
+pub const heading_gap = 2
+
+// Puts what `body` shows, which is one element at most, beside the heading or under it. It's told
+// how many columns it has.
+pub fn headed(heading: [Run], heading_width: Size, columns: Size, body: fn(Size)) {
+  side_by_side([Part.fixed(heading_width), :text], heading_gap, columns, ([width, room]) => {
+    ui.styled_text(heading, width: :fixed(width))
+    body(room)
   })
 }
