@@ -40,11 +40,11 @@ fn run_on_screen(edit app: App) -> ui.Ending {
 }
 
 fn stock_location(options: Options) -> Location {
-  if options.file is some(file) { return Location { path: file.path() } }
+  if options.file is some(file) { return :named(file.path()) }
   folder = settings.path("XDG_CONFIG_HOME/finnish-endings")
     else settings.path("HOME/.config/finnish-endings")
     else fail settings.invalid("HOME", "it isn't set, so name a file for the stock")
-  Location { path: "{folder}/stock.txt", folder }
+  :config_folder(folder)
 }
 
 fn main() -> u8 {

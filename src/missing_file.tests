@@ -2,12 +2,12 @@
 import io
 import system { FakeDisk }
 import ./screens { escape, press, words_after }
-import ./stock_file { Location, StockFile }
+import ./stock_file { StockFile }
 import ./view { App }
 
 with Fs, Disk, FileInfo, FileControl = FakeDisk.new()
 
-fn open_named(path: Path) -> App { App.new(StockFile.open(Location { path }), 1) }
+fn open_named(path: Path) -> App { App.new(StockFile.open(:named(path)), 1) }
 
 const notice = "doesn't exist yet, so this is the built-in stock. "
   + "Your first edit creates it, if its folder exists."

@@ -8,7 +8,7 @@ import ./drill { Drill }
 import ./drill_view { DrillScreen }
 import ./samples { sample }
 import ./stock { Stock }
-import ./stock_file { Location, StockFile }
+import ./stock_file { StockFile }
 import ./stock_text { built_in }
 import ./stock_view { StockScreen }
 import ./view { App }
@@ -47,7 +47,7 @@ pub fn drill_of(
 // Saves `text` at `path`, and starts on that file with the endings in `only` chosen.
 pub fn open_app(text: Str = built_in(), only: List<Text> = [], path: Path = "stock.txt") -> App {
   io.save(path, text)
-  App.new(StockFile.open(Location { path }), 1, Choice { names: only })
+  App.new(StockFile.open(:named(path)), 1, Choice { names: only })
 }
 
 pub trait Screen { draw(edit self, edit session: ui.Session) -> Frame }

@@ -6,9 +6,15 @@ import ./stock_text { Invalid, built_in, decode, parse }
 
 pub data Failure { message: Text }
 
-// `folder` is the config folder, which the program may have to make before it first saves. It's
-// none if the learner named the file.
-pub data Location { path: Path, folder: Path? = none }
+// The program makes its config folder when it first saves, but never a named file's folder.
+pub type Location = named(Path) | config_folder(Path)
+
+pub fn Location.path(self) -> Path {
+  match self {
+    :named(file) => file
+    :config_folder(folder) => "{folder}/stock.txt"
+  }
+}
 
 pub type StockFile {
   pub readonly location: Location,
@@ -23,24 +29,24 @@ pub type StockFile {
 pub fn StockFile.open(location: Location) -> StockFile {
   claim never uses files except [io.read]
 
-  if read_saved(location.path) is some(saved) { return load(location, saved) }
+  if read_saved(location.path()) is some(saved) { return load(location, saved) }
   StockFile { ..load(location, built_in()), is_unseen: true }
 }
 
 // A name that isn't a file's may have been mistyped, so the learner is told.
 pub fn StockFile.warning(self) -> Text? {
-  if not @is_unseen or @location.folder is not none { return none }
-  "{@location.path.display()} doesn't exist yet, so this is the built-in stock. "
+  if not @is_unseen or @location is not :named(_) { return none }
+  "{@location.path().display()} doesn't exist yet, so this is the built-in stock. "
     + "Your first edit creates it{@location.proviso()}."
 }
 
-// Qualifies a promise to write the file, since a named file's folder is never made.
+// Qualifies a promise to write the file.
 fn Location.proviso(self) -> Text {
-  if @folder is none { ", if its folder exists" } else { "" }
+  if self is :named(_) { ", if its folder exists" } else { "" }
 }
 
-fn Location.folder_name(self) -> Text {
-  path = @path.display()
+// Returns the folder that a file is in, spelled as it is in the file's path.
+fn parent_of(path: Str) -> Text {
   (folder, name) = path.cut_last('/')
   if name is none { return "." }
   (trimmed, _slashes) = unicode.split_suffix_where(folder, letter => letter == '/')
@@ -51,7 +57,7 @@ fn Location.folder_name(self) -> Text {
 pub fn StockFile.reload(edit self) {
   claim never uses files except [io.read]
 
-  saved = read_saved(@location.path) else fail Failure {
+  saved = read_saved(@location.path()) else fail Failure {
     message: "there's no file, and your next edit will write it{@location.proviso()}",
   }
 
@@ -74,7 +80,7 @@ fn load(location: Location, saved: [u8]) -> StockFile {
 }
 
 fn Location.refusal(self, invalid: Invalid) -> Failure {
-  Failure { message: "{@path.display()}: {invalid.message()}" }
+  Failure { message: "{@path().display()}: {invalid.message()}" }
 }
 
 type ChangedElsewhere {}
@@ -95,7 +101,7 @@ pub fn StockFile.save(edit self, text: Str) {
       }
       // A missing file is simply written, so what's missing is its folder.
       io.Error(problem) if problem.reason is :missing => Failure {
-        message: "the folder {@location.folder_name()} doesn't exist",
+        message: "the folder {parent_of(@location.path().display())} doesn't exist",
       }
       io.Error(problem) => Failure { message: "{problem}" }
     }
@@ -108,13 +114,13 @@ pub fn StockFile.save(edit self, text: Str) {
 
 fn replace_file(location: Location, expected: Str, text: Str) {
   claim never uses files except [io.make_folders, io.update]
-  claim before io.update(path) { path.display() == location.path.display() }
+  claim before io.update(path) { path.display() == location.path().display() }
   claim if succeeds { replacement(expected: expected, text: text) returned _ }
 
-  if location.folder is some(folder) { io.make_folders(folder) }
+  if location is :config_folder(folder) { io.make_folders(folder) }
 
   // The screen is frozen meanwhile, so this doesn't wait long for another run's turn.
-  io.update(location.path, wait: 2s, had => replacement(had, expected, text))
+  io.update(location.path(), wait: 2s, had => replacement(had, expected, text))
 }
 
 // Returns what to write over `had`, which is none if there's no file.

@@ -5,9 +5,7 @@ import tasks
 
 with Fs, Disk, FileInfo, FileControl = FakeDisk.new()
 
-fn open() -> StockFile {
-  StockFile.open(Location { path: "config/stock.txt", folder: "config" })
-}
+fn open() -> StockFile { StockFile.open(:config_folder("config")) }
 
 fn with_noun(word: Str) -> Text { "{built_in()}noun {word} | thing\n" }
 
@@ -92,7 +90,7 @@ test "a named file's folder is blamed just when it's missing, and is never made"
     io.save(path, built_in())
   }
 
-  var file = StockFile.open(Location { path })
+  var file = StockFile.open(:named(path))
   io.remove_tree(folder)
   expect file.save(with_noun("lasi")) fails Failure { message }
     and message == "the folder {folder.display()} doesn't exist"
@@ -106,16 +104,16 @@ test "a named file's folder is blamed just when it's missing, and is never made"
 test "a link into a missing folder isn't blamed on the link's own folder" {
   io.make_folders("mine")
   file_details.make_symlink("gone/s.txt", "mine/s.txt")
-  var file = StockFile.open(Location { path: "mine/s.txt" })
+  var file = StockFile.open(:named("mine/s.txt"))
   expect file.save(with_noun("lasi")) fails Failure { message }
     and message == "\"mine/s.txt\": access is denied"
 }
 
 test "a reload promises a file outright only if the next edit does write it" {
-  folder: Path? = each(none, "config")
-  var file = StockFile.open(Location { path: "config/stock.txt", folder })
+  location = each(Location.named("config/stock.txt"), Location.config_folder("config"))
+  var file = StockFile.open(location)
   promise = "there's no file, and your next edit will write it"
-  wanted = if folder is none { "{promise}, if its folder exists" } else { promise }
+  wanted = if location is :named(_) { "{promise}, if its folder exists" } else { promise }
   expect file.reload() fails Failure { message } and message == wanted
 
   _ = file.save(with_noun("lasi")) catch _ {}

@@ -23,7 +23,7 @@ pub data StockScreen {
 
 // Returns true when the user asks to go back to the drill.
 pub fn show(edit screen: StockScreen) -> Bool {
-  ui.label("Stock: {screen.file.location.path.display()}", style: strong)
+  ui.label("Stock: {screen.file.location.path().display()}", style: strong)
   if screen.file.warning() is some(warning) { ui.text(warning, style: caution) }
   line_list(edit screen)
   preview(screen)

@@ -4,7 +4,6 @@ import ./made_up { made_up_stock, written }
 import ./model
 import ./samples { newspaper }
 import ./screens { backspace, down, end, erase_line, escape, left, paste, press, words_after }
-import ./stock_file { Location }
 
 const rules = "neutral u\nvowels A | a | ä\nchange t | d\nending inessive | ssA | weak | in the _\n"
 const original = rules + "noun katu | street\n"
@@ -13,7 +12,7 @@ with Fs, Disk, FileInfo, FileControl = FakeDisk.new()
 
 fn open(text: Str) -> StockScreen {
   Fs.files["stock.txt"] = copy text.bytes
-  StockScreen { file: StockFile.open(Location { path: "stock.txt" }) }
+  StockScreen { file: StockFile.open(:named("stock.txt")) }
 }
 
 test "a noun is added, saved and previewed" {

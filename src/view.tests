@@ -3,7 +3,6 @@ import ./samples { older_text }
 import ./screens {
   backspace, down, end, erase_line, escape, open_app, paste, press, render, up, words_after,
 }
-import ./stock_file { Location }
 import ./stock_text { built_in }
 
 with Fs, Disk, FileInfo, FileControl = FakeDisk.new()
@@ -85,7 +84,7 @@ test "whatever is pressed, the file holds the stock that's in use" (
     session.send_keys(some_keys[choice % some_keys.size], uses_alt: false)
     _ = render(edit session, edit app)
     if session.has_quit() { break }
-    saved = StockFile.open(Location { path: "stock.txt" })
+    saved = StockFile.open(:named("stock.txt"))
     expect saved.stock
       == if app.is_editing { app.stock_screen.file.stock } else { app.drill_screen.drill.stock }
   }
