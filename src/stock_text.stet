@@ -1,4 +1,4 @@
-// Reads a stock from the text that people edit. stock.txt explains the format as it goes.
+// Reads a stock from the text that people edit. README.md explains the format.
 import unicode
 import ./stock {
   Change, Condition, Ending, Grade, Grammar, Noun, Shape, Stock, VowelPair, Vowels, echo_letter,
@@ -214,23 +214,21 @@ fn checked_group(group: Str) -> Text {
 }
 
 fn read_noun(grammar: Grammar, word: Str, meaning: Str, extras: [Text]) -> Noun {
-  var noun = Noun { word: checked_word(word), meaning, stem: word }, labels = Set<Text>()
+  var noun = Noun { word: checked_word(word), meaning, stem: word }, seen = Set<(Text, Int)>()
   for extra in extras {
-    if extra == "front" {
-      if noun.is_front { fail repeated(extra) }
-      noun.is_front = true
-      continue
-    }
+    words = unicode.words(extra)
+    [label, ..] = words else fail misshapen(:noun)
 
-    [label, form] = unicode.words(extra) else fail misshapen(:noun)
-    if labels.has(label) { fail repeated(label) }
-    labels.add(label)
-    match label {
-      "stem" => noun.stem = checked_word(form)
-      "weak" => noun.weak_stem = checked_stem(grammar.vowels, form)
-      _ if grammar.endings.any(ending => ending.name == label) =>
+    // An ending may be named front, so a field is known by its label and its number of words.
+    if not seen.add((Text(label), words.size)) { fail repeated(label) }
+    match words {
+      ["front"] => noun.is_front = true
+      ["stem", form] => noun.stem = checked_word(form)
+      ["weak", form] => noun.weak_stem = checked_stem(grammar.vowels, form)
+      [_, form] if grammar.endings.any(ending => ending.name == label) =>
         noun.listed_forms[label] = checked_word(form)
-      else => fail InvalidLine { reason: "{label} isn't stem, weak or the name of an ending" }
+      [_, _] => fail InvalidLine { reason: "{label} isn't stem, weak or the name of an ending" }
+      else => fail misshapen(:noun)
     }
   }
 
