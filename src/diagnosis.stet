@@ -48,14 +48,6 @@ pub fn diagnose(grammar: Grammar, question: Question, answer: Str) -> Verdict {
   }
 
   // Nobody is blamed for a slip that their answer can be explained without.
-  claim if result is :slipped(blamed) {
-    every check: Check {
-      if blamed.has(check) {
-        attempt(grammar, question, blamed.without(check)).word() != answer
-      }
-    }
-  }
-
   claim if result is :slipped(blamed) { all_matter(grammar, question, blamed) }
 
   // With another ending, nobody is blamed for consonants that are right for what they were asked.

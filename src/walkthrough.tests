@@ -66,16 +66,6 @@ test "each part of the finished word has its own color" {
     == [("ka", :usual), ("t", :magenta), ("u", :usual), ("n", :cyan), ("a", :yellow)]
 }
 
-test "the last step always spells the right answer" {
-  for noun in sample.nouns {
-    for ending in sample.grammar.endings {
-      question = Question { noun, ending }
-      last = steps(sample.grammar, question).last() else panic("there are no steps")
-      expect plain(last.word) == inflect(sample.grammar, question).word()
-    }
-  }
-}
-
 fn reason_for(shape: Shape, stem: Str) -> Text {
   match shape.condition {
     :one_syllable => "the stem has one syllable"
@@ -86,31 +76,37 @@ fn reason_for(shape: Shape, stem: Str) -> Text {
   }
 }
 
-test "each step shows the word as a plain model has it, on any stock" (seed: Int) {
-  stock = made_up_stock(seed)
-  for question in all_questions(stock) {
-    Question { noun, ending } = question
-    var expected: List<Text> = [noun.word]
-    if not noun.listed_forms.has(ending.name) {
-      if noun.stem != noun.word { expected.push(noun.stem) }
-      stem = model.stem_before(stock.grammar, noun, ending)
-      shape = model.right_shape(stock.grammar, noun, ending)
-      if model.shapes_of(stock.grammar, ending).size > 1 {
-        expected.push(noun.stem)
-        note = steps(stock.grammar, question).first_where(step => step.title == "shape")?.note
-        expect note == "takes -{shape.letters}, because {reason_for(shape, noun.stem)}"
-      }
-
-      reason = steps(stock.grammar, question).last()?.note else panic("there are no steps")
-      expect reason.contains("listed as taking front vowels") == noun.is_front
-      if noun.is_front {
-        expect not reason.contains("back") and not reason.contains("neutral")
-      }
-
-      expected += [stem, "{stem} + {shape.letters}"]
+fn expect_steps_as_modeled(grammar: Grammar, question: Question) {
+  Question { noun, ending } = question
+  var expected: List<Text> = [noun.word]
+  if not noun.listed_forms.has(ending.name) {
+    if noun.stem != noun.word { expected.push(noun.stem) }
+    stem = model.stem_before(grammar, noun, ending)
+    shape = model.right_shape(grammar, noun, ending)
+    if model.shapes_of(grammar, ending).size > 1 {
+      expected.push(noun.stem)
+      note = steps(grammar, question).first_where(step => step.title == "shape")?.note
+      expect note == "takes -{shape.letters}, because {reason_for(shape, noun.stem)}"
     }
 
-    expected.push(model.right_word(stock.grammar, question))
-    expect steps(stock.grammar, question).map(step => plain(step.word)) == expected
+    reason = steps(grammar, question).last()?.note else panic("there are no steps")
+    expect reason.contains("listed as taking front vowels") == noun.is_front
+    if noun.is_front {
+      expect not reason.contains("back") and not reason.contains("neutral")
+    }
+
+    expected += [stem, "{stem} + {shape.letters}"]
   }
+
+  expected.push(model.right_word(grammar, question))
+  expect steps(grammar, question).map(step => plain(step.word)) == expected
+}
+
+test "each step shows the word as a plain model has it, on the built-in stock" {
+  for question in all_questions(sample) { expect_steps_as_modeled(sample.grammar, question) }
+}
+
+test "each step shows the word as a plain model has it, on any stock" (seed: Int) {
+  stock = made_up_stock(seed)
+  for question in all_questions(stock) { expect_steps_as_modeled(stock.grammar, question) }
 }
