@@ -88,6 +88,8 @@ pub fn diagnose(grammar: Grammar, question: Question, answer: Str) -> Verdict {
   }
 
   proof asked_stem_is_simpler(grammar, question, simplest)
+
+  // Every slip in the simplest matters, so one in the shape or the vowels shows in the word.
   proof wrong_shape_is_built(grammar, question, simplest)
   proof swap_loses_front_vowels(grammar, question, simplest)
   :slipped(simplest)

@@ -66,6 +66,7 @@ fn prefer_practice(grammar: Grammar, take pool: List<Question>, rules: [Rule]) -
   claim is_best_practice(grammar, result, old pool, rules)
 
   for at, rule in rules {
+    // What's left is the best for the rules so far.
     invariant is_best_practice(grammar, pool, old pool, rules[..at])
 
     spec so_far = pool
