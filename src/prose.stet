@@ -1,5 +1,4 @@
 // Lays out explanations so that their words stay whole on a narrow screen.
-import arrays
 import unicode
 import extra/term_ui as ui
 import extra/tui { Run, Style }
@@ -48,7 +47,11 @@ pub fn side_by_side<n>(parts: [Part; n], gap: Size, columns: Size, draw: fn([Siz
     return
   }
 
-  widths: [Size; n] = arrays.map(parts, part => if part is :fixed(width) { width } else { share })
+  var widths: [Size; n] = [share; n]
+  for at, part in parts {
+    if part is :fixed(width) { widths[at] = width }
+  }
+
   ui.row(gap: gap, () => draw(widths))
 }
 
