@@ -77,8 +77,9 @@ Press Tab to change, add or delete the stock's lines. Each edit is checked and s
 selected noun is previewed with its endings. In a meaning or a comment, `;` is a plain semicolon.
 
 If the stock's file doesn't exist, your first edit creates it from the built-in stock, and after
-that any text editor will do as well. Unless you named one, the file is `finnish-endings/stock.txt`
-under `$XDG_CONFIG_HOME`, or under `~/.config` if that's empty or isn't set.
+that any text editor will do as well. A file that you name has to be in a folder that exists. If you
+name none, the file is `finnish-endings/stock.txt` under `$XDG_CONFIG_HOME`, or under `~/.config` if
+that's empty or isn't set.
 
 A line that starts with `#` is a comment. The other lines look like these:
 
